@@ -1,0 +1,18 @@
+// The routes by which the librarian enters and looks after listings.
+import json { Json }
+import server/http { Created, Request, Response, Staff }
+import server/verbs { Verbs }
+import ./state { database, Listing, Title }
+
+pub fn add_routes(edit router: http.Router<Text>) { router.write("POST /listings", create) }
+
+data NewListing is Json { title: Title }
+data ListingReply is Json { id: Text, title: Text }
+
+fn create(librarian: Staff<Text>, request: Request, new: NewListing) -> Response {
+  database.write(request, librarian, (state, tx) => {
+    id = tx.new_id()
+    state.listings.insert(id, Listing { title: new.title })
+    Created(ListingReply { id, title: new.title }).respond()
+  })
+}

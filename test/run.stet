@@ -1,0 +1,43 @@
+// Checks the built server, for what a simulation can't show: real sockets and files, and speed.
+import exec
+import json { Json }
+import settings
+import web
+
+data Login is Json { name: Text, password: Text }
+data Session is Json { token: Text }
+
+// Starts the server, and waits until it says that it's ready.
+fn start() -> exec.Child {
+  program = settings.program("PROGRAM") else panic("PROGRAM isn't set")
+  options = exec.Start {
+    output: :pipe,
+    error: :inherit,
+    env: [
+      exec.Variable { name: "LIBRARIAN_NAME", value: "librarian" },
+      exec.Variable { name: "LIBRARIAN_PASSWORD", value: "librarian password" },
+    ],
+    overrides: exec.any_environment(),
+  }
+
+  :started(server) = exec.start(program, options) else panic("the server didn't start")
+  if Exec.stream(server, :output)?.next() is none { panic("the server didn't start") }
+  server
+}
+
+fn log_in(name: Str) -> web.Client {
+  url = settings.url("URL") else panic("URL isn't set")
+  var client = web.Client { site: web.site(url) }
+  login = Login { name, password: "{name} password" }
+  token = client.post_json<Session>("/login", json.encode(login)).token
+  client.auth = web.bearer_from_secret(copy token, url)
+  client
+}
+
+data Listing is Json { id: Text }
+
+fn main() {
+  server = start()
+  _ = log_in("librarian").post_json<Listing>("/listings", `{"title":"Maze"}`)
+  if exec.stop(server, :term, 10s) is not :exited(0) { panic("the server didn't stop cleanly") }
+}
