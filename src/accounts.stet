@@ -1,14 +1,23 @@
-// Logging in and out.
-import server/http { Anyone, NoLimit, Request, Response, SignedIn }
-import server/members
+// Accounts. Nobody joins by themselves, or a first typist could come back as their own second.
+import json { Json }
+import server/account
+import server/http { Anyone, NoLimit, Request, Response, SignedIn, Staff }
+import server/members { Member }
 import server/verbs { Verbs }
+import ./paging { Wanted }
 import ./state { database }
 
 pub fn add_routes(edit router: http.Router<Text>) {
   router.write("POST /logout", log_out)
+  router.read("GET /members", list_members)
+  router.write("DELETE /members/:id", dismiss)
 
   // Hashing a password needs a longer time limit.
-  router.with(members.slow, group => { group.write("POST /login", log_in) })
+  router.with(members.slow, group => {
+    group.write("POST /login", log_in)
+    group.write("POST /password", change_password)
+    group.write("POST /members", add_volunteer)
+  })
 }
 
 // server/members limits the rate of logins itself.
@@ -18,4 +27,41 @@ fn log_in(_: Anyone<NoLimit>, request: Request) -> Response {
 
 fn log_out(caller: SignedIn<Text>, request: Request) -> Response {
   members.log_out(request, caller, database)
+}
+
+data PasswordChange is Json { password: account.Password, new_password: account.Password }
+
+fn change_password(caller: SignedIn<Text>, request: Request, change: PasswordChange) -> Response {
+  members.new_password(
+    request,
+    caller,
+    change.password,
+    change.new_password,
+    database,
+    (_, member) => { member.to_response() },
+  )
+}
+
+data NewVolunteer is Json { name: Text, password: Text }
+
+fn add_volunteer(librarian: Staff<Text>, request: Request, new: NewVolunteer) -> Response {
+  hash = members.hash_password(new.password, database)
+  database.write(request, librarian, (_, tx) => {
+    members.add_account(edit tx, new.name, hash, database).to_member().to_response(201)
+  })
+}
+
+data MemberPage is Json { members: List<Member>, next: Text? }
+
+fn list_members(_: Staff<Text>, wanted: Wanted) -> MemberPage {
+  page = database.members().list(wanted.from, wanted.limit)
+  MemberPage { members: page.items, next: page.next }
+}
+
+// The account is disabled and not removed, so what the volunteer typed stays theirs.
+fn dismiss(librarian: Staff<Text>, request: Request, id: Str) -> Response {
+  database.write(request, librarian, (_, tx) => {
+    members.disable(edit tx, id, members.as_staff(librarian), database)
+    http.empty(204)
+  })
 }
