@@ -1,0 +1,43 @@
+// The text of a program's line, and which of its spaces are inside quotation marks.
+
+pub const max_line_length = 500
+
+pub type LineNumber = Int where 0 <= it <= 999_999_999
+
+// What's printed after a line's number. It's never trimmed or tidied, since even a space at the end
+// is part of a string whose closing quotation mark was left off.
+pub type LineText = Text
+  where is_line_text(it), "must be 1 to 500 characters, with no control characters"
+
+fn is_line_text(text: Str) -> Bool {
+  1 <= text.char_count() <= max_line_length and not text.chars.any(c => c.is_unsafe_to_print())
+}
+
+pub fn has_odd_quotes(chars: [Char]) -> Bool { chars.count(c => c == '"') % 2 == 1 }
+
+// As in BASIC, each quotation mark opens or closes a string, and the line's end closes the last.
+pub fn is_quoted_space(chars: [Char], at: Int) -> Bool {
+  0 <= at < chars.size and chars[at] == ' ' and has_odd_quotes(chars[..at])
+}
+
+pub fn without_unquoted_spaces(chars: [Char]) -> List<Char> {
+  claim result == essence(chars)
+
+  var kept = List<Char>(), is_quoted = false
+  for at, c in chars {
+    invariant is_quoted == has_odd_quotes(chars[..at])
+    invariant kept == essence(chars[..at])
+
+    if c != ' ' or is_quoted { kept.push(c) }
+    if c == '"' { is_quoted = not is_quoted }
+  }
+
+  kept
+}
+
+// Every character but the spaces outside quotation marks.
+pub spec fn essence(chars: [Char]) -> [Char] {
+  last = chars.last() else return []
+  end = chars.size - 1
+  essence(chars[..end]) + if last != ' ' or is_quoted_space(chars, end) { [last] } else { [] }
+}

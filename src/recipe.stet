@@ -1,0 +1,63 @@
+// A magazine's recipe for the check value that it prints beside each line.
+import json { Json }
+import ./line_text { LineNumber, without_unquoted_spaces }
+
+pub type CheckValue = Int where 0 <= it < 1 << 32
+pub type Modulus = Int where 2 <= it <= 1 << 32
+pub type Weights = List<u16> where 1 <= it.size <= 256, "must have 1 to 256 weights"
+pub type Codes = List<Code> where it.size <= 256, "must have at most 256 codes"
+
+// The code that the listing's machine has for a character, where it isn't Unicode's.
+pub data Code { character: Char, code: u16 }
+
+// Which spaces count toward the sum.
+pub type Spaces = all | quoted | skipped
+
+pub data Recipe {
+  weights: Weights,  // One for each character in turn, starting over when they run out.
+  step: u16 = 0,     // What's added to every weight each time that they start over.
+  start: CheckValue = 0,
+  modulus: Modulus,
+  spaces: Spaces = :all,
+  counts_number: Bool = false,  // Whether the line's number and a space are summed before its text.
+  codes: Codes = [],
+}
+
+pub Recipe is Json
+
+pub fn Recipe.check_value(self, number: LineNumber, text: Str) -> CheckValue {
+  claim result < @modulus
+
+  summed = if @counts_number { "{number} {text}".char_list() } else { text.char_list() }
+  @weighted_sum(@counted(summed)) % @modulus
+}
+
+// The characters that count toward the sum. A skipped space doesn't use up a weight.
+fn Recipe.counted(self, chars: [Char]) -> List<Char> {
+  match @spaces {
+    :all => copy chars
+    :quoted => without_unquoted_spaces(chars)
+    :skipped => chars.filter(c => c != ' ')
+  }
+}
+
+fn Recipe.weighted_sum(self, chars: [Char]) -> Int {
+  claim result >= 0
+  claim result
+    == @start + range_list(0, chars.size).sum(at => {
+      (@weights[at % @weights.size] + @step * (at / @weights.size)) * @code_of(chars[at])
+    })
+
+  var sum: Int = @start
+  for at, c in chars {
+    weight = Int(@weights[at % @weights.size]) + Int(@step) * (at / @weights.size)
+    sum += weight * @code_of(c)
+  }
+
+  sum
+}
+
+fn Recipe.code_of(self, character: Char) -> Int {
+  if @codes.first_where(it => it.character == character) is some(own) { return own.code }
+  Int(character)
+}
