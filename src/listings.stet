@@ -1,25 +1,75 @@
-// The routes by which the librarian enters and looks after listings.
+// The routes by which the librarian enters and looks after listings, and members browse them.
+import error
 import json { Json }
-import server/http { Created, Request, Response, Staff }
+import server/http { Created, Request, Response, SignedIn, Staff }
 import server/verbs { Verbs }
 import ./line_text { LineNumber, LineText }
-import ./recipe { Recipe }
-import ./state { database, Listing, Title }
+import ./paging { Wanted }
+import ./recipe { CheckValue, Recipe }
+import ./state { database, Line, Listing, State, Title }
 
 pub fn add_routes(edit router: http.Router<Text>) {
-  router.write("POST /listings", create)
+  router.read("GET /listings", list)
+  router.read("GET /listings/:id", show)
   router.write("POST /check-value", try_recipe)
+  router.with(http.Options { max_body: 2 << 20 }, group => group.write("POST /listings", create))
 }
 
-data NewListing is Json { title: Title }
-data ListingReply is Json { id: Text, title: Text }
+data ListingReply is Json { id: Text, title: Text, recipe: Recipe, lines: Int }
+
+fn describe(state: State, id: Str, listing: Listing) -> ListingReply {
+  ListingReply {
+    id,
+    title: listing.title,
+    recipe: listing.recipe,
+    lines: state.lines.count_under(id),
+  }
+}
+
+data ListingPage is Json { listings: List<ListingReply>, next: Text? }
+
+fn list(_: SignedIn<Text>, request: Request, wanted: Wanted) -> ListingPage {
+  database.read(request, state => {
+    page = state.listings.all()
+      .page(wanted.from, wanted.limit, (id, listing) => describe(state, id, listing))
+    ListingPage { listings: page.items, next: page.next }
+  })
+}
+
+fn show(_: SignedIn<Text>, request: Request, id: Str) -> ListingReply {
+  database.read(request, state => describe(state, id, error.found(state.listings.get(id))))
+}
+
+data NewLine { number: LineNumber, check: CheckValue }
+type NewLines = List<NewLine> where 1 <= it.size <= 10_000, "must have 1 to 10,000 lines"
+data NewListing is Json { title: Title, recipe: Recipe, lines: NewLines }
 
 fn create(librarian: Staff<Text>, request: Request, new: NewListing) -> Response {
   database.write(request, librarian, (state, tx) => {
     id = tx.new_id()
-    state.listings.insert(id, Listing { title: new.title })
-    Created(ListingReply { id, title: new.title }).respond()
+    listing = Listing { title: new.title, recipe: new.recipe }
+    for NewLine { number, check } in new.lines {
+      if state.lines.has((id, number)) {
+        fail error.bad_request("line {number} is listed twice", code: "repeated_line")
+      }
+
+      state.lines.insert((id, number), untyped_line(new.recipe, number, check))
+    }
+
+    state.listings.insert(id, listing)
+    Created(describe(state, id, listing)).respond()
   })
+}
+
+fn untyped_line(recipe: Recipe, number: LineNumber, check: CheckValue) -> Line {
+  if check >= recipe.modulus {
+    fail error.bad_request(
+      "line {number}'s check value isn't below the modulus",
+      code: "impossible_check",
+    )
+  }
+
+  Line { check }
 }
 
 data Sample is Json { recipe: Recipe, number: LineNumber, text: LineText }

@@ -10,9 +10,27 @@ fn is_allowed(before: State, who: Str, make_edit: fn(edit State)) -> Bool {
   tx.broken_rule is none
 }
 
-fn add_listing(edit state: State) { state.listings.insert("maze", Listing { title: "Maze" }) }
+fn add_listing(edit state: State) {
+  recipe = Recipe { weights: [1], modulus: 256 }
+  state.listings.insert("maze", Listing { title: "Maze", recipe })
+  state.lines.insert(("maze", 10), Line { check: 65 })
+}
+
+fn with_listing() -> State {
+  var state = State {}
+  add_listing(edit state)
+  state
+}
 
 test "only the librarian changes a listing" {
   expect is_allowed(State {}, "lib", state => add_listing(edit state))
   expect not is_allowed(State {}, "ann", state => add_listing(edit state))
+  expect not is_allowed(with_listing(), "ann", state => state.listings.remove("maze"))
+}
+
+test "only the librarian enters lines and their check values" {
+  (who, number) = (each("lib", "ann"), each(10, 20))
+  expect is_allowed(with_listing(), who, state => state.lines.put(("maze", number), Line {
+    check: 1,
+  })) == (who == "lib")
 }

@@ -38,6 +38,7 @@ data Listing is Json { id: Text }
 
 fn main() {
   server = start()
-  _ = log_in("librarian").post_json<Listing>("/listings", `{"title":"Maze"}`)
+  maze = `{"title":"Maze","recipe":{"weights":[1],"modulus":256},"lines":[{"number":1,"check":1}]}`
+  _ = log_in("librarian").post_json<Listing>("/listings", maze)
   if exec.stop(server, :term, 10s) is not :exited(0) { panic("the server didn't stop cleanly") }
 }
