@@ -61,3 +61,8 @@ fn Recipe.code_of(self, character: Char) -> Int {
   if @codes.first_where(it => it.character == character) is some(own) { return own.code }
   Int(character)
 }
+
+// What's known of a line before anyone has typed it.
+pub data PrintedLine { recipe: Recipe, number: LineNumber, check: CheckValue }
+
+pub fn PrintedLine.matches(self, text: Str) -> Bool { @recipe.check_value(@number, text) == @check }
