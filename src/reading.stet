@@ -1,0 +1,87 @@
+// How one typist gets from their first try at a line to the reading that they submit.
+import ./line_text { LineText }
+import ./recipe { PrintedLine }
+import ./repairs { fitting_repairs, Mistake, Repair, spares_quoted_spaces }
+
+// A try that doesn't match the check value. `ruled_out` has the repairs that aren't on the page.
+pub data Draft { text: LineText, is_unsure: Bool, ruled_out: List<(Size, Mistake)> = [] }
+
+// A repair that was confirmed. It had rivals if others matched the check value too.
+pub data Correction { mistake: Mistake, had_rivals: Bool }
+
+pub data Reading { text: LineText, is_unsure: Bool = false, correction: Correction? = none }
+
+// A repair is named by the whole line that it gives, so an answer to an old question can't be taken
+// for an answer to a new one.
+pub type Act =
+  | type_in(text: LineText, is_unsure: Bool)
+  | confirm(LineText)
+  | rule_out(LineText)
+  | keep
+
+pub type Progress = asking(Draft) | finished(Reading)
+
+pub type Refusal = nothing_typed | not_offered
+
+// The repairs that the typist has yet to be asked about.
+pub fn Draft.open_repairs(self, line: PrintedLine) -> List<Repair> {
+  claim every repair in result { line.matches(repair.text) }
+  claim every repair in result { spares_quoted_spaces(@text.char_list(), repair) }
+
+  fitting_repairs(line, @text).filter(it => not @ruled_out.has((it.at, it.mistake)))
+}
+
+pub fn advance(line: PrintedLine, draft: Draft?, act: Act) -> Progress {
+  // The text is only ever what the typist typed or confirmed, character for character.
+  claim if succeeds {
+    match act {
+      :type_in(text, _) | :confirm(text) => text_of(result) == text
+      :rule_out(_) | :keep => draft is some(earlier) and text_of(result) == earlier.text
+    }
+  }
+
+  // A line that doesn't match is submitted only if the typist says to keep it.
+  claim if succeeds and result is :finished(reading) { line.matches(reading.text) or act is :keep }
+  claim if act is :type_in(text, _) { succeeds and (result is :finished(_)) == line.matches(text) }
+
+  match (act, draft) {
+    (:type_in(text, is_unsure), _) => {
+      if not line.matches(text) { return :asking(Draft { text, is_unsure }) }
+
+      // Typing a repair out is the same as confirming it, so it doesn't get around its rivals.
+      correction = draft?.correction_to(line, text)
+      :finished(Reading { text, is_unsure, correction })
+    }
+    (_, none) => fail Refusal.nothing_typed
+    (:confirm(text), some(earlier)) => {
+      correction = earlier.correction_to(line, text) else fail Refusal.not_offered
+      :finished(Reading { text, is_unsure: earlier.is_unsure, correction })
+    }
+    (:rule_out(text), some(earlier)) => :asking(earlier.ruling_out(line, text))
+    (:keep, some(earlier)) =>
+      :finished(Reading { text: earlier.text, is_unsure: earlier.is_unsure })
+  }
+}
+
+spec fn text_of(progress: Progress) -> Str {
+  match progress {
+    :asking(draft) => draft.text
+    :finished(reading) => reading.text
+  }
+}
+
+// Returns none unless `text` is one of the draft's repairs. A typist may change their mind, so it
+// may be one that they had ruled out.
+fn Draft.correction_to(self, line: PrintedLine, text: Str) -> Correction? {
+  repairs = fitting_repairs(line, @text)
+  repair = try repairs.first_where(it => it.text == text)
+  Correction { mistake: repair.mistake, had_rivals: repairs.size > 1 }
+}
+
+fn Draft.ruling_out(self, line: PrintedLine, text: Str) -> Draft {
+  repairs = fitting_repairs(line, @text)
+  repair = repairs.first_where(it => it.text == text) else fail Refusal.not_offered
+  var ruled_out = @ruled_out
+  ruled_out.push_unique((repair.at, repair.mistake))
+  Draft { ..self, ruled_out }
+}

@@ -1,0 +1,64 @@
+import ./recipe { Recipe }
+
+// Under a plain sum, either O of "A=O+O" could be the zero.
+fn page(text: Str) -> PrintedLine {
+  recipe = Recipe { weights: [1], modulus: 10_000 }
+  PrintedLine { recipe, number: 10, check: recipe.check_value(10, text) }
+}
+
+fn draft_of(text: LineText) -> Draft { Draft { text, is_unsure: false } }
+
+fn offered(draft: Draft, line: PrintedLine) -> List<Text> {
+  draft.open_repairs(line).map(it => Text(it.text))
+}
+
+const o_for_zero = Mistake { kind: :misread, typed: ['O'], printed: ['0'] }
+
+test "a line that matches is submitted just as it was typed" {
+  text = `  ?" A  B `
+  expect advance(page(text), none, :type_in(text, true))
+    == :finished(Reading { text, is_unsure: true })
+}
+
+test "even the only repair waits to be confirmed" {
+  expect advance(page("A=0"), none, :type_in("A=O", false)) == :asking(draft_of("A=O"))
+  expect offered(draft_of("A=O"), page("A=0")) == ["A=0"]
+}
+
+test "confirming a repair and typing it out both record the correction and its rivals" {
+  (typed, printed, had_rivals) = each(("A=O+1", "A=0+1", false), ("A=O+O", "A=0+O", true))
+  act: Act = each(:confirm(printed), :type_in(printed, false))
+  correction = Correction { mistake: o_for_zero, had_rivals }
+  expect advance(page(printed), draft_of(typed), act)
+    == :finished(Reading { text: printed, correction })
+}
+
+test "a repair that's ruled out isn't asked about again, and the other still waits" {
+  line = page("A=O+0")
+  expect offered(draft_of("A=O+O"), line) == ["A=0+O", "A=O+0"]
+  :asking(draft) =
+    advance(line, draft_of("A=O+O"), :rule_out("A=0+O")) else panic("it was submitted")
+  expect draft.text == "A=O+O" and offered(draft, line) == ["A=O+0"]
+  expect advance(line, draft, :rule_out("A=0+O")) == :asking(draft)
+}
+
+test "a typist who was unsure still is after confirming or keeping" {
+  draft = Draft { text: "A=O", is_unsure: true }
+  expect advance(page("A=0"), draft, each(:confirm("A=0"), :keep))
+    is :finished(Reading { is_unsure: true, .. })
+}
+
+test "an answer has to be to a question" {
+  expect advance(
+    page("A=0"),
+    none,
+    each(:confirm("A=0"), :rule_out("A=0"), :keep),
+  ) fails :nothing_typed
+
+  // This matches the check value, but it's two mistakes away.
+  expect advance(
+    page("A=0"),
+    draft_of("A=O"),
+    each(:confirm("0=A"), :rule_out("0=A")),
+  ) fails :not_offered
+}
