@@ -9,7 +9,12 @@ pub data Draft { text: LineText, is_unsure: Bool, ruled_out: List<(Size, Mistake
 // A repair that was confirmed. It had rivals if others matched the check value too.
 pub data Correction { mistake: Mistake, had_rivals: Bool }
 
-pub data Reading { text: LineText, is_unsure: Bool = false, correction: Correction? = none }
+pub data Reading {
+  text: LineText,
+  is_unsure: Bool = false,
+  correction: Correction? = none,
+  has_look_alike: Bool = false,  // Whether it would match with a look-alike for one character.
+}
 
 // A repair is named by the whole line that it gives, so an answer to an old question can't be taken
 // for an answer to a new one.
@@ -50,17 +55,21 @@ pub fn advance(line: PrintedLine, draft: Draft?, act: Act) -> Progress {
 
       // Typing a repair out is the same as confirming it, so it doesn't get around its rivals.
       correction = draft?.correction_to(line, text)
-      :finished(Reading { text, is_unsure, correction })
+      finish(line, text, is_unsure, correction)
     }
     (_, none) => fail Refusal.nothing_typed
     (:confirm(text), some(earlier)) => {
       correction = earlier.correction_to(line, text) else fail Refusal.not_offered
-      :finished(Reading { text, is_unsure: earlier.is_unsure, correction })
+      finish(line, text, earlier.is_unsure, correction)
     }
     (:rule_out(text), some(earlier)) => :asking(earlier.ruling_out(line, text))
-    (:keep, some(earlier)) =>
-      :finished(Reading { text: earlier.text, is_unsure: earlier.is_unsure })
+    (:keep, some(earlier)) => finish(line, earlier.text, earlier.is_unsure, none)
   }
+}
+
+fn finish(line: PrintedLine, text: LineText, is_unsure: Bool, correction: Correction?) -> Progress {
+  has_look_alike = fitting_repairs(line, text).any(it => it.mistake.kind is :misread)
+  :finished(Reading { text, is_unsure, correction, has_look_alike })
 }
 
 spec fn text_of(progress: Progress) -> Str {

@@ -62,3 +62,11 @@ test "an answer has to be to a question" {
     each(:confirm("0=A"), :rule_out("0=A")),
   ) fails :not_offered
 }
+
+test "a reading notes a look-alike that the check value can't tell from it" {
+  // O and 0 are 31 apart.
+  recipe = Recipe { weights: [1], modulus: 31 }
+  (text, has_look_alike) = each(("A=0", true), ("A=2", false))
+  line = PrintedLine { recipe, number: 10, check: recipe.check_value(10, text) }
+  expect advance(line, none, :type_in(text, false)) == :finished(Reading { text, has_look_alike })
+}

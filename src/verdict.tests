@@ -1,0 +1,60 @@
+import ./reading { Correction }
+import ./recipe { Spaces }
+import ./repairs { Mistake }
+
+const printed = `? "A B"`
+
+fn page(spaces: Spaces = :quoted) -> PrintedLine {
+  recipe = Recipe { weights: [1], modulus: 10_000, spaces }
+  PrintedLine { recipe, number: 10, check: recipe.check_value(10, printed) }
+}
+
+fn sure(text: LineText) -> Reading { Reading { text } }
+
+fn unsure(text: LineText) -> Reading { Reading { text, is_unsure: true } }
+
+fn repaired(had_rivals: Bool) -> Reading {
+  mistake = Mistake { kind: :misread, typed: ['8'], printed: ['B'] }
+  Reading { text: printed, correction: Correction { mistake, had_rivals } }
+}
+
+const clear = Verdict { text: printed, doubts: [] }
+
+expect verdict(page(), none, none) == Verdict { text: none, doubts: [:not_typed] }
+
+test "one typist settles a line that matches, with at most the only repair" {
+  expect verdict(page(), each(sure(printed), repaired(false)), none) == clear
+}
+
+test "a line is in doubt after one typist, and clear if a second is sure of the same" {
+  (spaces, first, doubt) = each(
+    (Spaces.quoted, unsure(printed), Doubt.unsure),
+    (Spaces.quoted, repaired(true), Doubt.rival_repairs),
+    (Spaces.quoted, Reading { text: printed, has_look_alike: true }, Doubt.look_alike),
+    (Spaces.skipped, sure(printed), Doubt.unchecked_spaces),
+  )
+
+  expect verdict(page(spaces), first, none).doubts == [doubt]
+  expect verdict(page(spaces), first, sure(printed)) == clear
+}
+
+test "agreeing doesn't clear a mismatch, or a line that neither was sure of" {
+  expect verdict(page(), sure("?"), each(none, some(sure("?")))).doubts == [:mismatch]
+  expect verdict(page(), unsure(printed), unsure(printed)).doubts == [:unsure]
+}
+
+test "of two readings that differ, the one that matches is used, or else the first" {
+  disputed = Verdict { text: printed, other_text: "?", doubts: [:disagreement] }
+  expect verdict(page(), sure("?"), sure(printed)) == disputed
+  expect verdict(page(), unsure(printed), sure("?")) == disputed
+  expect verdict(page(), unsure(printed), sure(`? "B A"`))
+    == Verdict { ..disputed, other_text: `? "B A"` }
+  expect verdict(page(), sure("A"), sure("B"))
+    == Verdict { text: "A", other_text: "B", doubts: [:mismatch, :disagreement] }
+}
+
+test "spaces always matter inside quotation marks, and outside only if the recipe counts them" {
+  expect verdict(page(each(:quoted, :skipped)), unsure(printed), sure(`?"A B" `)) == clear
+  expect verdict(page(:all), unsure(printed), sure(`?"A B" `)).doubts == [:disagreement]
+  expect verdict(page(:skipped), sure(printed), sure(`? "A  B"`)).doubts == [:disagreement]
+}
