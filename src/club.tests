@@ -1,7 +1,8 @@
 // Helpers for the scenes, which run the real server on a simulated network, disk and clock.
 import json
-import server/scenarios { TestClient, anonymous, as_user }
+import server/scenarios { Reply, TestClient, anonymous, as_user }
 import ./main
+import ./recipe { Recipe }
 
 pub fn with_server(scene: fn()) {
   settings = ["LIBRARIAN_NAME=librarian", "LIBRARIAN_PASSWORD=librarian password"]
@@ -23,3 +24,31 @@ pub fn volunteer(librarian: TestClient, name: Str) -> TestClient {
   _ = add_member(librarian, name)
   log_in(name)
 }
+
+// Each character is weighted by its position.
+pub const usual_recipe = Recipe { weights: [1], step: 1, modulus: 65_536, spaces: :quoted }
+
+pub data Listing { librarian: TestClient, path: Text }
+
+// Enters the listing whose page has these numbers and texts.
+pub fn enter(librarian: TestClient, page: [(Int, Str)], recipe: Recipe = usual_recipe) -> Listing {
+  lines = page.map(((number, text)) => {
+    json.object().put("number", number).put("check", recipe.check_value(number, text)).finish()
+  })
+
+  body = `{"title":"Maze","recipe":` + json.encode(recipe) + `,"lines":[` + lines.join(",") + "]}"
+  Listing { librarian, path: "/listings/{librarian.post("/listings", body).text_at("id")}" }
+}
+
+pub fn with_listing(page: [(Int, Str)], scene: fn(Listing)) {
+  with_server(() => scene(enter(log_in("librarian"), page)))
+}
+
+// A volunteer at work on one listing.
+pub data Typist { client: TestClient, path: Text }
+
+pub fn Listing.typist(self, name: Str) -> Typist {
+  Typist { client: volunteer(@librarian, name), path: @path }
+}
+
+pub fn Typist.next(self) -> Reply { @client.post("{@path}/next", "") }

@@ -4,9 +4,10 @@ import json { Json }
 import server/http { Created, Request, Response, SignedIn, Staff }
 import server/verbs { Verbs }
 import ./line_text { LineNumber, LineText }
+import ./lines { Line, Stage }
 import ./paging { Wanted }
 import ./recipe { CheckValue, Recipe }
-import ./state { database, Line, Listing, State, Title }
+import ./state { database, Listing, State, Title }
 
 pub fn add_routes(edit router: http.Router<Text>) {
   router.read("GET /listings", list)
@@ -15,15 +16,23 @@ pub fn add_routes(edit router: http.Router<Text>) {
   router.with(http.Options { max_body: 2 << 20 }, group => group.write("POST /listings", create))
 }
 
-data ListingReply is Json { id: Text, title: Text, recipe: Recipe, lines: Int }
+// How many lines are at each stage.
+data Counts { untyped: Int, needs_second: Int, settled: Int, in_doubt: Int }
+data ListingReply is Json { id: Text, title: Text, recipe: Recipe, lines: Counts }
 
 fn describe(state: State, id: Str, listing: Listing) -> ListingReply {
-  ListingReply {
-    id,
-    title: listing.title,
-    recipe: listing.recipe,
-    lines: state.lines.count_under(id),
+  lines = Counts {
+    untyped: count_at(state, id, :untyped),
+    needs_second: count_at(state, id, :needs_second),
+    settled: count_at(state, id, :settled),
+    in_doubt: count_at(state, id, :in_doubt),
   }
+
+  ListingReply { id, title: listing.title, recipe: listing.recipe, lines }
+}
+
+fn count_at(state: State, id: Str, stage: Stage) -> Int {
+  state.lines.count_by(it => it.stage, (id, stage.name))
 }
 
 data ListingPage is Json { listings: List<ListingReply>, next: Text? }

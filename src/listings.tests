@@ -18,7 +18,7 @@ test "the librarian enters a listing, and members can browse it" {
     expect enter(ann, lines).status() == 403
 
     id = enter(librarian, lines).text_at("id")
-    expect ann.get("/listings/{id}").int_at("lines") == 2
+    expect ann.get("/listings/{id}").int_at("lines.untyped") == 2
     expect ann.get("/listings").text_at("listings.0.title") == "Maze"
     expect ann.get("/listings/nothing").status() == 404
     expect anonymous().get("/listings").status() == 401

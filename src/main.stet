@@ -14,10 +14,12 @@ import server/saved_state
 import ./accounts
 import ./listings
 import ./state { database, librarian_role }
+import ./typing
 
 fn add_routes(edit router: http.Router<Text>) {
   accounts.add_routes(edit router)
   listings.add_routes(edit router)
+  typing.add_routes(edit router)
   router.health("/healthz", () => true)
 }
 

@@ -2,7 +2,8 @@
 import server/saved_state { Tx }
 import server/store
 import ./line_text { LineNumber }
-import ./recipe { CheckValue, Recipe }
+import ./lines { Line }
+import ./recipe { Recipe }
 
 // Volunteers have role 0.
 pub const librarian_role = 1
@@ -14,11 +15,24 @@ pub data Listing { title: Title, recipe: Recipe }
 // A listing's id and a line's number.
 pub type LineKey = (Text, LineNumber)
 
-pub data Line { check: CheckValue }
+pub data LineIndexes {
+  waiting: store.Index<Text>,         // by listing
+  holder: store.Index<(Text, Text)>,  // by listing and typist
+  stage: store.Index<(Text, Text)>,   // by listing and the stage's name
+}
+
+pub LineIndexes is store.Indexes<LineKey, Line> {
+  fn add_keys(edit self, key: LineKey, line: Line) {
+    (listing, _) = key
+    if line.wants_typist() { @waiting.add(listing) }
+    if line.hold is some(hold) { @holder.add_unique((listing, hold.typist)) }
+    @stage.add((listing, line.stage.name))
+  }
+}
 
 pub type State {
   pub listings: store.Table<Text, Listing> = store.Table(),
-  pub lines: store.Table<LineKey, Line> = store.Table(),
+  pub lines: store.Table<LineKey, Line, store.InMemory, LineIndexes> = store.Table(),
 }
 
 pub State is store.Tables

@@ -1,0 +1,36 @@
+// How far a line has got, and whose turn it is to type it. Nothing here holds what anyone typed.
+import ./recipe { CheckValue }
+
+// How long a volunteer can be silent before their line may be given to someone else.
+pub const hold_time = 30m
+
+// A line that's `in_doubt` has had both of its typists.
+pub type Stage = untyped | needs_second | settled | in_doubt
+
+pub data Hold { typist: Text, until: Moment }
+
+// `typists` are those who have submitted a reading, in order.
+pub data Line {
+  check: CheckValue,
+  stage: Stage = :untyped,
+  typists: List<Text> = [],
+  hold: Hold? = none,
+}
+
+pub fn Line.wants_typist(self) -> Bool { @stage is :untyped | :needs_second }
+
+// A hold that has run out still counts until someone else takes the line, so no work is lost.
+pub fn Line.is_held_by(self, typist: Str) -> Bool { @hold is some(hold) and hold.typist == typist }
+
+pub fn Line.is_open_to(self, typist: Str, now: Moment) -> Bool {
+  is_free = match @hold {
+    none => true
+    some(hold) => hold.typist == typist or hold.until <= now
+  }
+
+  is_free and @wants_typist() and not @typists.has(typist)
+}
+
+pub fn Line.held_for(self, typist: Str, now: Moment) -> Line {
+  Line { ..self, hold: Hold { typist, until: now + hold_time } }
+}
