@@ -1,7 +1,10 @@
-// Who may type.
+// Who may type, and who may see what was typed. Nothing else can look inside a draft or a reading.
 import error
+import server/private_rows
 import server/saved_state { Tx }
-import ./state { librarian_role }
+import ./reading { Draft, Reading }
+import ./state { librarian_role, LineKey, State }
+import ./verdict { Verdict }
 
 // The volunteer that a change is made for.
 pub check Typist { pub readonly id: Text }
@@ -15,4 +18,29 @@ pub fn typist_for(tx: Tx) -> Typist {
   }
 
   Typist { id: tx.user_id }
+}
+
+pub fn own_draft(state: State, typist: Typist, key: LineKey) -> Draft? {
+  claim if result is not none { state.drafts.row(key)?.owner == typist.id }
+
+  stored = try state.drafts.get(key)
+  stored.read(private_rows.read_as(typist.id))
+}
+
+// Whether a line is clear of doubts with these typists' readings. That's all that a typist's
+// request learns of another's reading, and only once their own is in.
+pub fn is_clear(state: State, typist: Typist, key: LineKey, typists: [Text]) -> Bool {
+  require state.readings.has((key.0, key.1, typist.id))
+
+  judge(state, key, typists).doubts.is_empty()
+}
+
+fn judge(state: State, key: LineKey, typists: [Text]) -> Verdict {
+  readings = typists.map(typist => any_reading(state, key, typist))
+  verdict.verdict(state.printed_line(key), readings.get(0), readings.get(1))
+}
+
+fn any_reading(state: State, key: LineKey, typist: Str) -> Reading {
+  stored = state.readings.get((key.0, key.1, typist)) else panic("a line's typist has no reading")
+  stored.read(private_rows.read_as(typist)) else panic("a reading isn't its typist's")
 }

@@ -52,3 +52,22 @@ pub fn Listing.typist(self, name: Str) -> Typist {
 }
 
 pub fn Typist.next(self) -> Reply { @client.post("{@path}/next", "") }
+
+pub fn Typist.type_in(self, number: Int, text: Str, unsure: Bool = false) -> Reply {
+  body = json.object().put("text", text).put("unsure", unsure).finish()
+  @client.post("{@path}/lines/{number}/text", body)
+}
+
+pub fn Typist.answer(self, number: Int, repair: Str, on_page: Bool) -> Reply {
+  body = json.object().put("repair", repair).put("on_page", on_page).finish()
+  @client.post("{@path}/lines/{number}/answer", body)
+}
+
+pub fn Typist.keep(self, number: Int) -> Reply { @client.post("{@path}/lines/{number}/keep", "") }
+
+// Asks for the next line and types it.
+pub fn Typist.type_next(self, text: Str, unsure: Bool = false) -> Reply {
+  @type_in(@next().int_at("number"), text, unsure)
+}
+
+pub fn Listing.count(self, stage: Str) -> Int { @librarian.get(@path).int_at("lines.{stage}") }

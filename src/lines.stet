@@ -31,6 +31,19 @@ pub fn Line.is_open_to(self, typist: Str, now: Moment) -> Bool {
   is_free and @wants_typist() and not @typists.has(typist)
 }
 
+// The line once its holder has submitted a reading, which may leave it clear of doubts.
+pub fn Line.submitted_by(self, typist: Str, is_clear: Bool) -> Line {
+  stage: Stage = if is_clear {
+    :settled
+  } else if @typists.is_empty() {
+    :needs_second
+  } else {
+    :in_doubt
+  }
+
+  Line { ..self, stage, typists: @typists + [Text(typist)], hold: none }
+}
+
 pub fn Line.held_for(self, typist: Str, now: Moment) -> Line {
   Line { ..self, hold: Hold { typist, until: now + hold_time } }
 }

@@ -10,11 +10,16 @@ import server/auth
 import server/config
 import server/http
 import server/members
+import server/private_rows
 import server/saved_state
+import ./access
 import ./accounts
 import ./listings
 import ./state { database, librarian_role }
 import ./typing
+
+// These are the only ways to what a volunteer has typed. src/access.stet says whom each lets in.
+claim never uses private_rows.read_as except [access.own_draft, access.is_clear]
 
 fn add_routes(edit router: http.Router<Text>) {
   accounts.add_routes(edit router)

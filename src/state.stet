@@ -1,9 +1,12 @@
 // The stored data, and the rules that every change to it has to pass.
+import error
+import server/private_rows { Private }
 import server/saved_state { Tx }
 import server/store
 import ./line_text { LineNumber }
 import ./lines { Line }
-import ./recipe { Recipe }
+import ./reading { Draft, Reading }
+import ./recipe { PrintedLine, Recipe }
 
 // Volunteers have role 0.
 pub const librarian_role = 1
@@ -33,17 +36,30 @@ pub LineIndexes is store.Indexes<LineKey, Line> {
 pub type State {
   pub listings: store.Table<Text, Listing> = store.Table(),
   pub lines: store.Table<LineKey, Line, store.InMemory, LineIndexes> = store.Table(),
+
+  // These belong to their typists, and only access.stet can look inside them. A draft is that of
+  // whoever holds the line. A reading's key is its listing, its line's number and its typist.
+  pub drafts: store.Table<LineKey, Private<Draft>> = store.Table(),
+  pub readings: store.Table<(Text, LineNumber, Text), Private<Reading>> = store.Table(),
 }
 
 pub State is store.Tables
 
 pub const database = saved_state.Database<State>.new()
 
+// Fails with 404 if there's no such line.
+pub fn State.printed_line(self, key: LineKey) -> PrintedLine {
+  (id, number) = key
+  recipe = error.found(@listings.get(id)).recipe
+  PrintedLine { recipe, number, check: error.found(@lines.get(key)).check }
+}
+
 pub State is saved_state.Stored {
   keeps_members = true
 
   fn rules(before: State, after: State, edit tx: Tx) {
-    State { listings, lines } = after  // A new table won't compile until it's listed here.
+    // A new table won't compile until it's listed here.
+    State { listings, lines, drafts, readings } = after
     by_librarian = tx.role >= librarian_role
 
     only_librarian = listings.all_changes(before.listings, (_, _, _) => by_librarian)
@@ -52,5 +68,31 @@ pub State is saved_state.Stored {
     same_checks =
       lines.all_changes(before.lines, (_, was, now) => by_librarian or was?.check == now?.check)
     tx.guard_rule("only the librarian enters lines and their check values", same_checks)
+
+    own_drafts =
+      drafts.all_changes(before.drafts, (_, _, now) => now is none or now?.owner == tx.user_id)
+    tx.guard_rule("a draft belongs to the volunteer who typed it", own_drafts)
+
+    own_readings = readings.all_changes(before.readings, ((id, number, typist), was, now) => {
+      was is not none
+        or (not by_librarian
+          and typist == tx.user_id
+          and now?.owner == typist
+          and before.lines.get((id, number))?.is_held_by(typist) == true)
+    })
+
+    tx.guard_rule("a reading comes from the volunteer who holds its line", own_readings)
+
+    readings_are_final = readings.all_old_rows(before.readings, _ => false)
+    tx.guard_rule("a reading is never altered", readings_are_final)
+
+    two_typists = lines.all_new_values(
+      before.lines,
+      line => line.typists,
+      typists => {
+        typists.size < 2 or (typists.size == 2 and typists[0] != typists[1])
+      },
+    )
+    tx.guard_rule("a line has two typists at most, who are different people", two_typists)
   }
 }

@@ -1,6 +1,8 @@
 // These tests break each rule in `State.rules` on purpose. The routes never do, so nothing else
 // would notice if a rule were weakened or removed.
 
+import ./lines { Hold }
+
 // Returns whether the rules let `who` make this edit. The librarian is "lib".
 fn is_allowed(before: State, who: Str, make_edit: fn(edit State)) -> Bool {
   role = if who == "lib" { librarian_role } else { 0 }
@@ -33,4 +35,47 @@ test "only the librarian enters lines and their check values" {
   expect is_allowed(with_listing(), who, state => state.lines.put(("maze", number), Line {
     check: 1,
   })) == (who == "lib")
+}
+
+fn held_by(typist: Str) -> State {
+  var state = with_listing()
+  state.lines.put(("maze", 10), Line { check: 65, hold: Hold { typist, until: Moment.epoch() } })
+  state
+}
+
+fn put_reading(edit state: State, typist: Str, owner: Str, text: line_text.LineText = "A") {
+  state.readings.put(("maze", 10, typist), Private(owner, Reading { text }))
+}
+
+test "a draft belongs to the volunteer who typed it" {
+  owner = each("ann", "bo")
+  draft = Private(owner, Draft { text: "B", is_unsure: false })
+  expect is_allowed(held_by("ann"), "ann", state => state.drafts.put(("maze", 10), draft))
+    == (owner == "ann")
+}
+
+test "a reading comes from the volunteer who holds its line" {
+  (holder, who, typist, owner) =
+    (each("ann", "bo"), each("ann", "bo"), each("ann", "bo"), each("ann", "bo"))
+  expect is_allowed(held_by(holder), who, state => put_reading(edit state, typist, owner))
+    == (holder == who and typist == who and owner == who)
+  expect not is_allowed(held_by("lib"), "lib", state => put_reading(edit state, "lib", "lib"))
+}
+
+test "a reading is never altered" {
+  var before = held_by("ann")
+  put_reading(edit before, "ann", "ann")
+  expect not is_allowed(
+    before,
+    each("ann", "lib"),
+    state => put_reading(edit state, "ann", "ann", "B"),
+  )
+  expect not is_allowed(before, "ann", state => state.readings.remove(("maze", 10, "ann")))
+}
+
+test "a line has two typists at most, who are different people" {
+  names = each("ann bo", "ann ann", "ann bo cy")
+  line = Line { check: 65, typists: names.words().map(it => Text(it)) }
+  expect is_allowed(with_listing(), "ann", state => state.lines.put(("maze", 10), line))
+    == (names == "ann bo")
 }

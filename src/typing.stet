@@ -2,25 +2,35 @@
 import error
 import json { Json }
 import server/http { Request, Response, SignedIn }
+import server/private_rows { Private }
 import server/verbs { Verbs }
 import ./access { Typist }
+import ./line_text { LineNumber, LineText }
 import ./lines { Line }
+import ./prompts { Prompt }
+import ./reading { Act, Reading }
 import ./state { database, LineKey, State }
 
 pub fn add_routes(edit router: http.Router<Text>) {
   router.write("POST /listings/:id/next", next_line)
+  router.write("POST /listings/:id/lines/:number/text", type_in)
+  router.write("POST /listings/:id/lines/:number/answer", answer)
+  router.write("POST /listings/:id/lines/:number/keep", keep)
 }
 
-data Prompt is Json { number: Int, check: Int }
-
-// Asking again gives the same line, until the volunteer has submitted it.
+// Asking again gives the same line and its questions, until the volunteer has submitted it.
 fn next_line(caller: SignedIn<Text>, request: Request, id: Str) -> Response {
   database.write(request, caller, (state, tx) => {
     typist = access.typist_for(tx)
     _ = error.found(state.listings.get(id))
     (key, line) = line_to_offer(state, typist, id, tx.now) else return http.empty(204)
+    if not line.is_held_by(typist.id) { state.drafts.remove(key) }
     state.lines.put(key, line.held_for(typist.id, tx.now))
-    http.json_of(200, Prompt { number: key.1, check: line.check })
+
+    printed = state.printed_line(key)
+    draft =
+      access.own_draft(state, typist, key) else return http.json_of(200, prompts.to_type(printed))
+    http.json_of(200, prompts.mismatch(printed, draft))
   })
 }
 
@@ -32,4 +42,74 @@ fn line_to_offer(state: State, typist: Typist, id: Str, now: Moment) -> (LineKey
   }
 
   none
+}
+
+data Typed is Json { text: LineText, unsure: Bool = false }
+
+fn type_in(
+  caller: SignedIn<Text>,
+  request: Request,
+  id: Str,
+  number: LineNumber,
+  typed: Typed,
+) -> Response {
+  act_on_line(caller, request, (id, number), :type_in(typed.text, typed.unsure))
+}
+
+// `on_page` has no default, so that a repair is never confirmed by leaving something out.
+data Answer is Json { repair: LineText, on_page: Bool }
+
+fn answer(
+  caller: SignedIn<Text>,
+  request: Request,
+  id: Str,
+  number: LineNumber,
+  given: Answer,
+) -> Response {
+  act: Act = if given.on_page { :confirm(given.repair) } else { :rule_out(given.repair) }
+  act_on_line(caller, request, (id, number), act)
+}
+
+fn keep(caller: SignedIn<Text>, request: Request, id: Str, number: LineNumber) -> Response {
+  act_on_line(caller, request, (id, number), :keep)
+}
+
+fn act_on_line(caller: SignedIn<Text>, request: Request, key: LineKey, act: Act) -> Response {
+  database.write(request, caller, (state, tx) => {
+    http.json_of(200, apply(edit state, access.typist_for(tx), key, act, tx.now))
+  })
+}
+
+fn apply(edit state: State, typist: Typist, key: LineKey, act: Act, now: Moment) -> Prompt {
+  line = error.found(state.lines.get(key))
+  if not line.is_held_by(typist.id) {
+    fail error.conflict("this isn't the line that you were asked for", code: "not_your_line")
+  }
+
+  printed = state.printed_line(key)
+  progress = reading.advance(printed, access.own_draft(state, typist, key), act) catch refusal {
+    fail match refusal {
+      :nothing_typed => error.conflict("type the line first", code: "nothing_typed")
+      :not_offered => error.conflict("that isn't a repair of what you typed", code: "not_offered")
+    }
+  }
+
+  match progress {
+    :asking(draft) => {
+      state.drafts.put(key, Private(typist.id, draft))
+      state.lines.put(key, line.held_for(typist.id, now))
+      prompts.mismatch(printed, draft)
+    }
+    :finished(finished) => {
+      submit(edit state, typist, key, line, finished)
+      prompts.submitted(printed, finished.text)
+    }
+  }
+}
+
+fn submit(edit state: State, typist: Typist, key: LineKey, line: Line, finished: Reading) {
+  state.drafts.remove(key)
+  state.readings.insert((key.0, key.1, typist.id), Private(typist.id, finished))
+  is_clear = access.is_clear(state, typist, key, line.typists + [typist.id])
+  state.lines.put(key, line.submitted_by(typist.id, is_clear))
 }
