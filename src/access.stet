@@ -3,6 +3,8 @@ import error
 import server/private_rows
 import server/saved_state { Tx }
 import ./reading { Draft, Reading }
+import ./recipe { PrintedLine }
+import ./repairs { Mistake }
 import ./state { librarian_role, LineKey, State }
 import ./verdict { Verdict }
 
@@ -27,17 +29,19 @@ pub fn own_draft(state: State, typist: Typist, key: LineKey) -> Draft? {
   stored.read(private_rows.read_as(typist.id))
 }
 
-// Whether a line is clear of doubts with these typists' readings. That's all that a typist's
-// request learns of another's reading, and only once their own is in.
-pub fn is_clear(state: State, typist: Typist, key: LineKey, typists: [Text]) -> Bool {
-  require state.readings.has((key.0, key.1, typist.id))
+// Returns the corrections that these typists made, if their readings settle the line, and none if
+// it's still in doubt. That's all that a typist's request learns of another's reading, and only
+// once their own is in.
+pub fn settlement(state: State, typist: Typist, key: LineKey, typists: [Text]) -> List<Mistake>? {
+  proved require state.readings.row((key.0, key.1, typist.id)) is not none
 
-  judge(state, key, typists).doubts.is_empty()
+  readings = typists.map(it => any_reading(state, key, it))
+  if not judge(state.printed_line(key), readings).doubts.is_empty() { return none }
+  readings.filter_map(it => it.correction?.mistake)
 }
 
-fn judge(state: State, key: LineKey, typists: [Text]) -> Verdict {
-  readings = typists.map(typist => any_reading(state, key, typist))
-  verdict.verdict(state.printed_line(key), readings.get(0), readings.get(1))
+fn judge(line: PrintedLine, readings: [Reading]) -> Verdict {
+  verdict.verdict(line, readings.get(0), readings.get(1))
 }
 
 fn any_reading(state: State, key: LineKey, typist: Str) -> Reading {

@@ -1,5 +1,6 @@
-// How far a line has got, and whose turn it is to type it. Nothing here holds what anyone typed.
+// How far a line has got, and whose turn it is to type it.
 import ./recipe { CheckValue }
+import ./repairs { Mistake }
 
 // How long a volunteer can be silent before their line may be given to someone else.
 pub const hold_time = 30m
@@ -9,13 +10,15 @@ pub type Stage = untyped | needs_second | settled | in_doubt
 
 pub data Hold { typist: Text, until: Moment }
 
-// `typists` are those who have submitted a reading, in order.
+// `typists` are those who have submitted a reading, in order. `corrections` rank everyone's
+// questions, so they wait until the line is settled, or they'd hint at its first reading.
 pub data Line {
   check: CheckValue,
   stage: Stage = :untyped,
   typists: List<Text> = [],
   hold: Hold? = none,
-}
+  corrections: List<Mistake> = [],
+} where stage is :settled or corrections.is_empty()
 
 pub fn Line.wants_typist(self) -> Bool { @stage is :untyped | :needs_second }
 
@@ -31,16 +34,19 @@ pub fn Line.is_open_to(self, typist: Str, now: Moment) -> Bool {
   is_free and @wants_typist() and not @typists.has(typist)
 }
 
-// The line once its holder has submitted a reading, which may leave it clear of doubts.
-pub fn Line.submitted_by(self, typist: Str, is_clear: Bool) -> Line {
-  stage: Stage = if is_clear {
-    :settled
-  } else if @typists.is_empty() {
-    :needs_second
-  } else {
-    :in_doubt
+// The line once its holder's reading has left it clear of doubts.
+pub fn Line.settled_by(self, typist: Str, corrections: [Mistake]) -> Line {
+  Line {
+    ..self,
+    stage: :settled,
+    typists: @typists + [Text(typist)],
+    hold: none,
+    corrections: copy corrections,
   }
+}
 
+pub fn Line.left_in_doubt_by(self, typist: Str) -> Line {
+  stage: Stage = if @typists.is_empty() { :needs_second } else { :in_doubt }
   Line { ..self, stage, typists: @typists + [Text(typist)], hold: none }
 }
 

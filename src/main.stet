@@ -19,7 +19,7 @@ import ./state { database, librarian_role }
 import ./typing
 
 // These are the only ways to what a volunteer has typed. src/access.stet says whom each lets in.
-claim never uses private_rows.read_as except [access.own_draft, access.is_clear]
+claim never uses private_rows.read_as except [access.own_draft, access.settlement]
 
 fn add_routes(edit router: http.Router<Text>) {
   accounts.add_routes(edit router)

@@ -3,7 +3,7 @@ import json { Json }
 import ./line_text { LineText }
 import ./reading { Draft }
 import ./recipe { PrintedLine }
-import ./repairs { Kind, Repair }
+import ./repairs { Kind, Mistake, Precedent, ranked, Repair }
 
 // The rest come up as these are ruled out.
 const questions_at_once = 5
@@ -37,10 +37,10 @@ pub fn submitted(line: PrintedLine, text: LineText) -> Prompt {
   Prompt { number: line.number, check: line.check, status: :submitted, advice, text }
 }
 
-pub fn mismatch(line: PrintedLine, draft: Draft) -> Prompt {
+pub fn mismatch(line: PrintedLine, draft: Draft, precedent_of: fn(Mistake) -> Precedent) -> Prompt {
   claim every question in result.questions { line.matches(question.repair) }
 
-  repairs = draft.open_repairs(line).sorted_by(it => Int(it.mistake.kind))
+  repairs = ranked(draft.open_repairs(line), precedent_of)
   questions = repairs.first_items(questions_at_once).map(repair => question_about(repair))
   Prompt {
     number: line.number,

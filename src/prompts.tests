@@ -3,7 +3,7 @@ import ./recipe { Recipe }
 fn prompt_for(printed: Str, typed: LineText, step: u16 = 1) -> Prompt {
   recipe = Recipe { weights: [1], step, modulus: 65_536 }
   line = PrintedLine { recipe, number: 10, check: recipe.check_value(10, printed) }
-  mismatch(line, Draft { text: typed, is_unsure: false })
+  mismatch(line, Draft { text: typed, is_unsure: false }, _ => Precedent {})
 }
 
 fn asked(printed: Str, typed: LineText) -> List<Text> {

@@ -12,6 +12,9 @@ pub data Mistake { kind: Kind, typed: List<Char>, printed: List<Char> }
 // `at` counts the characters before the mistake, and `text` is the whole line without it.
 pub data Repair { at: Size, mistake: Mistake, text: LineText }
 
+// How many settled lines had the very same mistake corrected, and how many had one of its kind.
+pub data Precedent { same: Int = 0, same_kind: Int = 0 }
+
 // In faded print, any character of a group may be read as any other.
 const look_alike_groups = """
   0ODQ 0Oo 08 38B 1Il| 1! 17 IT il 2Z 5S S$ 56 68 6G 89 8& 4A
@@ -49,6 +52,17 @@ pub fn fitting_repairs(line: PrintedLine, typed: Str) -> List<Repair> {
   }
 
   repairs
+}
+
+// Puts the likeliest first. Repairs that tie keep their order.
+pub fn ranked(repairs: [Repair], precedent_of: fn(Mistake) -> Precedent) -> List<Repair> {
+  claim result.size == repairs.size and every repair in result { repairs.has(repair) }
+
+  var scored = repairs.map(repair => (precedent_of(repair.mistake), repair))
+  scored.sort_by(
+    ((earlier, repair)) => (-earlier.same, -earlier.same_kind, Int(repair.mistake.kind))
+  )
+  scored.map(it => it.1)
 }
 
 fn mistakes_at(chars: [Char], at: Size) -> List<Mistake> {

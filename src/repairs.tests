@@ -88,3 +88,20 @@ test "the repairs are the lines one slip away that match, once each" (
   expect offered.all(it => quoted_runs(it) == quoted_runs(typed))
   if not (typed.contains(`"`) and typed.contains(" ")) { expect Set.of(offered) == possible }
 }
+
+test "repairs are ranked by precedent, then by kind, and then from left to right" {
+  kinds: List<Kind> = [:swapped, :misread, :misread, :doubled, :undoubled]
+  repairs = List.filled_by(kinds.size, at => {
+    Repair { at, mistake: Mistake { kind: kinds[at], typed: [], printed: [] }, text: "A" }
+  })
+
+  expect ranked(repairs, _ => Precedent {}).map(it => Int(it.at)) == [1, 2, 0, 3, 4]
+
+  order = ranked(repairs, mistake => match mistake.kind {
+    :undoubled => Precedent { same: 1, same_kind: 1 }
+    :doubled => Precedent { same_kind: 9 }
+    :misread | :swapped => Precedent {}
+  })
+
+  expect order.map(it => Int(it.at)) == [4, 3, 1, 2, 0]
+}

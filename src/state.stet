@@ -7,6 +7,7 @@ import ./line_text { LineNumber }
 import ./lines { Line }
 import ./reading { Draft, Reading }
 import ./recipe { PrintedLine, Recipe }
+import ./repairs { Mistake, Precedent }
 
 // Volunteers have role 0.
 pub const librarian_role = 1
@@ -19,9 +20,11 @@ pub data Listing { title: Title, recipe: Recipe }
 pub type LineKey = (Text, LineNumber)
 
 pub data LineIndexes {
-  waiting: store.Index<Text>,         // by listing
-  holder: store.Index<(Text, Text)>,  // by listing and typist
-  stage: store.Index<(Text, Text)>,   // by listing and the stage's name
+  waiting: store.Index<Text>,          // by listing
+  holder: store.Index<(Text, Text)>,   // by listing and typist
+  stage: store.Index<(Text, Text)>,    // by listing and the stage's name
+  mistake: store.Index<(Text, Text)>,  // by what was typed and what was printed
+  mistake_kind: store.Index<Text>,     // by the kind's name
 }
 
 pub LineIndexes is store.Indexes<LineKey, Line> {
@@ -30,7 +33,15 @@ pub LineIndexes is store.Indexes<LineKey, Line> {
     if line.wants_typist() { @waiting.add(listing) }
     if line.hold is some(hold) { @holder.add_unique((listing, hold.typist)) }
     @stage.add((listing, line.stage.name))
+    for mistake in line.corrections {
+      @mistake.add(index_key(mistake))
+      @mistake_kind.add(mistake.kind.name)
+    }
   }
+}
+
+fn index_key(mistake: Mistake) -> (Text, Text) {
+  (Text.from_chars(mistake.typed), Text.from_chars(mistake.printed))
 }
 
 pub type State {
@@ -52,6 +63,14 @@ pub fn State.printed_line(self, key: LineKey) -> PrintedLine {
   (id, number) = key
   recipe = error.found(@listings.get(id)).recipe
   PrintedLine { recipe, number, check: error.found(@lines.get(key)).check }
+}
+
+// Counts the corrections in all of the club's listings.
+pub fn State.precedent(self, mistake: Mistake) -> Precedent {
+  Precedent {
+    same: @lines.count_by(it => it.mistake, index_key(mistake)),
+    same_kind: @lines.count_by(it => it.mistake_kind, mistake.kind.name),
+  }
 }
 
 pub State is saved_state.Stored {

@@ -30,7 +30,7 @@ fn next_line(caller: SignedIn<Text>, request: Request, id: Str) -> Response {
     printed = state.printed_line(key)
     draft =
       access.own_draft(state, typist, key) else return http.json_of(200, prompts.to_type(printed))
-    http.json_of(200, prompts.mismatch(printed, draft))
+    http.json_of(200, prompts.mismatch(printed, draft, it => state.precedent(it)))
   })
 }
 
@@ -98,7 +98,7 @@ fn apply(edit state: State, typist: Typist, key: LineKey, act: Act, now: Moment)
     :asking(draft) => {
       state.drafts.put(key, Private(typist.id, draft))
       state.lines.put(key, line.held_for(typist.id, now))
-      prompts.mismatch(printed, draft)
+      prompts.mismatch(printed, draft, it => state.precedent(it))
     }
     :finished(finished) => {
       submit(edit state, typist, key, line, finished)
@@ -110,6 +110,10 @@ fn apply(edit state: State, typist: Typist, key: LineKey, act: Act, now: Moment)
 fn submit(edit state: State, typist: Typist, key: LineKey, line: Line, finished: Reading) {
   state.drafts.remove(key)
   state.readings.insert((key.0, key.1, typist.id), Private(typist.id, finished))
-  is_clear = access.is_clear(state, typist, key, line.typists + [typist.id])
-  state.lines.put(key, line.submitted_by(typist.id, is_clear))
+  judged = match access.settlement(state, typist, key, line.typists + [typist.id]) {
+    some(corrections) => line.settled_by(typist.id, corrections)
+    none => line.left_in_doubt_by(typist.id)
+  }
+
+  state.lines.put(key, judged)
 }

@@ -90,3 +90,21 @@ test "a line that's taken over starts afresh, and until then its holder may fini
     expect bo.answer(20, "END", true).text_at("status") == "submitted"
   })
 }
+
+// I for 1 at column 1 is out by 24, and so is 8 for 0 at column 3.
+test "a correction moves its question up, in any listing, once its line is settled" {
+  club.with_listing([(10, "A=0")], earlier => {
+    (ann, bo) = (earlier.typist("ann"), earlier.typist("bo"))
+    cy = club.enter(earlier.librarian, [(10, "I=0")]).typist("cy")
+    expect cy.type_next("I=8").text_at("questions.0.repair") == "1=8"
+
+    _ = ann.type_next("A=8", unsure: true)
+    _ = ann.answer(10, "A=0", true)
+    expect cy.next().text_at("questions.0.repair") == "1=8"
+
+    _ = bo.type_next("A=8")
+    _ = bo.answer(10, "A=0", true)
+    expect cy.next().text_at("questions.0.repair") == "I=0"
+    expect cy.next().text_at("questions.1.repair") == "1=8"
+  })
+}
