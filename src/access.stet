@@ -1,24 +1,29 @@
 // Who may type, and who may see what was typed. Nothing else can look inside a draft or a reading.
 import error
+import server/http { SignedIn }
 import server/private_rows
 import server/saved_state { Tx }
+import ./line_text { LineNumber }
 import ./reading { Draft, Reading }
 import ./recipe { PrintedLine }
 import ./repairs { Mistake }
 import ./state { librarian_role, LineKey, State }
 import ./verdict { Verdict }
 
-// The volunteer that a change is made for.
+// The volunteer that a change is made for, who may type in the listing that it's about.
 pub check Typist { pub readonly id: Text }
 
 // The librarian can see every reading, so could never be a second typist who hasn't.
-pub fn typist_for(tx: Tx) -> Typist {
+// Nor could anyone, once the listing is released.
+pub fn typist_for(state: State, tx: Tx, listing: Str) -> Typist {
   claim if succeeds { result.id == tx.user_id and tx.role < librarian_role }
+  claim if succeeds { state.listings.row(listing)?.is_released == false }
 
   if tx.role >= librarian_role {
     fail error.forbidden("a librarian can't type", code: "not_a_volunteer")
   }
 
+  state.check_unreleased(listing)
   Typist { id: tx.user_id }
 }
 
@@ -38,6 +43,28 @@ pub fn settlement(state: State, typist: Typist, key: LineKey, typists: [Text]) -
   readings = typists.map(it => any_reading(state, key, it))
   if not judge(state.printed_line(key), readings).doubts.is_empty() { return none }
   readings.filter_map(it => it.correction?.mistake)
+}
+
+// Someone who may see all of a listing's readings, because they can't type in it.
+pub check Recipient { listing: Text }
+
+pub fn recipient_for(state: State, caller: SignedIn<Text>, listing: Str) -> Recipient {
+  claim if succeeds {
+    caller.role >= librarian_role or state.listings.row(result.listing)?.is_released == true
+  }
+
+  is_released = error.found(state.listings.get(listing)).is_released
+  if not is_released and caller.role < librarian_role {
+    fail error.forbidden("the librarian hasn't released this listing yet", code: "not_released")
+  }
+
+  Recipient { listing }
+}
+
+pub fn verdict_on(state: State, recipient: Recipient, number: LineNumber) -> Verdict {
+  key: LineKey = (recipient.listing, number)
+  readings = error.found(state.lines.get(key)).typists.map(it => any_reading(state, key, it))
+  judge(state.printed_line(key), readings)
 }
 
 fn judge(line: PrintedLine, readings: [Reading]) -> Verdict {

@@ -12,13 +12,14 @@ import ./state { database, Listing, State, Title }
 pub fn add_routes(edit router: http.Router<Text>) {
   router.read("GET /listings", list)
   router.read("GET /listings/:id", show)
+  router.write("POST /listings/:id/release", release)
   router.write("POST /check-value", try_recipe)
   router.with(http.Options { max_body: 2 << 20 }, group => group.write("POST /listings", create))
 }
 
 // How many lines are at each stage.
 data Counts { untyped: Int, needs_second: Int, settled: Int, in_doubt: Int }
-data ListingReply is Json { id: Text, title: Text, recipe: Recipe, lines: Counts }
+data ListingReply is Json { id: Text, title: Text, recipe: Recipe, released: Bool, lines: Counts }
 
 fn describe(state: State, id: Str, listing: Listing) -> ListingReply {
   lines = Counts {
@@ -28,7 +29,13 @@ fn describe(state: State, id: Str, listing: Listing) -> ListingReply {
     in_doubt: count_at(state, id, :in_doubt),
   }
 
-  ListingReply { id, title: listing.title, recipe: listing.recipe, lines }
+  ListingReply {
+    id,
+    title: listing.title,
+    recipe: listing.recipe,
+    released: listing.is_released,
+    lines,
+  }
 }
 
 fn count_at(state: State, id: Str, stage: Stage) -> Int {
@@ -79,6 +86,15 @@ fn untyped_line(recipe: Recipe, number: LineNumber, check: CheckValue) -> Line {
   }
 
   Line { check }
+}
+
+// The listing needn't be finished, since whatever is missing or doubtful is marked.
+fn release(librarian: Staff<Text>, request: Request, id: Str) -> Response {
+  database.write(request, librarian, (state, _) => {
+    listing = Listing { ..error.found(state.listings.get(id)), is_released: true }
+    state.listings.put(id, listing)
+    http.json_of(200, describe(state, id, listing))
+  })
 }
 
 data Sample is Json { recipe: Recipe, number: LineNumber, text: LineText }

@@ -16,15 +16,21 @@ import ./access
 import ./accounts
 import ./listings
 import ./state { database, librarian_role }
+import ./transcript
 import ./typing
 
 // These are the only ways to what a volunteer has typed. src/access.stet says whom each lets in.
-claim never uses private_rows.read_as except [access.own_draft, access.settlement]
+claim never uses private_rows.read_as except [
+  access.own_draft,
+  access.settlement,
+  access.verdict_on,
+]
 
 fn add_routes(edit router: http.Router<Text>) {
   accounts.add_routes(edit router)
   listings.add_routes(edit router)
   typing.add_routes(edit router)
+  transcript.add_routes(edit router)
   router.health("/healthz", () => true)
 }
 

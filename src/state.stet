@@ -14,7 +14,8 @@ pub const librarian_role = 1
 
 pub type Title = Text where 1 <= it.char_count() <= 200
 
-pub data Listing { title: Title, recipe: Recipe }
+// Releasing a listing gives its text to every member, and ends its typing.
+pub data Listing { title: Title, recipe: Recipe, is_released: Bool = false }
 
 // A listing's id and a line's number.
 pub type LineKey = (Text, LineNumber)
@@ -65,6 +66,13 @@ pub fn State.printed_line(self, key: LineKey) -> PrintedLine {
   PrintedLine { recipe, number, check: error.found(@lines.get(key)).check }
 }
 
+// Fails with 404 if there's no such listing, and with 409 if it has been released.
+pub fn State.check_unreleased(self, id: Str) {
+  if error.found(@listings.get(id)).is_released {
+    fail error.conflict("this listing has been released", code: "released")
+  }
+}
+
 // Counts the corrections in all of the club's listings.
 pub fn State.precedent(self, mistake: Mistake) -> Precedent {
   Precedent {
@@ -104,6 +112,18 @@ pub State is saved_state.Stored {
 
     readings_are_final = readings.all_old_rows(before.readings, _ => false)
     tx.guard_rule("a reading is never altered", readings_are_final)
+
+    before_release = readings.all_changes(before.readings, ((id, _, _), _, now) => {
+      now is none or listings.get(id)?.is_released == false
+    })
+
+    tx.guard_rule("nobody types in a released listing", before_release)
+
+    stays_released = listings.all_changes(before.listings, (_, was, now) => {
+      not (was?.is_released == true and now?.is_released == false)
+    })
+
+    tx.guard_rule("a release is final", stays_released)
 
     two_typists = lines.all_new_values(
       before.lines,

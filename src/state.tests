@@ -79,3 +79,15 @@ test "a line has two typists at most, who are different people" {
   expect is_allowed(with_listing(), "ann", state => state.lines.put(("maze", 10), line))
     == (names == "ann bo")
 }
+
+fn set_released(edit state: State, is_released: Bool) {
+  _ = state.listings.update("maze", listing => { listing.is_released = is_released })
+}
+
+test "nobody types in a released listing, and a release is final" {
+  var before = held_by("ann")
+  expect is_allowed(before, "lib", state => set_released(edit state, true))
+  set_released(edit before, true)
+  expect not is_allowed(before, "ann", state => put_reading(edit state, "ann", "ann"))
+  expect not is_allowed(before, "lib", state => set_released(edit state, false))
+}

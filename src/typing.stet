@@ -21,8 +21,7 @@ pub fn add_routes(edit router: http.Router<Text>) {
 // Asking again gives the same line and its questions, until the volunteer has submitted it.
 fn next_line(caller: SignedIn<Text>, request: Request, id: Str) -> Response {
   database.write(request, caller, (state, tx) => {
-    typist = access.typist_for(tx)
-    _ = error.found(state.listings.get(id))
+    typist = access.typist_for(state, tx, id)
     (key, line) = line_to_offer(state, typist, id, tx.now) else return http.empty(204)
     if not line.is_held_by(typist.id) { state.drafts.remove(key) }
     state.lines.put(key, line.held_for(typist.id, tx.now))
@@ -76,7 +75,8 @@ fn keep(caller: SignedIn<Text>, request: Request, id: Str, number: LineNumber) -
 
 fn act_on_line(caller: SignedIn<Text>, request: Request, key: LineKey, act: Act) -> Response {
   database.write(request, caller, (state, tx) => {
-    http.json_of(200, apply(edit state, access.typist_for(tx), key, act, tx.now))
+    typist = access.typist_for(state, tx, key.0)
+    http.json_of(200, apply(edit state, typist, key, act, tx.now))
   })
 }
 

@@ -1,0 +1,63 @@
+import server/scenarios
+import ./club
+
+test "the text has every line in order, exactly as typed, under a mark for each doubt"
+    with scenarios {
+  page = [
+    (100, "END"),
+    (10, `PRINT " A  B `),
+    (20, "GOTO 100"),
+    (30, "CLS"),
+    (40, "RUN"),
+    (50, "STOP"),
+  ]
+  club.with_listing(page, maze => {
+    (ann, bo) = (maze.typist("ann"), maze.typist("bo"))
+    _ = ann.type_next(`PRINT  " A  B `)
+    _ = ann.type_next("GOTO 1O0")
+    _ = ann.answer(20, "GOTO 100", true)
+    _ = ann.type_next("CL5")
+    _ = ann.keep(30)
+    _ = bo.type_next("CLS")
+    _ = ann.type_next("RUM", unsure: true)
+    _ = ann.keep(40)
+    _ = ann.type_next("5TOP")  // Its only repair is never confirmed.
+
+    expected = [
+      `10 PRINT  " A  B `,
+      "20 GOTO 100",
+      "?? 30: the two typists disagree",
+      "?? 30: the other reading is: CL5",
+      "30 CLS",
+      "?? 40: no typist was sure of it",
+      "?? 40: it doesn't match its printed check value",
+      "40 RUM",
+      "?? 50: nobody has typed this line",
+      "?? 100: nobody has typed this line",
+    ]
+    expect maze.librarian.get("{maze.path}/text").body == expected.join("\n") + "\n"
+
+    first = maze.librarian.get("{maze.path}/lines?limit=2")
+    expect first.text_at("lines.0.text") == `PRINT  " A  B `
+      and first.json_at("lines.0.doubts") == "[]"
+    expect maze.librarian.get("{maze.path}/lines?from={first.text_at("next")}").json_at("lines.0")
+      == `{"number":30,"check":468,"text":"CLS","other_text":"CL5","doubts":["disagreement"]}`
+  })
+}
+
+test "volunteers get the text only once it's released, and then nobody can type" with scenarios {
+  club.with_listing([(10, "CLS")], maze => {
+    (ann, bo) = (maze.typist("ann"), maze.typist("bo"))
+    _ = ann.type_next("CLS", unsure: true)
+    _ = bo.type_next("CL5")
+    path = "{maze.path}/{each("text", "lines")}"
+    expect bo.client.get(path).text_at("error") == "not_released"
+    expect bo.client.post("{maze.path}/release", "").status() == 403
+
+    expect maze.librarian.post("{maze.path}/release", "").json_at("released") == "true"
+    expect bo.client.get(path).contains("CLS")
+    for reply in [bo.next(), bo.type_in(10, "CLS"), bo.answer(10, "CLS", true), bo.keep(10)] {
+      expect reply.text_at("error") == "released"
+    }
+  })
+}
