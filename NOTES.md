@@ -20,5 +20,6 @@ The spec is a short brief, so these were decided here. The owner may want them o
 2. No repair is made to my line until I confirm it against the page.
 3. Spaces inside quotation marks stay exactly as I typed them.
 4. As a second typist, I never see the first reading before I've submitted my own.
-5. Nobody is both typists of a line, and nobody can alter a reading that has been submitted.
+5. Nobody is both typists of a line, and nobody can alter a reading that has been submitted. The
+   librarian can only discard it, along with the rest of that line's work.
 6. Every doubt that remains is marked in the text that the club receives.

@@ -13,6 +13,9 @@ pub fn add_routes(edit router: http.Router<Text>) {
   router.read("GET /listings", list)
   router.read("GET /listings/:id", show)
   router.write("POST /listings/:id/release", release)
+  router.write("DELETE /listings/:id", remove)
+  router.write("PUT /listings/:id/lines/:number", enter_line)
+  router.write("DELETE /listings/:id/lines/:number", remove_line)
   router.write("POST /check-value", try_recipe)
   router.with(http.Options { max_body: 2 << 20 }, group => group.write("POST /listings", create))
 }
@@ -56,8 +59,10 @@ fn show(_: SignedIn<Text>, request: Request, id: Str) -> ListingReply {
   database.read(request, state => describe(state, id, error.found(state.listings.get(id))))
 }
 
+const max_lines = 10_000
+
 data NewLine { number: LineNumber, check: CheckValue }
-type NewLines = List<NewLine> where 1 <= it.size <= 10_000, "must have 1 to 10,000 lines"
+type NewLines = List<NewLine> where 1 <= it.size <= max_lines, "must have 1 to 10,000 lines"
 data NewListing is Json { title: Title, recipe: Recipe, lines: NewLines }
 
 fn create(librarian: Staff<Text>, request: Request, new: NewListing) -> Response {
@@ -86,6 +91,48 @@ fn untyped_line(recipe: Recipe, number: LineNumber, check: CheckValue) -> Line {
   }
 
   Line { check }
+}
+
+data NewCheck is Json { check: CheckValue }
+
+// Adds a line, or starts one afresh. Its readings go, since they were guided by the old check
+// value.
+fn enter_line(
+  librarian: Staff<Text>,
+  request: Request,
+  id: Str,
+  number: LineNumber,
+  new: NewCheck,
+) -> Response {
+  database.write(request, librarian, (state, _) => {
+    state.check_unreleased(id)
+    line = untyped_line(error.found(state.listings.get(id)).recipe, number, new.check)
+    state.remove_line((id, number))
+    if state.lines.count_under(id) >= max_lines {
+      fail error.conflict("a listing has at most 10,000 lines", code: "too_many_lines")
+    }
+
+    state.lines.insert((id, number), line)
+    http.empty(204)
+  })
+}
+
+fn remove_line(librarian: Staff<Text>, request: Request, id: Str, number: LineNumber) -> Response {
+  database.write(request, librarian, (state, _) => {
+    state.check_unreleased(id)
+    _ = error.found(state.lines.get((id, number)))
+    state.remove_line((id, number))
+    http.empty(204)
+  })
+}
+
+fn remove(librarian: Staff<Text>, request: Request, id: Str) -> Response {
+  database.write(request, librarian, (state, _) => {
+    state.check_unreleased(id)
+    for key in state.lines.all().under(id).keys() { state.remove_line(key) }
+    state.listings.remove(id)
+    http.empty(204)
+  })
 }
 
 // The listing needn't be finished, since whatever is missing or doubtful is marked.

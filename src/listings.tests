@@ -1,5 +1,5 @@
 import server/scenarios { Reply, TestClient, anonymous }
-import ./club { log_in, volunteer, with_server }
+import ./club { log_in, volunteer, with_listing, with_server }
 
 with scenarios
 
@@ -48,5 +48,43 @@ test "the librarian tries a recipe on a line" {
     expect try_out(spectrum).int_at("check") == 96 + 2 * 65
     expect try_out(`{"weights":[],"modulus":256}`).text_at("field") == "recipe.weights"
     expect try_out(`{"weights":[1],"modulus":0}`).text_at("field") == "recipe.modulus"
+  })
+}
+
+test "correcting a check value starts its line afresh" {
+  with_listing([(10, "B")], maze => {
+    (ann, bo) = (maze.typist("ann"), maze.typist("bo"))
+    _ = ann.type_next("A")
+    _ = ann.keep(10)
+    _ = bo.type_next("A")
+    expect ann.client.put("{maze.path}/lines/10", `{"check":65}`).status() == 403
+    expect maze.librarian.put("{maze.path}/lines/10", `{"check":65536}`).status() == 400
+
+    expect maze.librarian.put("{maze.path}/lines/10", `{"check":65}`).status() == 204
+    expect bo.keep(10).text_at("error") == "not_your_line"
+    expect ann.type_next("A").text_at("status") == "submitted"
+    expect maze.librarian.get("{maze.path}/text").body == "10 A\n"
+  })
+}
+
+test "the librarian adds and removes lines, and removes a listing" {
+  with_listing([(10, "A")], maze => {
+    _ = maze.typist("ann").type_next("A")
+    expect maze.librarian.put("{maze.path}/lines/5", `{"check":1}`).status() == 204
+    expect maze.librarian.get("{maze.path}/text").body == "?? 5: nobody has typed this line\n10 A\n"
+    expect maze.librarian.delete("{maze.path}/lines/5").status() == 204
+    expect maze.librarian.delete("{maze.path}/lines/5").status() == 404
+    expect maze.librarian.get("{maze.path}/text").body == "10 A\n"
+
+    expect maze.librarian.delete(maze.path).status() == 204
+    expect maze.librarian.get("{maze.path}/text").status() == 404
+  })
+}
+
+test "a released listing can't be changed" {
+  with_listing([(10, "A")], maze => {
+    _ = maze.librarian.post("{maze.path}/release", "")
+    expect maze.librarian.put("{maze.path}/lines/10", `{"check":1}`).text_at("error") == "released"
+    expect maze.librarian.delete(maze.path + each("", "/lines/10")).text_at("error") == "released"
   })
 }

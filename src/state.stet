@@ -73,6 +73,14 @@ pub fn State.check_unreleased(self, id: Str) {
   }
 }
 
+// Removes a line, if it's there, with all that was typed for it.
+pub fn State.remove_line(edit self, key: LineKey) {
+  line = @lines.get(key) else return
+  for typist in line.typists { @readings.remove((key.0, key.1, typist)) }
+  @drafts.remove(key)
+  @lines.remove(key)
+}
+
 // Counts the corrections in all of the club's listings.
 pub fn State.precedent(self, mistake: Mistake) -> Precedent {
   Precedent {
@@ -110,17 +118,23 @@ pub State is saved_state.Stored {
 
     tx.guard_rule("a reading comes from the volunteer who holds its line", own_readings)
 
-    readings_are_final = readings.all_old_rows(before.readings, _ => false)
-    tx.guard_rule("a reading is never altered", readings_are_final)
-
-    before_release = readings.all_changes(before.readings, ((id, _, _), _, now) => {
-      now is none or listings.get(id)?.is_released == false
+    readings_are_final = readings.all_changes(before.readings, (_, was, now) => {
+      was is none or (now is none and by_librarian)
     })
 
-    tx.guard_rule("nobody types in a released listing", before_release)
+    tx.guard_rule(
+      "a reading is never altered, and only the librarian discards one",
+      readings_are_final,
+    )
+
+    before_release = readings.all_changes(before.readings, ((id, _, _), _, _) => {
+      before.listings.get(id)?.is_released == false
+    })
+
+    tx.guard_rule("the readings of a released listing never change", before_release)
 
     stays_released = listings.all_changes(before.listings, (_, was, now) => {
-      not (was?.is_released == true and now?.is_released == false)
+      was?.is_released != true or now?.is_released == true
     })
 
     tx.guard_rule("a release is final", stays_released)

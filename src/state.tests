@@ -62,7 +62,7 @@ test "a reading comes from the volunteer who holds its line" {
   expect not is_allowed(held_by("lib"), "lib", state => put_reading(edit state, "lib", "lib"))
 }
 
-test "a reading is never altered" {
+test "a reading is never altered, and only the librarian discards one" {
   var before = held_by("ann")
   put_reading(edit before, "ann", "ann")
   expect not is_allowed(
@@ -71,6 +71,7 @@ test "a reading is never altered" {
     state => put_reading(edit state, "ann", "ann", "B"),
   )
   expect not is_allowed(before, "ann", state => state.readings.remove(("maze", 10, "ann")))
+  expect is_allowed(before, "lib", state => state.readings.remove(("maze", 10, "ann")))
 }
 
 test "a line has two typists at most, who are different people" {
@@ -84,10 +85,23 @@ fn set_released(edit state: State, is_released: Bool) {
   _ = state.listings.update("maze", listing => { listing.is_released = is_released })
 }
 
-test "nobody types in a released listing, and a release is final" {
+test "the readings of a released listing never change, and a release is final" {
   var before = held_by("ann")
   expect is_allowed(before, "lib", state => set_released(edit state, true))
   set_released(edit before, true)
   expect not is_allowed(before, "ann", state => put_reading(edit state, "ann", "ann"))
   expect not is_allowed(before, "lib", state => set_released(edit state, false))
+  expect not is_allowed(before, "lib", state => state.listings.remove("maze"))
+
+  put_reading(edit before, "ann", "ann")
+  expect not is_allowed(before, "lib", state => state.readings.remove(("maze", 10, "ann")))
+}
+
+test "removing a line leaves nothing of it" {
+  var state = with_listing()
+  state.lines.put(("maze", 10), Line { check: 65, typists: ["ann"] })
+  put_reading(edit state, "ann", "ann")
+  state.drafts.put(("maze", 10), Private("bo", Draft { text: "B", is_unsure: false }))
+  state.remove_line(("maze", 10))
+  expect state.lines.size() + state.readings.size() + state.drafts.size() == 0
 }
