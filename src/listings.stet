@@ -16,7 +16,7 @@ pub fn add_routes(edit router: http.Router<Text>) {
   router.write("DELETE /listings/:id", remove)
   router.write("PUT /listings/:id/lines/:number", enter_line)
   router.write("DELETE /listings/:id/lines/:number", remove_line)
-  router.write("POST /check-value", try_recipe)
+  router.read("POST /check-value", try_recipe)
   router.with(http.Options { max_body: 2 << 20 }, group => group.write("POST /listings", create))
 }
 
