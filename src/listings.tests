@@ -43,8 +43,7 @@ fn try_out(recipe_json: Str) -> Reply {
 
 test "the librarian tries a recipe on a line" {
   with_server(() => {
-    spectrum =
-      `{"weights":[1,2],"modulus":999,"spaces":"quoted","codes":[{"character":"£","code":96}]}`
+    spectrum = `{"weights":[1,2],"modulus":999,"spaces":"quoted","codes":[["£",96]]}`
     expect try_out(spectrum).int_at("check") == 96 + 2 * 65
     expect try_out(`{"weights":[],"modulus":256}`).text_at("field") == "recipe.weights"
     expect try_out(`{"weights":[1],"modulus":0}`).text_at("field") == "recipe.modulus"

@@ -5,6 +5,7 @@ import server/request_search
 import server/scenarios { Reply }
 import server/two_worlds
 import ./club { Typist }
+import ./recipe { Recipe }
 
 with scenarios
 
@@ -97,12 +98,13 @@ fn set_up(name: Str) -> Customer {
   _ = first.type_next("A=O")
   _ = second.type_next("A=O")
 
-  released = club.enter(librarian, [(10, "END")])
+  codes = Map.of_pairs([('£', u16(96)), ('↑', u16(94))])
+  released = club.enter(librarian, [(10, "END")], Recipe { ..club.usual_recipe, codes })
   _ = librarian.post("{released.path}/release", "")
   _ = first.client.get("{released.path}/text")
   _ = first.client.get("{released.path}/lines")
 
-  recipe = `{"weights":[1],"modulus":256,"codes":[{"character":"£","code":96}]}`
+  recipe = `{"weights":[1],"modulus":256,"codes":[["£",96]]}`
   _ = librarian.post("/check-value", `{"number":10,"text":"£","recipe":` + recipe + "}")
 
   spare_id = club.add_member(librarian, "{name}3")

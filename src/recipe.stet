@@ -5,10 +5,9 @@ import ./line_text { LineNumber, without_unquoted_spaces }
 pub type CheckValue = Int where 0 <= it < 1 << 32
 pub type Modulus = Int where 2 <= it <= 1 << 32
 pub type Weights = List<u16> where 1 <= it.size <= 256, "must have 1 to 256 weights"
-pub type Codes = List<Code> where it.size <= 256, "must have at most 256 codes"
 
-// The code that the listing's machine has for a character, where it isn't Unicode's.
-pub data Code { character: Char, code: u16 }
+// The codes that the listing's machine has for characters, where they aren't Unicode's.
+pub type Codes = Map<Char, u16> where it.size <= 256, "must have at most 256 codes"
 
 // Which spaces count toward the sum.
 pub type Spaces = all | quoted | skipped
@@ -20,7 +19,7 @@ pub data Recipe {
   modulus: Modulus,
   spaces: Spaces = :all,
   counts_number: Bool = false,  // Whether the line's number and a space are summed before its text.
-  codes: Codes = [],
+  codes: Codes = Map(),
 }
 
 pub Recipe is Json
@@ -58,8 +57,7 @@ fn Recipe.weighted_sum(self, chars: [Char]) -> Int {
 }
 
 fn Recipe.code_of(self, character: Char) -> Int {
-  if @codes.first_where(it => it.character == character) is some(own) { return own.code }
-  Int(character)
+  if @codes.get(character) is some(code) { Int(code) } else { Int(character) }
 }
 
 // What's known of a line before anyone has typed it.

@@ -28,8 +28,7 @@ test "the line's number counts as it's printed" {
 
 test "a machine may have its own code for a character" {
   expect plain.check_value(10, "£") == 163
-  expect Recipe { ..plain, codes: [Code { character: '£', code: 96 }] }.check_value(10, "£A")
-    == 96 + 65
+  expect Recipe { ..plain, codes: Map.of_pairs([('£', u16(96))]) }.check_value(10, "£A") == 96 + 65
 }
 
 test "the largest recipe doesn't overflow on the largest line" {
