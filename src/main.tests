@@ -104,7 +104,7 @@ fn set_up(name: Str) -> Customer {
   _ = first.client.get("{released.path}/text")
   _ = first.client.get("{released.path}/lines")
 
-  recipe = `{"weights":[1],"modulus":256,"codes":[["£",96]]}`
+  recipe = `{"weights":[1],"modulus":256,"codes":[["£",96],["↑",94]]}`
   _ = librarian.post("/check-value", `{"number":10,"text":"£","recipe":` + recipe + "}")
 
   spare_id = club.add_member(librarian, "{name}3")

@@ -34,11 +34,69 @@ fn log_in(name: Str) -> web.Client {
   client
 }
 
+fn check(holds: Bool, problem: Literal) {
+  if not holds { panic(problem) }
+}
+
+data Recipe { weights: List<Int>, modulus: Int, codes: List<(Text, Int)> }
+data Line { number: Int, check: Int }
+data NewListing is Json { title: Text, recipe: Recipe, lines: List<Line> }
 data Listing is Json { id: Text }
+data Typed is Json { text: Text }
+data Answer is Json { repair: Text, on_page: Bool }
+data Question { repair: Text }
+data Prompt is Json { number: Int, status: Text, questions: List<Question>, more_questions: Int }
+
+const most_lines = 10_000
+const first_number = 999_990_000
+
+// The most lines, under the largest recipe. Its check value is only odd or even, so about half of
+// all repairs match it.
+fn largest_listing() -> NewListing {
+  codes =
+    List.filled_by(256, i => ("{Char.of(u32(0x400 + i)) else panic("not a character")}", Int(i)))
+  NewListing {
+    title: "The longest listing",
+    recipe: Recipe { weights: List.filled(256, 65_535), modulus: 2, codes },
+    lines: List.filled_by(most_lines, i => Line { number: first_number + i, check: 1 }),
+  }
+}
+
+// Types the longest line that has room for every kind of repair, and returns the one it confirmed.
+fn type_longest_line(typist: web.Client, path: Url) -> Text {
+  number = typist.post_json<Prompt>("{path}/next", "\{}").number
+  typed = Typed { text: "08".repeat(249) + "0" }
+  prompt = typist.post_json<Prompt>("{path}/lines/{number}/text", json.encode(typed))
+  check(prompt.more_questions > 500, "the line has too few repairs to be a hard one")
+
+  answer = Answer { repair: prompt.questions[0].repair, on_page: true }
+  answered = typist.post_json<Prompt>("{path}/lines/{number}/answer", json.encode(answer))
+  check(answered.status == "submitted", "the repair wasn't taken")
+  answer.repair
+}
 
 fn main() {
+  var server = start()
+  librarian = log_in("librarian")
+  for name in ["ann", "bo"] {
+    _ = librarian.post("/members", :json(json.encode(Login { name, password: "{name} password" })))
+  }
+
+  id = librarian.post_json<Listing>("/listings", json.encode(largest_listing())).id
+  text = type_longest_line(log_in("ann"), "/listings/{id}")
+
+  // The first reading is really on the disk, so the second one settles the line.
+  _ = exec.stop(server, :kill, 0s)
   server = start()
-  maze = `{"title":"Maze","recipe":{"weights":[1],"modulus":256},"lines":[{"number":1,"check":1}]}`
-  _ = log_in("librarian").post_json<Listing>("/listings", maze)
-  if exec.stop(server, :term, 10s) is not :exited(0) { panic("the server didn't stop cleanly") }
+  check(
+    type_longest_line(log_in("bo"), "/listings/{id}") == text,
+    "the typists were asked differently",
+  )
+
+  received = librarian.get("/listings/{id}/text").body.utf8_lossy()
+  check(received.starts_with("{first_number} {text}\n"), "the line isn't settled")
+  check(received.count("nobody has typed this line") == most_lines - 1, "a doubt isn't marked")
+
+  _ = librarian.request("/listings/{id}", web.Request { method: "DELETE" })
+  check(exec.stop(server, :term, 10s) is :exited(0), "the server didn't stop cleanly")
 }
