@@ -18,7 +18,12 @@ pub data Line {
   typists: List<Text> = [],
   hold: Hold? = none,
   corrections: List<Mistake> = [],
-} where stage is :settled or corrections.is_empty()
+} where (stage is :settled or corrections.is_empty()) and may_hold(hold, typists)
+
+// A line is only ever held for a first typist, or for a second who is someone else.
+fn may_hold(hold: Hold?, typists: [Text]) -> Bool {
+  if hold is some(held) { typists.size < 2 and not typists.has(held.typist) } else { true }
+}
 
 pub fn Line.wants_typist(self) -> Bool { @stage is :untyped | :needs_second }
 

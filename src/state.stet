@@ -98,15 +98,19 @@ pub State is saved_state.Stored {
     by_librarian = tx.role >= librarian_role
 
     only_librarian = listings.all_changes(before.listings, (_, _, _) => by_librarian)
-    tx.guard_rule("only the librarian changes a listing", only_librarian)
+    kept_only_librarian = tx.keeps_rule("only the librarian changes a listing", only_librarian)
+    proved require kept_only_librarian
 
     same_checks =
       lines.all_changes(before.lines, (_, was, now) => by_librarian or was?.check == now?.check)
-    tx.guard_rule("only the librarian enters lines and their check values", same_checks)
+    kept_same_checks =
+      tx.keeps_rule("only the librarian enters lines and their check values", same_checks)
+    proved require kept_same_checks
 
     own_drafts =
       drafts.all_changes(before.drafts, (_, _, now) => now is none or now?.owner == tx.user_id)
-    tx.guard_rule("a draft belongs to the volunteer who typed it", own_drafts)
+    kept_own_drafts = tx.keeps_rule("a draft belongs to the volunteer who typed it", own_drafts)
+    proved require kept_own_drafts
 
     own_readings = readings.all_changes(before.readings, ((id, number, typist), was, now) => {
       was is not none
@@ -116,28 +120,34 @@ pub State is saved_state.Stored {
           and before.lines.get((id, number))?.is_held_by(typist) == true)
     })
 
-    tx.guard_rule("a reading comes from the volunteer who holds its line", own_readings)
+    kept_own_readings =
+      tx.keeps_rule("a reading comes from the volunteer who holds its line", own_readings)
+    proved require kept_own_readings
 
     readings_are_final = readings.all_changes(before.readings, (_, was, now) => {
       was is none or (now is none and by_librarian)
     })
 
-    tx.guard_rule(
+    kept_readings_are_final = tx.keeps_rule(
       "a reading is never altered, and only the librarian discards one",
       readings_are_final,
     )
+    proved require kept_readings_are_final
 
     before_release = readings.all_changes(before.readings, ((id, _, _), _, _) => {
       before.listings.get(id)?.is_released == false
     })
 
-    tx.guard_rule("the readings of a released listing never change", before_release)
+    kept_before_release =
+      tx.keeps_rule("the readings of a released listing never change", before_release)
+    proved require kept_before_release
 
     stays_released = listings.all_changes(before.listings, (_, was, now) => {
       was?.is_released != true or now?.is_released == true
     })
 
-    tx.guard_rule("a release is final", stays_released)
+    kept_stays_released = tx.keeps_rule("a release is final", stays_released)
+    proved require kept_stays_released
 
     two_typists = lines.all_new_values(
       before.lines,
@@ -146,6 +156,8 @@ pub State is saved_state.Stored {
         typists.size < 2 or (typists.size == 2 and typists[0] != typists[1])
       },
     )
-    tx.guard_rule("a line has two typists at most, who are different people", two_typists)
+    kept_two_typists =
+      tx.keeps_rule("a line has two typists at most, who are different people", two_typists)
+    proved require kept_two_typists
   }
 }

@@ -31,13 +31,16 @@ fn whole_text(caller: SignedIn<Text>, request: Request, id: Str) -> Response {
 // a string that was left open, and nothing that's typed can pass for one.
 fn marked(number: LineNumber, verdict: Verdict) -> Text {
   claim if not verdict.doubts.is_empty() { result.starts_with("?? ") }
+  claim every doubt in verdict.doubts { result.contains(mark(number, doubt.explanation)) }
   claim if verdict.text is some(text) { result.ends_with(program_line(number, text)) }
 
   var marks = ""
-  for doubt in verdict.doubts { marks.add("?? {number}: {doubt.explanation}\n") }
-  if verdict.other_text is some(other) { marks.add("?? {number}: the other reading is: {other}\n") }
+  for doubt in verdict.doubts { marks.add(mark(number, doubt.explanation)) }
+  if verdict.other_text is some(other) { marks.add(mark(number, "the other reading is: {other}")) }
   if verdict.text is some(text) { marks + program_line(number, text) } else { marks }
 }
+
+fn mark(number: LineNumber, words: Str) -> Text { "?? {number}: {words}\n" }
 
 fn program_line(number: LineNumber, text: Str) -> Text { "{number} {text}\n" }
 
