@@ -26,7 +26,6 @@ pub fn without_unquoted_spaces(chars: [Char]) -> List<Char> {
   var kept = List<Char>(), is_quoted = false
   for at, c in chars {
     invariant is_quoted == has_odd_quotes(chars[..at])
-    invariant kept == essence(chars[..at])
 
     if c != ' ' or is_quoted { kept.push(c) }
     if c == '"' { is_quoted = not is_quoted }

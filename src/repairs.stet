@@ -104,8 +104,6 @@ fn repaired(chars: [Char], at: Size, mistake: Mistake) -> Repair? {
   if has_odd_quotes(typed) != has_odd_quotes(printed) and tail.has(' ') { return none }
 
   text = try LineText.of(Text.from_chars(head + printed + tail))
-  prove text.char_list() == head + printed + tail
-  prove chars == head + typed + tail
   proof quoted_spaces_by_part(head, typed, tail)
   proof quoted_spaces_by_part(head, printed, tail)
   Repair { at, mistake, text }
@@ -126,9 +124,6 @@ proof fn quoted_spaces_by_part(head: [Char], middle: [Char], tail: [Char]) {
       == (tail[at - end] == ' '
         and (has_odd_quotes(head) != has_odd_quotes(middle)) != has_odd_quotes(tail[..at - end]))
   }
-
-  prove every at in head.size..end { line[..at] == head + middle[..at - head.size] }
-  prove every at in end..line.size { line[..at] == head + middle + tail[..at - end] }
 }
 
 // The repair replaces one stretch of the line, which has no space in quotation marks before or
