@@ -2,7 +2,7 @@
 import json { Json }
 import server/account
 import server/http { Anyone, NoLimit, Request, Response, SignedIn, Staff }
-import server/members { Member }
+import server/members
 import server/verbs { Verbs }
 import ./paging { Wanted }
 import ./state { database }
@@ -51,11 +51,19 @@ fn add_volunteer(librarian: Staff<Text>, request: Request, new: NewVolunteer) ->
   })
 }
 
-data MemberPage is Json { members: List<Member>, next: Text? }
+data MemberReply { id: Text, name: Text, role: Int, disabled: Bool }
+data MemberPage is Json { members: List<MemberReply>, next: Text? }
 
 fn list_members(_: Staff<Text>, wanted: Wanted) -> MemberPage {
   page = database.members().list(wanted.from, wanted.limit)
-  MemberPage { members: page.items, next: page.next }
+  replies = page.items.map(it => MemberReply {
+    id: it.id,
+    name: it.name,
+    role: it.role,
+    disabled: it.disabled,
+  })
+
+  MemberPage { members: replies, next: page.next }
 }
 
 // The account is disabled and not removed, so what the volunteer typed stays theirs.

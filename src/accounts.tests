@@ -24,6 +24,7 @@ test "a dismissed volunteer is signed out and stays out" {
     id = club.add_member(librarian, "ann")
     ann = club.log_in("ann")
     expect librarian.delete("/members/{id}").status() == 204
+    expect librarian.get("/members").json_at("members.1.disabled") == "true"
     expect ann.post("/logout", "").status() == 401
     expect anonymous().post("/login", "name=ann&password=ann+password", :form).status() == 403
   })
