@@ -39,6 +39,9 @@ pub fn submitted(line: PrintedLine, text: LineText) -> Prompt {
 
 pub fn mismatch(line: PrintedLine, draft: Draft, precedent_of: fn(Mistake) -> Precedent) -> Prompt {
   claim every question in result.questions { line.matches(question.repair) }
+  claim every question in result.questions {
+    draft.open_repairs(line).any(it => it.text == question.repair)
+  }
 
   repairs = ranked(draft.open_repairs(line), precedent_of)
   questions = repairs.first_items(questions_at_once).map(repair => question_about(repair))

@@ -45,6 +45,11 @@ pub fn advance(line: PrintedLine, draft: Draft?, act: Act) -> Progress {
     }
   }
 
+  // Only a repair can be confirmed, so confirming never disturbs a space in quotation marks.
+  claim if succeeds and act is :confirm(text) {
+    draft is some(earlier) and fitting_repairs(line, earlier.text).any(it => it.text == text)
+  }
+
   // A line that doesn't match is submitted only if the typist says to keep it.
   claim if succeeds and result is :finished(reading) { line.matches(reading.text) or act is :keep }
   claim if act is :type_in(text, _) { succeeds and (result is :finished(_)) == line.matches(text) }
