@@ -23,3 +23,29 @@ The spec is a short brief, so these were decided here. The owner may want them o
 5. Nobody is both typists of a line, and nobody can alter a reading that has been submitted. The
    librarian can only discard it, along with the rest of that line's work.
 6. Every doubt that remains is marked in the text that the club receives.
+
+## Other rules
+- A volunteer holds one line of a listing at a time, and is given the lowest that's open to them.
+  After 30 minutes of silence it may go to someone else, and their draft is then dropped.
+- A line that matches is submitted at once, and can't be taken back. Each try says afresh whether
+  the typist is unsure.
+- A repair undoes one mistake: a look-alike, two neighbors swapped, or a character typed once too
+  often or too seldom. The look-alikes are a fixed list, in src/repairs.stet. A line with two
+  mistakes, or a miscounted space in quotation marks, has to be typed again.
+- Typing a repair out counts as confirming it. Its rivals send the line to a second typist even if
+  the first ruled them out.
+- Five questions come at once. They're ranked by how many lines had the same correction, then by how
+  many had one of its kind, then by kind, and then from left to right. That counts the settled lines
+  of every listing.
+- A swap that the recipe can't notice, as under a plain sum, doesn't make a matching line ambiguous,
+  since every line would be.
+- Each `"` opens or closes a string, even in a REM, and the line's end closes the last.
+- Spaces outside quotation marks are kept as typed too, but two readings may differ in them unless
+  the recipe counts all spaces.
+- Of two readings, the club gets the first, unless only the second matches. A draft that was never
+  submitted isn't in the text.
+- Check values are whole numbers, so the librarian converts any that are printed as hex or letters.
+- A listing has at most 10,000 lines, numbered up to 999,999,999. A line has 1 to 500 characters, and
+  no control characters.
+- A dismissed volunteer's readings stay. There's no password reset, so the librarian dismisses the
+  old account and adds a new one. Nothing can tell that two accounts are one person.

@@ -1,6 +1,7 @@
 // These tests break each rule in `State.rules` on purpose. The routes never do, so nothing else
 // would notice if a rule were weakened or removed.
 
+import ./line_text { LineText }
 import ./lines { Hold }
 
 // Returns whether the rules let `who` make this edit. The librarian is "lib".
@@ -43,7 +44,7 @@ fn held_by(typist: Str) -> State {
   state
 }
 
-fn put_reading(edit state: State, typist: Str, owner: Str, text: line_text.LineText = "A") {
+fn put_reading(edit state: State, typist: Str, owner: Str, text: LineText = "A") {
   state.readings.put(("maze", 10, typist), Private(owner, Reading { text }))
 }
 
