@@ -13,10 +13,23 @@ fn is_line_text(text: Str) -> Bool {
   1 <= text.char_count() <= max_line_length and not text.chars.any(c => c.is_unsafe_to_print())
 }
 
-pub fn has_odd_quotes(chars: [Char]) -> Bool { chars.count(c => c == '"') % 2 == 1 }
-
 // As in BASIC, each quotation mark opens or closes a string, and the line's end closes the last.
+pub spec fn ends_in_string(chars: [Char]) -> Bool {
+  claim result == (chars.count(c => c == '"') % 2 == 1)
+
+  last = chars.last() else return false
+  ends_in_string(chars[..chars.size - 1]) != (last == '"')
+}
+
+pub fn has_odd_quotes(chars: [Char]) -> Bool {
+  claim result == ends_in_string(chars)
+
+  chars.count(c => c == '"') % 2 == 1
+}
+
 pub fn is_quoted_space(chars: [Char], at: Int) -> Bool {
+  claim result == (chars.get(at) == ' ' and ends_in_string(chars[..at]))
+
   0 <= at < chars.size and chars[at] == ' ' and has_odd_quotes(chars[..at])
 }
 
@@ -37,6 +50,6 @@ pub fn without_unquoted_spaces(chars: [Char]) -> List<Char> {
 // Every character but the spaces outside quotation marks.
 pub spec fn essence(chars: [Char]) -> [Char] {
   last = chars.last() else return []
-  end = chars.size - 1
-  essence(chars[..end]) + if last != ' ' or is_quoted_space(chars, end) { [last] } else { [] }
+  head = chars[..chars.size - 1]
+  essence(head) + if last != ' ' or ends_in_string(head) { [last] } else { [] }
 }

@@ -1,6 +1,6 @@
 // A magazine's recipe for the check value that it prints beside each line.
 import json { Json }
-import ./line_text { LineNumber, without_unquoted_spaces }
+import ./line_text { essence, LineNumber, without_unquoted_spaces }
 
 pub type CheckValue = Int where 0 <= it < 1 << 32
 pub type Modulus = Int where 2 <= it <= 1 << 32
@@ -26,6 +26,7 @@ pub Recipe is Json
 
 pub fn Recipe.check_value(self, number: LineNumber, text: Str) -> CheckValue {
   claim result < @modulus
+  claim result == sum_by_formula(self, chars_to_sum(self, number, text)) % @modulus
 
   summed = if @counts_number { "{number} {text}".char_list() } else { text.char_list() }
   @weighted_sum(@counted(summed)) % @modulus
@@ -42,10 +43,7 @@ fn Recipe.counted(self, chars: [Char]) -> List<Char> {
 
 fn Recipe.weighted_sum(self, chars: [Char]) -> Int {
   claim result >= 0
-  claim result
-    == @start + range_list(0, chars.size).sum(at => {
-      (@weights[at % @weights.size] + @step * (at / @weights.size)) * @code_of(chars[at])
-    })
+  claim result == sum_by_formula(self, chars)
 
   var sum: Int = @start
   for at, c in chars {
@@ -60,7 +58,30 @@ fn Recipe.code_of(self, character: Char) -> Int {
   if @codes.get(character) is some(code) { Int(code) } else { Int(character) }
 }
 
+// These two are the recipe as README.md gives it. They share nothing with the code above.
+spec fn chars_to_sum(recipe: Recipe, number: LineNumber, text: Str) -> [Char] {
+  chars = if recipe.counts_number { "{number} {text}".char_list() } else { text.char_list() }
+  match recipe.spaces {
+    :all => chars
+    :quoted => essence(chars)
+    :skipped => chars.filter(c => c != ' ')
+  }
+}
+
+spec fn sum_by_formula(recipe: Recipe, chars: [Char]) -> Int {
+  Recipe { weights, step, start, codes, .. } = recipe
+  start + range_list(0, chars.size).sum(at => {
+    code = if codes.has(chars[at]) { Int(codes[chars[at]]) } else { Int(chars[at]) }
+    (weights[at % weights.size] + step * (at / weights.size)) * code
+  })
+}
+
 // What's known of a line before anyone has typed it.
 pub data PrintedLine { recipe: Recipe, number: LineNumber, check: CheckValue }
 
-pub fn PrintedLine.matches(self, text: Str) -> Bool { @recipe.check_value(@number, text) == @check }
+pub fn PrintedLine.matches(self, text: Str) -> Bool {
+  claim result
+    == (sum_by_formula(@recipe, chars_to_sum(@recipe, @number, text)) % @recipe.modulus == @check)
+
+  @recipe.check_value(@number, text) == @check
+}
