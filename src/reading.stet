@@ -1,7 +1,7 @@
 // How one typist gets from their first try at a line to the reading that they submit.
 import ./line_text { LineText }
 import ./recipe { PrintedLine }
-import ./repairs { fitting_repairs, Mistake, Repair, spares_quoted_spaces }
+import ./repairs { fitting_repairs, matches_with_look_alike, Mistake, Repair, spares_quoted_spaces }
 
 // A try that doesn't match the check value. `ruled_out` has the repairs that aren't on the page.
 pub data Draft { text: LineText, is_unsure: Bool, ruled_out: List<(Size, Mistake)> = [] }
@@ -54,6 +54,11 @@ pub fn advance(line: PrintedLine, draft: Draft?, act: Act) -> Progress {
   claim if succeeds and result is :finished(reading) { line.matches(reading.text) or act is :keep }
   claim if act is :type_in(text, _) { succeeds and (result is :finished(_)) == line.matches(text) }
 
+  // A reading says truly whether a look-alike would match too.
+  claim if succeeds and result is :finished(reading) {
+    reading.has_look_alike == matches_with_look_alike(line, reading.text)
+  }
+
   match (act, draft) {
     (:type_in(text, is_unsure), _) => {
       if not line.matches(text) { return :asking(Draft { text, is_unsure }) }
@@ -73,7 +78,7 @@ pub fn advance(line: PrintedLine, draft: Draft?, act: Act) -> Progress {
 }
 
 fn finish(line: PrintedLine, text: LineText, is_unsure: Bool, correction: Correction?) -> Progress {
-  has_look_alike = fitting_repairs(line, text).any(it => it.mistake.kind is :misread)
+  has_look_alike = matches_with_look_alike(line, text)
   :finished(Reading { text, is_unsure, correction, has_look_alike })
 }
 

@@ -70,3 +70,13 @@ test "a reading notes a look-alike that the check value can't tell from it" {
   line = PrintedLine { recipe, number: 10, check: recipe.check_value(10, text) }
   expect advance(line, none, :type_in(text, false)) == :finished(Reading { text, has_look_alike })
 }
+
+// No repair may make that change, since the space would go into a string or out of one.
+test "a reading notes a look-alike for a quotation mark that comes before a space" {
+  // The two marks are 5 apart.
+  recipe = Recipe { weights: [1], modulus: 5 }
+  text: LineText = each(`?'# #`, `?"# #`)
+  line = PrintedLine { recipe, number: 10, check: recipe.check_value(10, `?"# #`) }
+  expect advance(line, none, :type_in(text, false))
+    == :finished(Reading { text, has_look_alike: true })
+}

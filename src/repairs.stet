@@ -37,6 +37,29 @@ fn pair_up(groups: Str) -> Map<Char, List<Char>> {
   pairs
 }
 
+fn look_alikes_of(c: Char) -> [Char] { look_alikes.get(c) else [] }
+
+// Whether `text` would match with a look-alike in place of one character. That covers a quotation
+// mark which no repair may touch, since the check value can't vouch for that one either.
+pub fn matches_with_look_alike(line: PrintedLine, text: Str) -> Bool {
+  claim result == any at, c in text.char_list() {
+    any other in look_alikes_of(c) { line.matches(with_char(text.char_list(), at, other)) }
+  }
+
+  chars = text.char_list()
+  for at, c in chars {
+    if look_alikes_of(c).any(other => line.matches(with_char(chars, at, other))) { return true }
+  }
+
+  false
+}
+
+fn with_char(chars: [Char], at: Size, other: Char) -> Text {
+  claim result.char_list() == chars.with_item_at(at, other)
+
+  Text.from_chars(chars[..at] + [other] + chars[at + 1..])
+}
+
 // Returns every repair of one mistake that makes `typed` match, from left to right.
 pub fn fitting_repairs(line: PrintedLine, typed: Str) -> List<Repair> {
   claim every repair in result { line.matches(repair.text) }
@@ -68,10 +91,8 @@ pub fn ranked(repairs: [Repair], precedent_of: fn(Mistake) -> Precedent) -> List
 fn mistakes_at(chars: [Char], at: Size) -> List<Mistake> {
   (c, next) = (chars[at], chars.get(at + 1))
   var mistakes = List<Mistake>()
-  if look_alikes.get(c) is some(others) {
-    for other in others {
-      mistakes.push(Mistake { kind: :misread, typed: [c], printed: [other] })
-    }
+  for other in look_alikes_of(c) {
+    mistakes.push(Mistake { kind: :misread, typed: [c], printed: [other] })
   }
 
   if next is some(other) and other != c {

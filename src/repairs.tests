@@ -37,6 +37,16 @@ test "no repair makes a line too long" {
   expect found("A".repeat(501), "A".repeat(500)).is_empty()
 }
 
+test "two characters look alike just when a group has both" {
+  groups = look_alike_groups.words().list()
+  for c in ' '..='~' {
+    for other in ' '..='~' {
+      share_group = groups.any(group => group.contains("{c}") and group.contains("{other}"))
+      expect look_alikes_of(c).count(it => it == other) == Int(share_group and c != other)
+    }
+  }
+}
+
 type Symbol = u8 where it < 7
 type Short = List<Symbol> where 1 <= it.size <= 12
 
