@@ -59,6 +59,28 @@ pub fn advance(line: PrintedLine, draft: Draft?, act: Act) -> Progress {
     reading.has_look_alike == matches_with_look_alike(line, reading.text)
   }
 
+  // It has a correction just when it's a repair of the draft, however the typist got to it. That
+  // says truly what was corrected, and whether another repair matched, even one that was ruled out.
+  claim if succeeds and result is :finished(reading) and draft is some(earlier) {
+    repairs = fitting_repairs(line, earlier.text)
+    match reading.correction {
+      some(Correction { mistake, had_rivals }) => {
+        repairs.any(it => it.text == reading.text and it.mistake == mistake)
+          and had_rivals == repairs.any(it => it.text != reading.text)
+      }
+      none => act is :keep or repairs.all(it => it.text != reading.text)
+    }
+  }
+
+  claim if succeeds and result is :finished(reading) and (draft is none or act is :keep) {
+    reading.correction is none
+  }
+
+  // A typist is as unsure as they said at their latest try.
+  claim if succeeds {
+    is_unsure_in(result) == if act is :type_in(_, said) { said } else { draft?.is_unsure }
+  }
+
   match (act, draft) {
     (:type_in(text, is_unsure), _) => {
       if not line.matches(text) { return :asking(Draft { text, is_unsure }) }
@@ -89,12 +111,19 @@ spec fn text_of(progress: Progress) -> Str {
   }
 }
 
+spec fn is_unsure_in(progress: Progress) -> Bool {
+  match progress {
+    :asking(draft) => draft.is_unsure
+    :finished(reading) => reading.is_unsure
+  }
+}
+
 // Returns none unless `text` is one of the draft's repairs. A typist may change their mind, so it
 // may be one that they had ruled out.
 fn Draft.correction_to(self, line: PrintedLine, text: Str) -> Correction? {
   repairs = fitting_repairs(line, @text)
   repair = try repairs.first_where(it => it.text == text)
-  Correction { mistake: repair.mistake, had_rivals: repairs.size > 1 }
+  Correction { mistake: repair.mistake, had_rivals: repairs.any(it => it.text != text) }
 }
 
 fn Draft.ruling_out(self, line: PrintedLine, text: Str) -> Draft {

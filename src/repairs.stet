@@ -1,4 +1,6 @@
 // Finds the single mistakes that would explain why a line doesn't match its check value.
+part proofs/repairs
+
 import ./line_text { has_odd_quotes, is_quoted_space, LineText }
 import ./recipe { PrintedLine }
 
@@ -64,11 +66,34 @@ fn with_char(chars: [Char], at: Size, other: Char) -> Text {
 pub fn fitting_repairs(line: PrintedLine, typed: Str) -> List<Repair> {
   claim every repair in result { line.matches(repair.text) }
   claim every repair in result { spares_quoted_spaces(typed.char_list(), repair) }
+  claim every repair in result { undoes_one_mistake(typed.char_list(), repair) }
+
+  // None is missed, so a repair that seems to be the only one is.
+  claim every repair: Repair {
+    if is_allowed_repair(typed.char_list(), repair) and line.matches(repair.text) {
+      result.has(repair)
+    }
+  }
 
   chars = typed.char_list()
   var repairs = List<Repair>()
   for at in 0..chars.size {
-    for mistake in mistakes_at(chars, at) {
+    invariant every repair: Repair {
+      if is_allowed_repair(chars, repair) and line.matches(repair.text) and repair.at < at {
+        repairs.has(repair)
+      }
+    }
+
+    mistakes = mistakes_at(chars, at)
+    for done, mistake in mistakes {
+      invariant every repair: Repair {
+        if is_allowed_repair(chars, repair)
+            and line.matches(repair.text)
+            and (repair.at < at or (repair.at == at and mistakes[..done].has(repair.mistake))) {
+          repairs.has(repair)
+        }
+      }
+
       repair = repaired(chars, at, mistake) else continue
       if line.matches(repair.text) { repairs.push(repair) }
     }
@@ -89,6 +114,8 @@ pub fn ranked(repairs: [Repair], precedent_of: fn(Mistake) -> Precedent) -> List
 }
 
 fn mistakes_at(chars: [Char], at: Size) -> List<Mistake> {
+  claim every mistake: Mistake { result.has(mistake) == is_mistake_at(chars, at, mistake) }
+
   (c, next) = (chars[at], chars.get(at + 1))
   var mistakes = List<Mistake>()
   for other in look_alikes_of(c) {
@@ -113,37 +140,72 @@ fn mistakes_at(chars: [Char], at: Size) -> List<Mistake> {
 
 // Returns none if the repair would disturb a space in quotation marks, or make the line too long.
 fn repaired(chars: [Char], at: Size, mistake: Mistake) -> Repair? {
+  proved require is_mistake_at(chars, at, mistake)
   claim if result is some(repair) { spares_quoted_spaces(chars, repair) }
+  claim if result is some(repair) { undoes_one_mistake(chars, repair) }
+  claim every repair: Repair {
+    if repair.at == at and repair.mistake == mistake and is_allowed_repair(chars, repair) {
+      result == repair
+    }
+  }
 
   (head, tail) = (chars[..at], chars[at + mistake.typed.size..])
   (typed, printed) = (chars[at..at + mistake.typed.size], mistake.printed[..])
-  has_space = typed.has(' ') or printed.has(' ')
-  has_quote = typed.has('"') or printed.has('"')
-  if has_space and (has_quote or has_odd_quotes(head)) { return none }
-
-  // With one quotation mark more or fewer, each later space would go into a string or out of one.
-  if has_odd_quotes(typed) != has_odd_quotes(printed) and tail.has(' ') { return none }
-
-  text = try LineText.of(Text.from_chars(head + printed + tail))
-  proof quoted_spaces_by_part(head, typed, tail)
-  proof quoted_spaces_by_part(head, printed, tail)
-  Repair { at, mistake, text }
-}
-
-// Says where the quoted spaces are in a line of three parts, in terms of those parts.
-proof fn quoted_spaces_by_part(head: [Char], middle: [Char], tail: [Char]) {
-  require (head + middle + tail).size <= Size.max_items()
-
-  spec line = head + middle + tail
-  spec end = head.size + middle.size
-  claim if not middle.has(' ') or not (middle.has('"') or has_odd_quotes(head)) {
-    every at in head.size..end { not is_quoted_space(line, at) }
+  whole = Text.from_chars(head + printed + tail)
+  prove every repair: Repair {
+    if repair.at == at and repair.mistake == mistake and undoes_one_mistake(chars, repair) {
+      repair.text == whole
+        and spares_quoted_spaces(chars, repair) == not disturbs_spaces(head, typed, printed, tail)
+    }
+  } by {
+    utf8_back(repair.text, whole)
+    spared_if_undisturbed(chars, repair)
+    spared_only_if_undisturbed(chars, repair)
   }
 
-  claim every at in end..line.size {
-    is_quoted_space(line, at)
-      == (tail[at - end] == ' '
-        and (has_odd_quotes(head) != has_odd_quotes(middle)) != has_odd_quotes(tail[..at - end]))
+  if disturbs_spaces(head, typed, printed, tail) { return none }
+  made = Repair { at, mistake, text: try LineText.of(whole) }
+  prove undoes_one_mistake(chars, made)
+  made
+}
+
+fn disturbs_spaces(head: [Char], typed: [Char], printed: [Char], tail: [Char]) -> Bool {
+  if has_quoted_space(head, typed) or has_quoted_space(head, printed) { return true }
+
+  // With one quotation mark more or fewer, each later space would go into a string or out of one.
+  has_odd_quotes(typed) != has_odd_quotes(printed) and tail.has(' ')
+}
+
+// Whether there's one in `stretch`, when it follows `head`.
+fn has_quoted_space(head: [Char], stretch: [Char]) -> Bool {
+  any at, c in stretch {
+    c == ' ' and has_odd_quotes(head) != has_odd_quotes(stretch[..at])
+  }
+}
+
+spec fn is_allowed_repair(chars: [Char], repair: Repair) -> Bool {
+  undoes_one_mistake(chars, repair) and spares_quoted_spaces(chars, repair)
+}
+
+// The repair's text is `chars` with its mistake put right, and nothing else changed.
+spec fn undoes_one_mistake(chars: [Char], repair: Repair) -> Bool {
+  Repair { at, mistake, text } = repair
+  is_mistake_at(chars, at, mistake)
+    and text.char_list() == chars[..at] + mistake.printed + chars[at + mistake.typed.size..]
+}
+
+// The mistakes that NOTES.md lists. One in a run of the same character is put at the run's start.
+spec fn is_mistake_at(chars: [Char], at: Int, mistake: Mistake) -> Bool {
+  claim if result { 0 <= at < at + mistake.typed.size <= chars.size }
+
+  Mistake { kind, typed, printed } = mistake
+  c = chars.get(at) else return false
+  starts_run = chars.get(at - 1) != c
+  match kind {
+    :misread => typed == [c] and printed.size == 1 and look_alikes_of(c).has(printed[0])
+    :swapped => chars.get(at + 1) is some(d) and d != c and typed == [c, d] and printed == [d, c]
+    :doubled => starts_run and chars.get(at + 1) == c and typed == [c, c] and printed == [c]
+    :undoubled => starts_run and typed == [c] and printed == [c, c]
   }
 }
 
