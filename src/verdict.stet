@@ -1,7 +1,8 @@
 // What a line's readings come to: the text to use, and the doubts that remain.
-import ./line_text { essence, is_quoted_space, LineText, without_unquoted_spaces }
-import ./reading { Reading }
+import ./line_text { ends_in_string, essence, is_quoted_space, LineText, without_unquoted_spaces }
+import ./reading { Act, advance, Draft, Reading }
 import ./recipe { PrintedLine, Recipe }
+import ./repairs { fitting_repairs, matches_with_look_alike }
 
 pub table Doubt    | explanation: Str {
   not_typed        | "nobody has typed this line"
@@ -39,10 +40,74 @@ pub fn verdict(line: PrintedLine, first: Reading?, second: Reading?) -> Verdict 
       or (result.doubts.has(:disagreement) and result.other_text is not none)
   }
 
+  // Nor can one typist settle a line with a space in quotation marks, if the recipe skips those.
+  claim if result.doubts.is_empty() and first is some(only) and second is none {
+    line.recipe.spaces is not :skipped or not quotes_a_space(only.text.char_list())
+  }
+
+  // It has each doubt that applies and no other, so a line that's clear isn't typed twice.
+  claim every doubt: Doubt {
+    result.doubts.has(doubt) == applies(doubt, line, first, second)
+  }
+
+  // The first reading is used unless only the second matches. If they disagree, the other is kept.
+  claim match (first, second) {
+    (some(one), some(other)) => {
+      uses_second = line.matches(other.text) and not line.matches(one.text)
+      (used, unused) = if uses_second { (other, one) } else { (one, other) }
+      result.text == used.text
+        and if result.doubts.has(:disagreement) {
+          result.other_text == unused.text
+        } else {
+          result.other_text is none
+        }
+    }
+    else => result.text == first?.text and result.other_text is none
+  }
+
   match (first, second) {
     (none, _) => Verdict { text: none, doubts: [:not_typed] }
     (some(only), none) => Verdict { text: only.text, doubts: doubts_of_one(line, only) }
     (some(one), some(other)) => compare(line, one, other)
+  }
+}
+
+// When a line has each doubt, as NOTES.md gives it.
+spec fn applies(doubt: Doubt, line: PrintedLine, first: Reading?, second: Reading?) -> Bool {
+  one = first else return doubt is :not_typed
+  is_lone_match = second is none and line.matches(one.text)
+  match doubt {
+    :not_typed => false
+    :mismatch =>
+      not line.matches(one.text) and not (second is some(other) and line.matches(other.text))
+    :unsure => one.is_unsure and second?.is_unsure != false
+    :rival_repairs => is_lone_match and one.correction?.had_rivals == true
+    :look_alike => is_lone_match and one.has_look_alike
+    :unchecked_spaces =>
+      is_lone_match and line.recipe.spaces is :skipped and quotes_a_space(one.text.char_list())
+    :disagreement => second is some(other) and differ(line.recipe, one.text, other.text)
+  }
+}
+
+spec fn quotes_a_space(chars: [Char]) -> Bool {
+  any at, c in chars { c == ' ' and ends_in_string(chars[..at]) }
+}
+
+spec fn differ(recipe: Recipe, one: Str, other: Str) -> Bool {
+  essence(one.char_list()) != essence(other.char_list()) or (recipe.spaces is :all and one != other)
+}
+
+// What a reading's flags are for: a line that one typist settles has no other likely reading.
+pub proof fn one_typist_settles_nothing_ambiguous(line: PrintedLine, draft: Draft?, act: Act) {
+  claim if advance(line, draft, act) returns :finished(only) {
+    if verdict(line, only, none).doubts.is_empty() {
+      line.matches(only.text)
+        and not matches_with_look_alike(line, only.text)
+        and if draft is some(earlier) and act is not :keep {
+          repairs = fitting_repairs(line, earlier.text)
+          repairs.all(it => it.text == only.text) or repairs.all(it => it.text != only.text)
+        }
+    }
   }
 }
 
@@ -60,6 +125,8 @@ fn doubts_of_one(line: PrintedLine, reading: Reading) -> List<Doubt> {
 }
 
 fn has_quoted_space(text: Str) -> Bool {
+  claim result == quotes_a_space(text.char_list())
+
   chars = text.char_list()
   for at in 0..chars.size {
     if is_quoted_space(chars, at) { return true }
