@@ -26,6 +26,11 @@ claim never uses private_rows.read_as except [
   access.verdict_on,
 ]
 
+// A draft or a reading is only ever made by `apply`, for a request to one of these three routes.
+claim never uses private_rows.Private.new except [typing.apply]
+claim never uses typing.apply except [typing.act_on_line]
+claim never uses typing.act_on_line except [typing.type_in, typing.answer, typing.keep]
+
 fn add_routes(edit router: http.Router<Text>) {
   accounts.add_routes(edit router)
   listings.add_routes(edit router)

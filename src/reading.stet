@@ -50,6 +50,16 @@ pub fn advance(line: PrintedLine, draft: Draft?, act: Act) -> Progress {
     draft is some(earlier) and fitting_repairs(line, earlier.text).any(it => it.text == text)
   }
 
+  // Any repair of the draft can be confirmed, and any draft can be kept.
+  claim if draft is some(earlier) {
+    match act {
+      :confirm(text) | :rule_out(text) => {
+        succeeds == fitting_repairs(line, earlier.text).any(it => it.text == text)
+      }
+      :type_in(_, _) | :keep => succeeds
+    }
+  }
+
   // A line that doesn't match is submitted only if the typist says to keep it.
   claim if succeeds and result is :finished(reading) { line.matches(reading.text) or act is :keep }
   claim if act is :type_in(text, _) { succeeds and (result is :finished(_)) == line.matches(text) }

@@ -59,8 +59,27 @@ pub State is store.Tables
 
 pub const database = saved_state.Database<State>.new()
 
+// These three say what's saved, for claims. A claim never runs, so it may look at anyone's work.
+pub spec fn State.saved_line(self, key: LineKey) -> PrintedLine? {
+  PrintedLine {
+    recipe: (try @listings.row(key.0)).recipe,
+    number: key.1,
+    check: (try @lines.row(key)).check,
+  }
+}
+
+pub spec fn State.saved_draft(self, key: LineKey, typist: Text) -> Draft? {
+  (try @drafts.row(key)).read(private_rows.read_as(typist))
+}
+
+pub spec fn State.saved_reading(self, key: LineKey, typist: Text) -> Reading? {
+  (try @readings.row((key.0, key.1, typist))).read(private_rows.read_as(typist))
+}
+
 // Fails with 404 if there's no such line.
 pub fn State.printed_line(self, key: LineKey) -> PrintedLine {
+  claim if succeeds { identical(some(result), @saved_line(key)) } else { @saved_line(key) is none }
+
   (id, number) = key
   recipe = error.found(@listings.get(id)).recipe
   PrintedLine { recipe, number, check: error.found(@lines.get(key)).check }

@@ -52,6 +52,10 @@ fn type_in(
   number: LineNumber,
   typed: Typed,
 ) -> Response {
+  claim before act_on_line(_, _, key, act) {
+    key.0 == id and key.1 == number and act == :type_in(typed.text, typed.unsure)
+  }
+
   act_on_line(caller, request, (id, number), :type_in(typed.text, typed.unsure))
 }
 
@@ -65,15 +69,28 @@ fn answer(
   number: LineNumber,
   given: Answer,
 ) -> Response {
+  // A repair is confirmed only if the request names it, and says that it's on the page.
+  claim before act_on_line(_, _, key, act) {
+    key.0 == id and key.1 == number and match act {
+      :confirm(text) => given.on_page and text == given.repair
+      :rule_out(text) => not given.on_page and text == given.repair
+      :type_in(_, _) | :keep => false
+    }
+  }
+
   act: Act = if given.on_page { :confirm(given.repair) } else { :rule_out(given.repair) }
   act_on_line(caller, request, (id, number), act)
 }
 
 fn keep(caller: SignedIn<Text>, request: Request, id: Str, number: LineNumber) -> Response {
+  claim before act_on_line(_, _, key, act) { key.0 == id and key.1 == number and act is :keep }
+
   act_on_line(caller, request, (id, number), :keep)
 }
 
 fn act_on_line(caller: SignedIn<Text>, request: Request, key: LineKey, act: Act) -> Response {
+  claim before apply(_, _, applied_to, applied, _) { applied_to == key and applied == act }
+
   database.write(request, caller, (state, tx) => {
     typist = access.typist_for(state, tx, key.0)
     http.json_of(200, apply(edit state, typist, key, act, tx.now))
@@ -81,6 +98,47 @@ fn act_on_line(caller: SignedIn<Text>, request: Request, key: LineKey, act: Act)
 }
 
 fn apply(edit state: State, typist: Typist, key: LineKey, act: Act, now: Moment) -> Prompt {
+  // What's saved is just what `advance` makes of this act and the typist's saved draft.
+  claim if succeeds {
+    (old state).saved_line(key) is some(printed)
+      and reading.advance(printed, (old state).saved_draft(key, typist.id), act) returns progress
+      and match progress {
+        :asking(draft) => {
+          state.saved_draft(key, typist.id) == draft
+            and identical(state.readings, (old state).readings)
+        }
+        :finished(finished) => {
+          state.saved_reading(key, typist.id) == finished and state.drafts.row(key) is none
+        }
+      }
+  }
+
+  // Nobody else's work is touched, and nor is the typist's on another line.
+  claim state.drafts.differs_only_at((old state).drafts, key)
+  claim state.readings.differs_only_at((old state).readings, (key.0, key.1, typist.id))
+
+  // So a saved text is the one in the request, or else the draft's as it was.
+  claim if succeeds {
+    saved = state.saved_draft(key, typist.id)?.text else state.saved_reading(key, typist.id)?.text
+    saved is some(text) and match act {
+      :type_in(sent, _) | :confirm(sent) => text == sent
+      :rule_out(_) | :keep => text == (old state).saved_draft(key, typist.id)?.text
+    }
+  }
+
+  // Whoever holds a line can type it.
+  claim if act is :type_in(_, _)
+      and (old state).saved_line(key) is not none
+      and (old state).lines.row(key)?.hold?.typist == typist.id {
+    succeeds
+  }
+
+  // Each question is about a repair that matches the check value that the librarian entered.
+  claim if succeeds {
+    (old state).saved_line(key) is some(printed)
+      and every question in result.questions { printed.matches(question.repair) }
+  }
+
   line = error.found(state.lines.get(key))
   if not line.is_held_by(typist.id) {
     fail error.conflict("this isn't the line that you were asked for", code: "not_your_line")
