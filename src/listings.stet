@@ -129,8 +129,7 @@ fn remove_line(librarian: Staff<Text>, request: Request, id: Str, number: LineNu
 fn remove(librarian: Staff<Text>, request: Request, id: Str) -> Response {
   database.write(request, librarian, (state, _) => {
     state.check_unreleased(id)
-    for key in state.lines.all().under(id).keys() { state.remove_line(key) }
-    state.listings.remove(id)
+    state.remove_listing(id)
     http.empty(204)
   })
 }

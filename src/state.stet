@@ -30,6 +30,21 @@ pub data LineIndexes {
 
 pub LineIndexes is store.Indexes<LineKey, Line> {
   fn add_keys(edit self, key: LineKey, line: Line) {
+    claim every id: Text {
+      @waiting.has(id)
+        == ((old @waiting).has(id) or (id == key.0 and line.stage is :untyped | :needs_second))
+    }
+
+    claim every held: (Text, Text) {
+      @holder.has(held)
+        == ((old @holder).has(held) or (held.0 == key.0 and line.hold?.typist == held.1))
+    }
+
+    // Only a settled line's corrections rank questions.
+    claim if line.stage is not :settled {
+      identical(@mistake, old @mistake) and identical(@mistake_kind, old @mistake_kind)
+    }
+
     (listing, _) = key
     if line.wants_typist() { @waiting.add(listing) }
     if line.hold is some(hold) { @holder.add_unique((listing, hold.typist)) }
@@ -94,10 +109,62 @@ pub fn State.check_unreleased(self, id: Str) {
 
 // Removes a line, if it's there, with all that was typed for it.
 pub fn State.remove_line(edit self, key: LineKey) {
+  claim @lines.row(key) is none
+  claim if (old self).lines.row(key) is some(line) { @has_nothing_of(key, line) }
+
   line = @lines.get(key) else return
-  for typist in line.typists { @readings.remove((key.0, key.1, typist)) }
+  for done, typist in line.typists {
+    invariant every earlier in line.typists[..done] {
+      @readings.row((key.0, key.1, earlier)) is none
+    }
+
+    @readings.remove((key.0, key.1, typist))
+  }
+
   @drafts.remove(key)
   @lines.remove(key)
+}
+
+pub fn State.remove_listing(edit self, id: Str) {
+  claim every key: LineKey {
+    if key.0 == id {
+      @lines.row(key) is none
+        and if (old self).lines.row(key) is some(line) { @has_nothing_of(key, line) }
+    } else {
+      identical(@lines.row(key), (old self).lines.row(key))
+    }
+  }
+
+  claim @only_removes_readings_under(old self, id)
+
+  keys = @lines.all().under(id).keys()
+  for done, key in keys {
+    invariant @only_removes_readings_under(old self, id)
+    invariant every other: LineKey {
+      if keys[..done].has(other) {
+        @lines.row(other) is none
+          and if (old self).lines.row(other) is some(line) { @has_nothing_of(other, line) }
+      } else {
+        identical(@lines.row(other), (old self).lines.row(other))
+      }
+    }
+
+    @remove_line(key)
+  }
+
+  @listings.remove(id)
+}
+
+spec fn State.only_removes_readings_under(self, before: State, id: Str) -> Bool {
+  every key: (Text, LineNumber, Text) {
+    identical(@readings.row(key), before.readings.row(key))
+      or (key.0 == id and @readings.row(key) is none)
+  }
+}
+
+spec fn State.has_nothing_of(self, key: LineKey, line: Line) -> Bool {
+  @drafts.row(key) is none
+    and every typist in line.typists { @readings.row((key.0, key.1, typist)) is none }
 }
 
 // Counts the corrections in all of the club's listings.
@@ -178,5 +245,50 @@ pub State is saved_state.Stored {
     kept_two_typists =
       tx.keeps_rule("a line has two typists at most, who are different people", two_typists)
     proved require kept_two_typists
+
+    // A reading that its line didn't list would be left out of the verdict.
+    readings_listed = readings.all_changes(before.readings, ((id, number, typist), _, now) => {
+      (now is not none) == (lines.get((id, number))?.typists.has(typist) == true)
+    })
+
+    kept_readings_listed = tx.keeps_rule("a line lists just those who typed it", readings_listed)
+    proved require kept_readings_listed
+
+    work_kept_whole = lines.all_changes(before.lines, (key, was, now) => match was {
+      some(earlier) => keeps_work(earlier, now) or after.has_discarded(key, earlier)
+      none => true
+    })
+
+    kept_work_whole =
+      tx.keeps_rule("a line's work is kept, or else discarded whole", work_kept_whole)
+    proved require kept_work_whole
+
+    same_recipe = listings.all_changes(before.listings, (id, was, now) => match (was, now) {
+      (some(earlier), some(later)) => earlier.recipe == later.recipe
+      (some(_), none) => lines.count_under(id) == 0
+      (none, _) => true
+    })
+
+    kept_same_recipe = tx.keeps_rule("a listing keeps its recipe while it has lines", same_recipe)
+    proved require kept_same_recipe
+
+    lines_before_release = lines.all_changes(before.lines, ((id, _), _, _) => {
+      before.listings.get(id)?.is_released != true
+    })
+
+    kept_lines_before_release =
+      tx.keeps_rule("the lines of a released listing never change", lines_before_release)
+    proved require kept_lines_before_release
   }
+}
+
+// Readings and drafts were guided by the check value, so they can't outlast it.
+fn keeps_work(was: Line, now: Line?) -> Bool {
+  now is some(line)
+    and line.check == was.check
+    and line.typists.first_items(was.typists.size) == was.typists
+}
+
+fn State.has_discarded(self, key: LineKey, was: Line) -> Bool {
+  not @drafts.has(key) and was.typists.all(typist => not @readings.has((key.0, key.1, typist)))
 }

@@ -4,13 +4,22 @@
 import ./line_text { LineText }
 import ./lines { Hold }
 
-// Returns whether the rules let `who` make this edit. The librarian is "lib".
-fn is_allowed(before: State, who: Str, make_edit: fn(edit State)) -> Bool {
+// Returns the first rule that `who` would break by this edit. The librarian is "lib".
+fn broken_rule(before: State, who: Str, make_edit: fn(edit State)) -> Text? {
   role = if who == "lib" { librarian_role } else { 0 }
   var after = copy before, tx = saved_state.fake_tx(who, Moment.epoch(), role)
   make_edit(edit after)
   saved_state.run_rules(before, after, edit tx)
-  tx.broken_rule is none
+  tx.broken_rule.map(it => Text(it.text()))
+}
+
+fn is_allowed(before: State, who: Str, make_edit: fn(edit State)) -> Bool {
+  broken_rule(before, who, make_edit) is none
+}
+
+// An edit may break several rules, so each test names its own.
+fn unless(is_fair: Bool, rule: Str) -> Text? {
+  if is_fair { none } else { Text(rule) }
 }
 
 fn add_listing(edit state: State) {
@@ -26,60 +35,86 @@ fn with_listing() -> State {
 }
 
 test "only the librarian changes a listing" {
+  rule = "only the librarian changes a listing"
   expect is_allowed(State {}, "lib", state => add_listing(edit state))
-  expect not is_allowed(State {}, "ann", state => add_listing(edit state))
-  expect not is_allowed(with_listing(), "ann", state => state.listings.remove("maze"))
+  expect broken_rule(State {}, "ann", state => add_listing(edit state)) == rule
+  expect broken_rule(with_listing(), "ann", state => state.listings.remove("maze")) == rule
 }
 
 test "only the librarian enters lines and their check values" {
   (who, number) = (each("lib", "ann"), each(10, 20))
-  expect is_allowed(with_listing(), who, state => state.lines.put(("maze", number), Line {
+  expect broken_rule(with_listing(), who, state => state.lines.put(("maze", number), Line {
     check: 1,
-  })) == (who == "lib")
+  })) == unless(who == "lib", "only the librarian enters lines and their check values")
+}
+
+fn edit_line(edit state: State, change: fn(edit Line)) {
+  _ = state.lines.update(("maze", 10), change)
+}
+
+fn hold(edit state: State, typist: Str) {
+  edit_line(edit state, line => { line.hold = Hold { typist, until: Moment.epoch() } })
 }
 
 fn held_by(typist: Str) -> State {
   var state = with_listing()
-  state.lines.put(("maze", 10), Line { check: 65, hold: Hold { typist, until: Moment.epoch() } })
+  hold(edit state, typist)
   state
 }
 
-fn put_reading(edit state: State, typist: Str, owner: Str, text: LineText = "A") {
+fn put_reading(edit state: State, typist: Str, owner: Str, text: LineText = "B") {
   state.readings.put(("maze", 10, typist), Private(owner, Reading { text }))
+}
+
+// Adds a reading that doesn't match, and lists its typist.
+fn submit(edit state: State, typist: Str, owner: Str) {
+  put_reading(edit state, typist, owner)
+  edit_line(edit state, line => { line = line.left_in_doubt_by(typist) })
+}
+
+fn typed_by(typists: [Str]) -> State {
+  var state = with_listing()
+  for typist in typists { submit(edit state, typist, typist) }
+  state
+}
+
+fn put_draft(edit state: State, owner: Str) {
+  state.drafts.put(("maze", 10), Private(owner, Draft { text: "B", is_unsure: false }))
 }
 
 test "a draft belongs to the volunteer who typed it" {
   owner = each("ann", "bo")
-  draft = Private(owner, Draft { text: "B", is_unsure: false })
-  expect is_allowed(held_by("ann"), "ann", state => state.drafts.put(("maze", 10), draft))
-    == (owner == "ann")
+  expect broken_rule(held_by("ann"), "ann", state => put_draft(edit state, owner))
+    == unless(owner == "ann", "a draft belongs to the volunteer who typed it")
 }
 
 test "a reading comes from the volunteer who holds its line" {
+  rule = "a reading comes from the volunteer who holds its line"
   (holder, who, typist, owner) =
     (each("ann", "bo"), each("ann", "bo"), each("ann", "bo"), each("ann", "bo"))
-  expect is_allowed(held_by(holder), who, state => put_reading(edit state, typist, owner))
-    == (holder == who and typist == who and owner == who)
-  expect not is_allowed(held_by("lib"), "lib", state => put_reading(edit state, "lib", "lib"))
+  expect broken_rule(held_by(holder), who, state => submit(edit state, typist, owner))
+    == unless(holder == who and typist == who and owner == who, rule)
+  expect broken_rule(held_by("lib"), "lib", state => submit(edit state, "lib", "lib")) == rule
 }
 
 test "a reading is never altered, and only the librarian discards one" {
-  var before = held_by("ann")
-  put_reading(edit before, "ann", "ann")
-  expect not is_allowed(
-    before,
-    each("ann", "lib"),
-    state => put_reading(edit state, "ann", "ann", "B"),
-  )
-  expect not is_allowed(before, "ann", state => state.readings.remove(("maze", 10, "ann")))
-  expect is_allowed(before, "lib", state => state.readings.remove(("maze", 10, "ann")))
+  rule = "a reading is never altered, and only the librarian discards one"
+  (before, who) = (typed_by(["ann"]), each("ann", "lib"))
+  expect broken_rule(before, who, state => put_reading(edit state, "ann", "ann", "C")) == rule
+  expect broken_rule(before, who, state => {
+    state.remove_line(("maze", 10))
+    state.lines.insert(("maze", 10), Line { check: 65 })
+  }) == unless(who == "lib", rule)
 }
 
 test "a line has two typists at most, who are different people" {
   names = each("ann bo", "ann ann", "ann bo cy")
-  line = Line { check: 65, typists: names.words().map(it => Text(it)) }
-  expect is_allowed(with_listing(), "ann", state => state.lines.put(("maze", 10), line))
-    == (names == "ann bo")
+  var before = typed_by(["ann"])
+  hold(edit before, "bo")
+  expect broken_rule(before, "bo", state => {
+    submit(edit state, "bo", "bo")
+    edit_line(edit state, line => { line.typists = names.words().map(it => Text(it)) })
+  }) == unless(names == "ann bo", "a line has two typists at most, who are different people")
 }
 
 fn set_released(edit state: State, is_released: Bool) {
@@ -87,15 +122,66 @@ fn set_released(edit state: State, is_released: Bool) {
 }
 
 test "the readings of a released listing never change, and a release is final" {
+  rule = "the readings of a released listing never change"
   var before = held_by("ann")
   expect is_allowed(before, "lib", state => set_released(edit state, true))
   set_released(edit before, true)
-  expect not is_allowed(before, "ann", state => put_reading(edit state, "ann", "ann"))
-  expect not is_allowed(before, "lib", state => set_released(edit state, false))
-  expect not is_allowed(before, "lib", state => state.listings.remove("maze"))
+  expect broken_rule(before, "ann", state => submit(edit state, "ann", "ann")) == rule
+  expect broken_rule(before, "lib", state => set_released(edit state, false))
+    == "a release is final"
+  expect broken_rule(before, "lib", state => state.remove_listing("maze")) == "a release is final"
 
-  put_reading(edit before, "ann", "ann")
-  expect not is_allowed(before, "lib", state => state.readings.remove(("maze", 10, "ann")))
+  submit(edit before, "ann", "ann")
+  expect broken_rule(before, "lib", state => state.remove_line(("maze", 10))) == rule
+}
+
+test "the lines of a released listing never change" {
+  rule = "the lines of a released listing never change"
+  var before = with_listing()
+  set_released(edit before, true)
+  key: LineKey = ("maze", each(10, 20))
+  expect broken_rule(before, "lib", state => state.lines.put(key, Line { check: 1 })) == rule
+  expect broken_rule(before, "lib", state => state.remove_line(("maze", 10))) == rule
+}
+
+test "a line lists just those who typed it" {
+  rule = "a line lists just those who typed it"
+  expect broken_rule(held_by("ann"), "ann", state => put_reading(edit state, "ann", "ann")) == rule
+  expect broken_rule(typed_by(["ann"]), "lib", state => state.readings.remove(("maze", 10, "ann")))
+    == rule
+}
+
+test "a line's work is kept, or else discarded whole" {
+  rule = "a line's work is kept, or else discarded whole"
+  before = typed_by(["ann", "bo"])
+  typists = each("", "ann", "bo ann").words().map(it => Text(it))
+  expect broken_rule(before, "bo", state => edit_line(edit state, line => {
+    line.typists = typists
+  })) == rule
+
+  expect broken_rule(before, "lib", state => edit_line(edit state, line => { line.check = 66 }))
+    == rule
+  expect broken_rule(before, "lib", state => state.lines.remove(("maze", 10))) == rule
+  expect broken_rule(before, "lib", state => {
+    state.readings.remove(("maze", 10, "bo"))
+    state.lines.put(("maze", 10), Line { check: 65, stage: :needs_second, typists: ["ann"] })
+  }) == rule
+
+  var drafted = held_by("ann")
+  put_draft(edit drafted, "ann")
+  expect broken_rule(drafted, "lib", state => edit_line(edit state, line => { line.check = 66 }))
+    == rule
+}
+
+test "a listing keeps its recipe while it has lines" {
+  rule = "a listing keeps its recipe while it has lines"
+  before = typed_by(["ann"])
+  expect broken_rule(before, "lib", state => {
+    _ = state.listings.update("maze", listing => { listing.recipe.start = 1 })
+  }) == rule
+
+  expect broken_rule(before, "lib", state => state.listings.remove("maze")) == rule
+  expect is_allowed(before, "lib", state => state.remove_listing("maze"))
 }
 
 test "removing a line leaves nothing of it" {

@@ -35,6 +35,23 @@ fn next_line(caller: SignedIn<Text>, request: Request, id: Str) -> Response {
 
 // The line that the typist already holds, or else the lowest that's open to them.
 fn line_to_offer(state: State, typist: Typist, id: Str, now: Moment) -> (LineKey, Line)? {
+  claim if result is some((key, line)) {
+    key.0 == id and identical(state.lines.row(key), some(line))
+  }
+
+  claim if result is some((_, line)) { line.is_held_by(typist.id) or line.wants_typist() }
+
+  // Nobody is sent away while a line that they haven't typed waits for a typist, and isn't held.
+  claim if result is none {
+    every key: LineKey {
+      if key.0 == id
+          and state.lines.row(key) is some(line)
+          and line.stage is :untyped | :needs_second {
+        line.typists.has(typist.id) or (line.hold is some(hold) and now < hold.until)
+      }
+    }
+  }
+
   if state.lines.find(it => it.holder, (id, typist.id)) is some(held) { return held }
   for row in state.lines.all_with_key(it => it.waiting, id) {
     if row.value().is_open_to(typist.id, now) { return (row.key(), row.value()) }
