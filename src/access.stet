@@ -7,7 +7,7 @@ import ./line_text { LineNumber }
 import ./reading { Draft, Reading }
 import ./recipe { PrintedLine }
 import ./repairs { Mistake }
-import ./state { librarian_role, LineKey, State }
+import ./state { corrections_in, librarian_role, LineKey, State }
 import ./verdict { Verdict }
 
 // The volunteer that a change is made for, who may type in the listing that it's about.
@@ -39,6 +39,16 @@ pub fn own_draft(state: State, typist: Typist, key: LineKey) -> Draft? {
 // once their own is in.
 pub fn settlement(state: State, typist: Typist, key: LineKey, typists: [Text]) -> List<Mistake>? {
   proved require state.readings.row((key.0, key.1, typist.id)) is not none
+  claim if succeeds and typists.size <= 2 {
+    (first, second) = (state.nth_reading(key, typists, 0), state.nth_reading(key, typists, 1))
+    (every id in typists { state.saved_reading(key, id) is not none })
+      and state.saved_line(key) is some(printed)
+      and if verdict.verdict(printed, first, second).doubts.is_empty() {
+        result == corrections_in(first) + corrections_in(second)
+      } else {
+        result is none
+      }
+  }
 
   readings = typists.map(it => any_reading(state, key, it))
   if not judge(state.printed_line(key), readings).doubts.is_empty() { return none }
@@ -72,6 +82,8 @@ fn judge(line: PrintedLine, readings: [Reading]) -> Verdict {
 }
 
 fn any_reading(state: State, key: LineKey, typist: Str) -> Reading {
+  claim state.saved_reading(key, typist) == result
+
   stored = state.readings.get((key.0, key.1, typist)) else panic("a line's typist has no reading")
   stored.read(private_rows.read_as(typist)) else panic("a reading isn't its typist's")
 }

@@ -19,11 +19,13 @@ import ./state { database, librarian_role }
 import ./transcript
 import ./typing
 
-// These are the only ways to what a volunteer has typed. src/access.stet says whom each lets in.
+// These are the only ways to what a volunteer has typed. src/access.stet says whom each lets in,
+// and the rules only pass or refuse a change.
 claim never uses private_rows.read_as except [
   access.own_draft,
   access.settlement,
   access.verdict_on,
+  state.State.rules,
 ]
 
 // A draft or a reading is only ever made by `apply`, for a request to one of these three routes.

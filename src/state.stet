@@ -1,4 +1,6 @@
 // The stored data, and the rules that every change to it has to pass.
+part stages
+
 import error
 import server/private_rows { Private }
 import server/saved_state { Tx }
@@ -8,6 +10,7 @@ import ./lines { Line }
 import ./reading { Draft, Reading }
 import ./recipe { PrintedLine, Recipe }
 import ./repairs { Mistake, Precedent }
+import ./verdict
 
 // Volunteers have role 0.
 pub const librarian_role = 1
@@ -74,7 +77,7 @@ pub State is store.Tables
 
 pub const database = saved_state.Database<State>.new()
 
-// These three say what's saved, for claims. A claim never runs, so it may look at anyone's work.
+// These say what's saved, for claims. A claim never runs, so it may look at anyone's work.
 pub spec fn State.saved_line(self, key: LineKey) -> PrintedLine? {
   PrintedLine {
     recipe: (try @listings.row(key.0)).recipe,
@@ -89,6 +92,11 @@ pub spec fn State.saved_draft(self, key: LineKey, typist: Text) -> Draft? {
 
 pub spec fn State.saved_reading(self, key: LineKey, typist: Text) -> Reading? {
   (try @readings.row((key.0, key.1, typist))).read(private_rows.read_as(typist))
+}
+
+// The reading of a line's first or second typist.
+pub spec fn State.nth_reading(self, key: LineKey, typists: [Text], nth: Int) -> Reading? {
+  @saved_reading(key, try typists.get(nth))
 }
 
 // Fails with 404 if there's no such line.
@@ -279,6 +287,14 @@ pub State is saved_state.Stored {
     kept_lines_before_release =
       tx.keeps_rule("the lines of a released listing never change", lines_before_release)
     proved require kept_lines_before_release
+
+    stages_follow = lines.all_changes(before.lines, (key, was, now) => match now {
+      some(line) => only_hold_differs(was, line) or after.has_right_stage(key, line)
+      none => true
+    })
+
+    kept_stages_follow = tx.keeps_rule("a line's stage follows from its readings", stages_follow)
+    proved require kept_stages_follow
   }
 }
 

@@ -2,7 +2,8 @@
 // would notice if a rule were weakened or removed.
 
 import ./line_text { LineText }
-import ./lines { Hold }
+import ./lines { Hold, Stage }
+import ./reading { Correction }
 
 // Returns the first rule that `who` would break by this edit. The librarian is "lib".
 fn broken_rule(before: State, who: Str, make_edit: fn(edit State)) -> Text? {
@@ -182,6 +183,57 @@ test "a listing keeps its recipe while it has lines" {
 
   expect broken_rule(before, "lib", state => state.listings.remove("maze")) == rule
   expect is_allowed(before, "lib", state => state.remove_listing("maze"))
+}
+
+const stage_rule = "a line's stage follows from its readings"
+
+// Returns the rule that's broken if Bo's reading leaves the line at this stage.
+fn judging(earlier: [Str], reading: Reading, stage: Stage, corrections: [Mistake] = []) -> Text? {
+  var before = typed_by(earlier)
+  hold(edit before, "bo")
+  broken_rule(before, "bo", state => {
+    state.readings.put(("maze", 10, "bo"), Private("bo", reading))
+    edit_line(edit state, line => {
+      line = Line { ..line.left_in_doubt_by("bo"), stage, corrections: copy corrections }
+    })
+  })
+}
+
+test "a line's stage follows from its readings" {
+  stage = each(Stage.all)
+  expect judging([], Reading { text: "A" }, stage) == unless(stage is :settled, stage_rule)
+  expect judging(["ann"], Reading { text: "A" }, stage) == unless(stage is :in_doubt, stage_rule)
+
+  doubtful = each(
+    Reading { text: "B" },
+    Reading { text: "A", is_unsure: true },
+    Reading { text: "A", has_look_alike: true },
+  )
+
+  expect judging([], doubtful, stage) == unless(stage is :needs_second, stage_rule)
+}
+
+test "a line's stage and typists don't change without a reading" {
+  stage = each(Stage.all)
+  restaged = Line { check: 65, stage }
+  expect broken_rule(with_listing(), "bo", state => state.lines.put(("maze", 10), restaged))
+    == unless(stage is :untyped, stage_rule)
+  expect broken_rule(typed_by(["ann"]), "bo", state => {
+    edit_line(edit state, line => { line.stage = stage })
+  }) == unless(stage is :needs_second, stage_rule)
+
+  expect broken_rule(typed_by(["ann"]), "bo", state => {
+    edit_line(edit state, line => { line = Line { ..line.left_in_doubt_by("bo"), stage } })
+  }) == stage_rule
+}
+
+test "a settled line has its typists' corrections, and no others" {
+  mistake = Mistake { kind: :misread, typed: ['4'], printed: ['A'] }
+  repaired = Reading { text: "A", correction: Correction { mistake, had_rivals: false } }
+  count = each(0..3)
+  corrections = List.filled(count, mistake)
+  expect judging([], repaired, :settled, corrections) == unless(count == 1, stage_rule)
+  expect judging([], Reading { text: "A" }, :settled, corrections) == unless(count == 0, stage_rule)
 }
 
 test "removing a line leaves nothing of it" {

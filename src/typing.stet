@@ -9,7 +9,7 @@ import ./line_text { LineNumber, LineText }
 import ./lines { Line }
 import ./prompts { Prompt }
 import ./reading { Act, Reading }
-import ./state { database, LineKey, State }
+import ./state { database, fits_readings, LineKey, State }
 
 pub fn add_routes(edit router: http.Router<Text>) {
   router.write("POST /listings/:id/next", next_line)
@@ -183,6 +183,18 @@ fn apply(edit state: State, typist: Typist, key: LineKey, act: Act, now: Moment)
 }
 
 fn submit(edit state: State, typist: Typist, key: LineKey, line: Line, finished: Reading) {
+  proved require identical(state.lines.row(key), some(line)) and line.is_held_by(typist.id)
+  claim if succeeds {
+    state.lines.row(key) is some(judged)
+      and state.saved_line(key) is some(printed)
+      and fits_readings(
+        judged,
+        printed,
+        state.nth_reading(key, judged.typists, 0),
+        state.nth_reading(key, judged.typists, 1),
+      )
+  }
+
   state.drafts.remove(key)
   state.readings.insert((key.0, key.1, typist.id), Private(typist.id, finished))
   judged = match access.settlement(state, typist, key, line.typists + [typist.id]) {

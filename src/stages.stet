@@ -1,0 +1,38 @@
+// What a line's stage and corrections have to be, given its readings.
+part of state
+
+fn only_hold_differs(was: Line?, now: Line) -> Bool {
+  was is some(line)
+    and line.check == now.check
+    and line.stage == now.stage
+    and line.typists == now.typists
+    and line.corrections == now.corrections
+}
+
+// This looks inside every typist's reading, so it's for `State.rules` alone.
+fn State.has_right_stage(self, key: LineKey, line: Line) -> Bool {
+  if line.typists.is_empty() { return line.stage is :untyped }
+
+  recipe = (@listings.get(key.0) else return false).recipe
+  (first, second) = (@reading_by(key, line.typists.get(0)), @reading_by(key, line.typists.get(1)))
+  fits_readings(line, PrintedLine { recipe, number: key.1, check: line.check }, first, second)
+}
+
+fn State.reading_by(self, key: LineKey, typist: Text?) -> Reading? {
+  id = try typist
+  (try @readings.get((key.0, key.1, id))).read(private_rows.read_as(id))
+}
+
+// A line is settled just when its verdict has no doubts, and its corrections are then its typists'.
+pub fn fits_readings(line: Line, printed: PrintedLine, first: Reading?, second: Reading?) -> Bool {
+  if first is none or line.typists.size != if second is none { 1 } else { 2 } { return false }
+  if verdict.verdict(printed, first, second).doubts.is_empty() {
+    line.stage is :settled and line.corrections == corrections_in(first) + corrections_in(second)
+  } else {
+    line.stage == if second is none { :needs_second } else { :in_doubt }
+  }
+}
+
+pub fn corrections_in(reading: Reading?) -> List<Mistake> {
+  if reading?.correction is some(correction) { [correction.mistake] } else { [] }
+}
