@@ -60,7 +60,12 @@ fn Recipe.code_of(self, character: Char) -> Int {
 
 // These two are the recipe as README.md gives it. They share nothing with the code above.
 spec fn chars_to_sum(recipe: Recipe, number: LineNumber, text: Str) -> [Char] {
-  chars = if recipe.counts_number { "{number} {text}".char_list() } else { text.char_list() }
+  chars = if recipe.counts_number {
+    "{number} {text}".chars.remaining()
+  } else {
+    text.chars.remaining()
+  }
+
   match recipe.spaces {
     :all => chars
     :quoted => essence(chars)
@@ -80,8 +85,11 @@ spec fn sum_by_formula(recipe: Recipe, chars: [Char]) -> Int {
 pub data PrintedLine { recipe: Recipe, number: LineNumber, check: CheckValue }
 
 pub fn PrintedLine.matches(self, text: Str) -> Bool {
-  claim result
-    == (sum_by_formula(@recipe, chars_to_sum(@recipe, @number, text)) % @recipe.modulus == @check)
+  claim result == @matches_by_formula(text)
 
   @recipe.check_value(@number, text) == @check
+}
+
+pub spec fn PrintedLine.matches_by_formula(self, text: Str) -> Bool {
+  sum_by_formula(@recipe, chars_to_sum(@recipe, @number, text)) % @recipe.modulus == @check
 }

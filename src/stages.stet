@@ -1,6 +1,32 @@
 // What a line's stage and corrections have to be, given its readings.
 part of state
 
+// `State.rules` looks only at what a change edits. This is what its rules add up to, for all lines.
+pub spec fn State.is_valid(self) -> Bool {
+  every key: LineKey { @is_valid_at(key) }
+}
+
+pub spec fn State.is_valid_at(self, key: LineKey) -> Bool {
+  if key.0.size > Size.max_items() { return true }
+  line = @lines.row(key) else return true
+  (first, second) = (@nth_reading(key, line.typists, 0), @nth_reading(key, line.typists, 1))
+  printed = @saved_line(key)
+  match line.stage {
+    :untyped => line.typists.is_empty()
+    :needs_second =>
+      line.typists.size == 1 and first is not none and is_clear(printed, first, second) == false
+    :settled => line.hold is none and is_clear(printed, first, second) == true
+    :in_doubt =>
+      line.typists.size == 2 and second is not none and is_clear(printed, first, second) == false
+  }
+}
+
+pub proof fn new_state_is_valid() { claim State {}.is_valid() }
+
+spec fn is_clear(printed: PrintedLine?, first: Reading?, second: Reading?) -> Bool? {
+  verdict.has_no_doubt(try printed, first, second)
+}
+
 fn only_hold_differs(was: Line?, now: Line) -> Bool {
   was is some(line)
     and line.check == now.check

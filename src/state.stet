@@ -79,6 +79,7 @@ pub const database = saved_state.Database<State>.new()
 
 // These say what's saved, for claims. A claim never runs, so it may look at anyone's work.
 pub spec fn State.saved_line(self, key: LineKey) -> PrintedLine? {
+  if key.0.size > Size.max_items() { return none }
   PrintedLine {
     recipe: (try @listings.row(key.0)).recipe,
     number: key.1,
@@ -91,6 +92,7 @@ pub spec fn State.saved_draft(self, key: LineKey, typist: Text) -> Draft? {
 }
 
 pub spec fn State.saved_reading(self, key: LineKey, typist: Text) -> Reading? {
+  if max(key.0.size, typist.size) > Size.max_items() { return none }
   (try @readings.row((key.0, key.1, typist))).read(private_rows.read_as(typist))
 }
 
@@ -119,9 +121,12 @@ pub fn State.check_unreleased(self, id: Str) {
 pub fn State.remove_line(edit self, key: LineKey) {
   claim @lines.row(key) is none
   claim if (old self).lines.row(key) is some(line) { @has_nothing_of(key, line) }
+  claim @has_same_readings_but_for(old self, key)
+  claim if (old self).is_valid() { @is_valid() }
 
   line = @lines.get(key) else return
   for done, typist in line.typists {
+    invariant @has_same_readings_but_for(old self, key)
     invariant every earlier in line.typists[..done] {
       @readings.row((key.0, key.1, earlier)) is none
     }
@@ -167,6 +172,12 @@ spec fn State.only_removes_readings_under(self, before: State, id: Str) -> Bool 
   every key: (Text, LineNumber, Text) {
     identical(@readings.row(key), before.readings.row(key))
       or (key.0 == id and @readings.row(key) is none)
+  }
+}
+
+spec fn State.has_same_readings_but_for(self, before: State, line_key: LineKey) -> Bool {
+  every key: (Text, LineNumber, Text) {
+    (key.0, key.1) == line_key or identical(@readings.row(key), before.readings.row(key))
   }
 }
 
@@ -295,6 +306,10 @@ pub State is saved_state.Stored {
 
     kept_stages_follow = tx.keeps_rule("a line's stage follows from its readings", stages_follow)
     proved require kept_stages_follow
+
+    if not tx.skips_proof {
+      proved require if before.is_valid() { after.is_valid() }
+    }
   }
 }
 

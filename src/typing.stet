@@ -143,6 +143,8 @@ fn apply(edit state: State, typist: Typist, key: LineKey, act: Act, now: Moment)
     }
   }
 
+  claim if succeeds and (old state).is_valid() { state.is_valid() }
+
   // Whoever holds a line can type it.
   claim if act is :type_in(_, _)
       and (old state).saved_line(key) is not none
@@ -195,6 +197,9 @@ fn submit(edit state: State, typist: Typist, key: LineKey, line: Line, finished:
       )
   }
 
+  claim if succeeds { state.is_valid_at(key) }
+  claim if succeeds and (old state).is_valid() { state.is_valid() }
+
   state.drafts.remove(key)
   state.readings.insert((key.0, key.1, typist.id), Private(typist.id, finished))
   judged = match access.settlement(state, typist, key, line.typists + [typist.id]) {
@@ -203,4 +208,8 @@ fn submit(edit state: State, typist: Typist, key: LineKey, line: Line, finished:
   }
 
   state.lines.put(key, judged)
+  prove state.is_valid_at(key)
+  prove every other: LineKey {
+    other == key or state.is_valid_at(other) == (old state).is_valid_at(other)
+  }
 }

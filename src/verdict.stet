@@ -72,19 +72,25 @@ pub fn verdict(line: PrintedLine, first: Reading?, second: Reading?) -> Verdict 
   }
 }
 
+pub spec fn has_no_doubt(line: PrintedLine, first: Reading?, second: Reading?) -> Bool {
+  opaque
+  every doubt: Doubt { not applies(doubt, line, first, second) }
+}
+
 // When a line has each doubt, as NOTES.md gives it.
 spec fn applies(doubt: Doubt, line: PrintedLine, first: Reading?, second: Reading?) -> Bool {
   one = first else return doubt is :not_typed
-  is_lone_match = second is none and line.matches(one.text)
+  is_lone_match = second is none and line.matches_by_formula(one.text)
   match doubt {
     :not_typed => false
-    :mismatch =>
-      not line.matches(one.text) and not (second is some(other) and line.matches(other.text))
+    :mismatch => not line.matches_by_formula(one.text)
+      and not (second is some(other) and line.matches_by_formula(other.text))
     :unsure => one.is_unsure and second?.is_unsure != false
     :rival_repairs => is_lone_match and one.correction?.had_rivals == true
     :look_alike => is_lone_match and one.has_look_alike
-    :unchecked_spaces =>
-      is_lone_match and line.recipe.spaces is :skipped and quotes_a_space(one.text.char_list())
+    :unchecked_spaces => is_lone_match
+      and line.recipe.spaces is :skipped
+      and quotes_a_space(one.text.chars.remaining())
     :disagreement => second is some(other) and differ(line.recipe, one.text, other.text)
   }
 }
@@ -94,7 +100,8 @@ spec fn quotes_a_space(chars: [Char]) -> Bool {
 }
 
 spec fn differ(recipe: Recipe, one: Str, other: Str) -> Bool {
-  essence(one.char_list()) != essence(other.char_list()) or (recipe.spaces is :all and one != other)
+  essence(one.chars.remaining()) != essence(other.chars.remaining())
+    or (recipe.spaces is :all and one != other)
 }
 
 // What a reading's flags are for: a line that one typist settles has no other likely reading.
