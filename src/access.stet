@@ -56,12 +56,15 @@ pub fn settlement(state: State, typist: Typist, key: LineKey, typists: [Text]) -
 }
 
 // Someone who may see all of a listing's readings, because they can't type in it.
-pub check Recipient { listing: Text }
+pub check Recipient { pub readonly listing: Text }
 
 pub fn recipient_for(state: State, caller: SignedIn<Text>, listing: Str) -> Recipient {
   claim if succeeds {
     caller.role >= librarian_role or state.listings.row(result.listing)?.is_released == true
   }
+
+  claim if succeeds { result.listing == listing }
+  claim if state.listings.row(listing)?.is_released == true { succeeds }
 
   is_released = error.found(state.listings.get(listing)).is_released
   if not is_released and caller.role < librarian_role {
@@ -72,9 +75,24 @@ pub fn recipient_for(state: State, caller: SignedIn<Text>, listing: Str) -> Reci
 }
 
 pub fn verdict_on(state: State, recipient: Recipient, number: LineNumber) -> Verdict {
+  claim if succeeds { saved_verdict(state, (recipient.listing, number)) == result }
+
   key: LineKey = (recipient.listing, number)
   readings = error.found(state.lines.get(key)).typists.map(it => any_reading(state, key, it))
   judge(state.printed_line(key), readings)
+}
+
+// The verdict on the saved readings of a line's first and second typists.
+pub spec fn saved_verdict(state: State, key: LineKey) -> Verdict? {
+  if key.0.size > Size.max_items() { return none }
+  typists = (try state.lines.row(key)).typists
+  (first, second) = (state.nth_reading(key, typists, 0), state.nth_reading(key, typists, 1))
+  known_verdict(try state.saved_line(key), first, second)
+}
+
+// A spec may call code that isn't proved to return, if its result is optional.
+fn known_verdict(line: PrintedLine, first: Reading?, second: Reading?) -> Verdict? {
+  verdict.verdict(line, first, second)
 }
 
 fn judge(line: PrintedLine, readings: [Reading]) -> Verdict {
