@@ -21,10 +21,11 @@ pub fn add_routes(edit router: http.Router<Text>) {
 }
 
 // How many lines are at each stage.
-data Counts { untyped: Int, needs_second: Int, settled: Int, in_doubt: Int }
-data ListingReply is Json { id: Text, title: Text, recipe: Recipe, released: Bool, lines: Counts }
+pub data Counts { untyped: Int, needs_second: Int, settled: Int, in_doubt: Int }
+pub data ListingReply { id: Text, title: Text, recipe: Recipe, released: Bool, lines: Counts }
+pub ListingReply is Json
 
-fn describe(state: State, id: Str, listing: Listing) -> ListingReply {
+pub fn describe(state: State, id: Str, listing: Listing) -> ListingReply {
   lines = Counts {
     untyped: count_at(state, id, :untyped),
     needs_second: count_at(state, id, :needs_second),

@@ -15,6 +15,7 @@ import server/saved_state
 import ./access
 import ./accounts
 import ./listings
+import ./privacy
 import ./state { database, librarian_role }
 import ./transcript
 import ./typing

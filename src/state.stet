@@ -186,11 +186,13 @@ spec fn State.has_nothing_of(self, key: LineKey, line: Line) -> Bool {
     and every typist in line.typists { @readings.row((key.0, key.1, typist)) is none }
 }
 
+pub type Lines = store.Table<LineKey, Line, store.InMemory, LineIndexes>
+
 // Counts the corrections in all of the club's listings.
-pub fn State.precedent(self, mistake: Mistake) -> Precedent {
+pub fn precedent(lines: Lines, mistake: Mistake) -> Precedent {
   Precedent {
-    same: @lines.count_by(it => it.mistake, index_key(mistake)),
-    same_kind: @lines.count_by(it => it.mistake_kind, mistake.kind.name),
+    same: lines.count_by(it => it.mistake, index_key(mistake)),
+    same_kind: lines.count_by(it => it.mistake_kind, mistake.kind.name),
   }
 }
 

@@ -8,8 +8,9 @@ import ./access { Typist }
 import ./line_text { LineNumber, LineText }
 import ./lines { Line }
 import ./prompts { Prompt }
-import ./reading { Act, Reading }
-import ./state { database, fits_readings, LineKey, State }
+import ./reading { Act, Draft, Reading }
+import ./recipe { PrintedLine }
+import ./state { database, fits_readings, LineKey, Lines, precedent, State }
 
 pub fn add_routes(edit router: http.Router<Text>) {
   router.write("POST /listings/:id/next", next_line)
@@ -22,15 +23,30 @@ pub fn add_routes(edit router: http.Router<Text>) {
 fn next_line(caller: SignedIn<Text>, request: Request, id: Str) -> Response {
   database.write(request, caller, (state, tx) => {
     typist = access.typist_for(state, tx, id)
-    (key, line) = line_to_offer(state, typist, id, tx.now) else return http.empty(204)
-    if not line.is_held_by(typist.id) { state.drafts.remove(key) }
-    state.lines.put(key, line.held_for(typist.id, tx.now))
-
-    printed = state.printed_line(key)
-    draft =
-      access.own_draft(state, typist, key) else return http.json_of(200, prompts.to_type(printed))
-    http.json_of(200, prompts.mismatch(printed, draft, it => state.precedent(it)))
+    http.json_of(200, offer(edit state, typist, id, tx.now) else return http.empty(204))
   })
+}
+
+pub fn offer(edit state: State, typist: Typist, id: Str, now: Moment) -> Prompt? {
+  // Each question is about a repair that matches the check value that the librarian entered.
+  claim if succeeds and result is some(prompt) {
+    LineNumber.of(prompt.number) is some(number)
+      and state.saved_line((id, number)) is some(printed)
+      and every question in prompt.questions { printed.matches(question.repair) }
+  }
+
+  (key, line) = try line_to_offer(state, typist, id, now)
+  if not line.is_held_by(typist.id) { state.drafts.remove(key) }
+  state.lines.put(key, line.held_for(typist.id, now))
+
+  printed = state.printed_line(key)
+  draft = access.own_draft(state, typist, key) else return prompts.to_type(printed)
+  ask_about(state.lines, printed, draft)
+}
+
+// It isn't given the whole State, so that the order of questions can't depend on anyone's reading.
+fn ask_about(lines: Lines, printed: PrintedLine, draft: Draft) -> Prompt {
+  prompts.mismatch(printed, draft, it => precedent(lines, it))
 }
 
 // The line that the typist already holds, or else the lowest that's open to them.
@@ -114,7 +130,7 @@ fn act_on_line(caller: SignedIn<Text>, request: Request, key: LineKey, act: Act)
   })
 }
 
-fn apply(edit state: State, typist: Typist, key: LineKey, act: Act, now: Moment) -> Prompt {
+pub fn apply(edit state: State, typist: Typist, key: LineKey, act: Act, now: Moment) -> Prompt {
   // What's saved is just what `advance` makes of this act and the typist's saved draft.
   claim if succeeds {
     (old state).saved_line(key) is some(printed)
@@ -175,7 +191,7 @@ fn apply(edit state: State, typist: Typist, key: LineKey, act: Act, now: Moment)
     :asking(draft) => {
       state.drafts.put(key, Private(typist.id, draft))
       state.lines.put(key, line.held_for(typist.id, now))
-      prompts.mismatch(printed, draft, it => state.precedent(it))
+      ask_about(state.lines, printed, draft)
     }
     :finished(finished) => {
       submit(edit state, typist, key, line, finished)
@@ -186,6 +202,7 @@ fn apply(edit state: State, typist: Typist, key: LineKey, act: Act, now: Moment)
 
 fn submit(edit state: State, typist: Typist, key: LineKey, line: Line, finished: Reading) {
   proved require identical(state.lines.row(key), some(line)) and line.is_held_by(typist.id)
+  claim if (old state).saved_line(key) is not none { succeeds }
   claim if succeeds {
     state.lines.row(key) is some(judged)
       and state.saved_line(key) is some(printed)
@@ -195,6 +212,11 @@ fn submit(edit state: State, typist: Typist, key: LineKey, line: Line, finished:
         state.nth_reading(key, judged.typists, 0),
         state.nth_reading(key, judged.typists, 1),
       )
+  }
+
+  // A line that waits for a second typist says who its first was, and nothing of what they typed.
+  claim if succeeds and state.lines.row(key) is some(judged) and judged.stage is :needs_second {
+    judged == Line { check: line.check, stage: :needs_second, typists: [typist.id] }
   }
 
   claim if succeeds { state.is_valid_at(key) }
