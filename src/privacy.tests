@@ -1,0 +1,85 @@
+// These try on the whole server what privacy.stet proves of its parts. Each plays a scene twice,
+// with different work by Ann, and fails if Bo is sent anything different.
+import server/scenarios { Reply, wait }
+import server/two_worlds
+import ./club
+import ./recipe { Recipe }
+
+with scenarios
+
+// It's so weak that one line can be given every kind of doubt.
+const weak_recipe = Recipe { weights: [1], modulus: 24, spaces: :skipped }
+
+// Ann types `typed`, and confirms `repair` or else keeps it. That leaves just these doubts.
+data FirstReading { typed: Text, unsure: Bool = false, repair: Text? = none, doubts: Text }
+
+const plainly_unsure = FirstReading { typed: ">", unsure: true, doubts: `["unsure"]` }
+
+fn submit_first(maze: club.Listing, ann: club.Typist, reading: FirstReading) -> Reply {
+  var reply = ann.type_next(reading.typed, reading.unsure)
+  if reply.text_at("status") == "mismatch" {
+    reply = if reading.repair is some(repair) { ann.answer(10, repair, true) } else { ann.keep(10) }
+  }
+
+  expect maze.librarian.get("{maze.path}/lines").json_at("lines.0.doubts") == reading.doubts
+  reply
+}
+
+// Bo tries all that he can without submitting. His draft has repairs that are Ann's readings.
+fn probe(bo: club.Typist) {
+  expect bo.next().text_at("status") == "to_type"
+  expect bo.keep(10).text_at("error") == "nothing_typed"
+  expect bo.answer(10, ">", true).text_at("error") == "nothing_typed"
+  expect bo.type_in(10, "))g").int_at("questions.size") > 1
+  expect bo.answer(10, ">)g", false).text_at("status") == "mismatch"
+  expect bo.answer(10, ">", true).text_at("error") == "not_offered"
+  expect bo.next().text_at("text") == "))g"
+}
+
+test "a second typist can't tell which doubt the first reading has" {
+  set_time_limit(5m)
+  other = each(
+    FirstReading { typed: "))g", doubts: `["mismatch"]` },
+    FirstReading { typed: "X", unsure: true, doubts: `["unsure","mismatch"]` },
+    FirstReading { typed: "))g", repair: ")>g", doubts: `["rival_repairs"]` },
+    FirstReading { typed: "I=0", doubts: `["look_alike"]` },
+    FirstReading { typed: `" Z"`, doubts: `["unchecked_spaces"]` },
+  )
+
+  two_worlds.run(club.with_server, worlds => {
+    maze = club.enter(club.log_in("librarian"), [(10, ">")], weak_recipe)
+    (ann, bo) = (maze.typist("ann"), maze.typist("bo"))
+    _ = worlds.secretly_either(
+      owner: maze.librarian,
+      outsiders: [bo.client],
+      () => submit_first(maze, ann, plainly_unsure),
+      () => submit_first(maze, ann, other),
+    )
+
+    probe(bo)
+  })
+}
+
+// A draft is hidden from the librarian too, so here it's only its typist who can tell.
+test "whoever takes a line over learns nothing of the draft that was left behind" {
+  set_time_limit(5m)
+  has_first_reading = each(false, true)
+  two_worlds.run(club.with_server, worlds => {
+    maze = club.enter(club.log_in("librarian"), [(10, ">")], weak_recipe)
+    (ann, bo) = (maze.typist("ann"), maze.typist("bo"))
+    if has_first_reading { _ = submit_first(maze, maze.typist("cy"), plainly_unsure) }
+    _ = worlds.secretly_either(
+      owner: ann.client,
+      outsiders: [bo.client],
+      () => ann.next(),
+      () => {
+        _ = ann.type_next("))g", unsure: true)
+        ann.answer(10, ")>g", false)
+      },
+    )
+
+    _ = ann.next()
+    wait(30m)
+    probe(bo)
+  })
+}
