@@ -28,6 +28,9 @@ pub fn volunteer(librarian: TestClient, name: Str) -> TestClient {
 // Each character is weighted by its position.
 pub const usual_recipe = Recipe { weights: [1], step: 1, modulus: 65_536, spaces: :quoted }
 
+// It's so weak that one line can be given every kind of doubt.
+pub const weak_recipe = Recipe { weights: [1], modulus: 24, spaces: :skipped }
+
 pub data Listing { librarian: TestClient, path: Text }
 
 // Enters the listing whose page has these numbers and texts.

@@ -3,12 +3,8 @@
 import server/scenarios { Reply, wait }
 import server/two_worlds
 import ./club
-import ./recipe { Recipe }
 
 with scenarios
-
-// It's so weak that one line can be given every kind of doubt.
-const weak_recipe = Recipe { weights: [1], modulus: 24, spaces: :skipped }
 
 // Ann types `typed`, and confirms `repair` or else keeps it. That leaves just these doubts.
 data FirstReading { typed: Text, unsure: Bool = false, repair: Text? = none, doubts: Text }
@@ -47,7 +43,7 @@ test "a second typist can't tell which doubt the first reading has" {
   )
 
   two_worlds.run(club.with_server, worlds => {
-    maze = club.enter(club.log_in("librarian"), [(10, ">")], weak_recipe)
+    maze = club.enter(club.log_in("librarian"), [(10, ">")], club.weak_recipe)
     (ann, bo) = (maze.typist("ann"), maze.typist("bo"))
     _ = worlds.secretly_either(
       owner: maze.librarian,
@@ -65,7 +61,7 @@ test "whoever takes a line over learns nothing of the draft that was left behind
   set_time_limit(5m)
   has_first_reading = each(false, true)
   two_worlds.run(club.with_server, worlds => {
-    maze = club.enter(club.log_in("librarian"), [(10, ">")], weak_recipe)
+    maze = club.enter(club.log_in("librarian"), [(10, ">")], club.weak_recipe)
     (ann, bo) = (maze.typist("ann"), maze.typist("bo"))
     if has_first_reading { _ = submit_first(maze, maze.typist("cy"), plainly_unsure) }
     _ = worlds.secretly_either(

@@ -61,3 +61,49 @@ test "volunteers get the text only once it's released, and then nobody can type"
     }
   })
 }
+
+// The proofs stop at the handlers. This takes each doubt from a request to a second typist, and to
+// both forms of the text.
+test "each doubt of a first reading is marked, and is cleared by a second who agrees"
+    with scenarios {
+  (text, doubt, explanation) = each(
+    (">", "unsure", "no typist was sure of it"),
+    (")>g", "rival_repairs", "more than one repair matched the check value"),
+    ("I=0", "look_alike", "a look-alike character would match the check value too"),
+    (`" Z"`, "unchecked_spaces", "the check value doesn't cover its spaces in quotation marks"),
+  )
+
+  club.with_server(() => {
+    maze = club.enter(club.log_in("librarian"), [(10, text)], club.weak_recipe)
+    (ann, bo) = (maze.typist("ann"), maze.typist("bo"))
+    if doubt == "rival_repairs" { _ = ann.type_next("))g") }
+    _ = ann.type_next(text, unsure: doubt == "unsure")
+    expect maze.librarian.get("{maze.path}/text").body == "?? 10: {explanation}\n10 {text}\n"
+    expect maze.librarian.get("{maze.path}/lines").json_at("lines.0.doubts") == "[\"{doubt}\"]"
+    expect maze.count("needs_second") == 1
+
+    expect bo.type_next(text).text_at("status") == "submitted"
+    expect maze.librarian.get("{maze.path}/text").body == "10 {text}\n"
+    expect maze.count("settled") == 1
+  })
+}
+
+test "the pages have each of a listing's lines once, in order, and no other's" with scenarios {
+  limit = each(1..=4)
+  club.with_server(() => {
+    librarian = club.log_in("librarian")
+    _ = club.enter(librarian, [(5, "A")])
+    maze = club.enter(librarian, [(256, "A"), (0, "A"), (999_999_999, "A")])
+    _ = club.enter(librarian, [(7, "A")])
+
+    var numbers = List<Int>(), from = ""
+    loop {
+      page = librarian.get("{maze.path}/lines?limit={limit}&from={from}")
+      for at in 0..page.int_at("lines.size") { numbers.push(page.int_at("lines.{at}.number")) }
+      if not page.body.contains(`"next"`) { break }
+      from = page.text_at("next")
+    }
+
+    expect numbers == [0, 256, 999_999_999]
+  })
+}
