@@ -74,11 +74,6 @@ pub fn work_is_hidden_from_typing(
   put_others_work(edit other, typist, secret_key, secret)
   in_one = take_act(edit state, typist, key, act, now)
   in_other = take_act(edit other, typist, key, act, now)
-  prove if in_one is :refused(_) { in_other is :refused(_) }
-  prove if in_other is :refused(_) { in_one is :refused(_) }
-  prove if in_one is :prompted(p) and p.status is :submitted { identical(in_one, in_other) }
-  prove if in_one is :prompted(p) and p.status is :mismatch { identical(in_one, in_other) }
-  prove if in_one is :refused(_) { identical(in_one, in_other) }
   has_submitted = state.readings.has((key.0, key.1, typist.id))
   proof_only(identical(in_one, in_other) and (has_submitted or identical(state.lines, other.lines)))
 }

@@ -121,12 +121,13 @@ pub fn State.check_unreleased(self, id: Str) {
 pub fn State.remove_line(edit self, key: LineKey) {
   claim @lines.row(key) is none
   claim if (old self).lines.row(key) is some(line) { @has_nothing_of(key, line) }
-  claim @has_same_readings_but_for(old self, key)
+  claim @has_same_readings_but_for(old self, key) and @only_removes_readings_under(old self, key.0)
   claim if (old self).is_valid() { @is_valid() }
 
   line = @lines.get(key) else return
   for done, typist in line.typists {
     invariant @has_same_readings_but_for(old self, key)
+    invariant @only_removes_readings_under(old self, key.0)
     invariant every earlier in line.typists[..done] {
       @readings.row((key.0, key.1, earlier)) is none
     }

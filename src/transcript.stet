@@ -32,9 +32,7 @@ fn listing_text(state: State, recipient: Recipient) -> Text {
 
   var text = ""
   numbers = line_numbers(state, recipient.listing)
-  for done, number in numbers {
-    invariant text == numbers[..done].flat_map(it => saved_entry(state, (recipient.listing, it)))
-
+  for number in numbers {
     text.add(marked(number, access.verdict_on(state, recipient, number)))
   }
 

@@ -203,6 +203,7 @@ pub fn apply(edit state: State, typist: Typist, key: LineKey, act: Act, now: Mom
 fn submit(edit state: State, typist: Typist, key: LineKey, line: Line, finished: Reading) {
   proved require identical(state.lines.row(key), some(line)) and line.is_held_by(typist.id)
   claim if (old state).saved_line(key) is not none { succeeds }
+  claim state.saved_reading(key, typist.id) == finished
   claim if succeeds {
     state.lines.row(key) is some(judged)
       and state.saved_line(key) is some(printed)

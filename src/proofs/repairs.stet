@@ -14,7 +14,6 @@ proof fn spared_if_undisturbed(chars: [Char], repair: Repair) {
   (at, end) = (repair.at, repair.at + repair.mistake.typed.size)
   quoted_spaces_by_part(chars[..at], chars[at..end], chars[end..])
   quoted_spaces_by_part(chars[..at], repair.mistake.printed, chars[end..])
-  prove chars == chars[..at] + chars[at..end] + chars[end..]
 }
 
 proof fn spared_only_if_undisturbed(chars: [Char], repair: Repair) {
@@ -24,14 +23,8 @@ proof fn spared_only_if_undisturbed(chars: [Char], repair: Repair) {
   if not spares_quoted_spaces(chars, repair) { return }
   (at, end) = (repair.at, repair.at + repair.mistake.typed.size)
   (head, typed, printed, tail) = (chars[..at], chars[at..end], repair.mistake.printed, chars[end..])
-  prove chars == head + typed + tail
   quoted_spaces_by_part(head, typed, tail)
   quoted_spaces_by_part(head, printed, tail)
-  if tail.find(' ') is some(space) {
-    prove is_quoted_space(head + printed + tail, at + printed.size + space)
-      == is_quoted_space(chars, end + space)
-    prove has_odd_quotes(typed) == has_odd_quotes(printed)
-  }
 }
 
 // Says where the quoted spaces are in a line of three parts, in terms of those parts.
