@@ -35,6 +35,9 @@ pub fn offer(edit state: State, typist: Typist, id: Str, now: Moment) -> Prompt?
       and every question in prompt.questions { printed.matches(question.repair) }
   }
 
+  // Nobody is sent away while a line that they haven't typed waits for a typist, and isn't held.
+  claim if succeeds and result is none { has_nothing_for(old state, typist, id, now) }
+
   (key, line) = try line_to_offer(state, typist, id, now)
   if not line.is_held_by(typist.id) { state.drafts.remove(key) }
   state.lines.put(key, line.held_for(typist.id, now))
@@ -56,17 +59,7 @@ fn line_to_offer(state: State, typist: Typist, id: Str, now: Moment) -> (LineKey
   }
 
   claim if result is some((_, line)) { line.is_held_by(typist.id) or line.wants_typist() }
-
-  // Nobody is sent away while a line that they haven't typed waits for a typist, and isn't held.
-  claim if result is none {
-    every key: LineKey {
-      if key.0 == id
-          and state.lines.row(key) is some(line)
-          and line.stage is :untyped | :needs_second {
-        line.typists.has(typist.id) or (line.hold is some(hold) and now < hold.until)
-      }
-    }
-  }
+  claim if result is none { has_nothing_for(state, typist, id, now) }
 
   if state.lines.find(it => it.holder, (id, typist.id)) is some(held) { return held }
   for row in state.lines.all_with_key(it => it.waiting, id) {
@@ -74,6 +67,16 @@ fn line_to_offer(state: State, typist: Typist, id: Str, now: Moment) -> (LineKey
   }
 
   none
+}
+
+spec fn has_nothing_for(state: State, typist: Typist, id: Str, now: Moment) -> Bool {
+  every key: LineKey {
+    if key.0 == id
+        and state.lines.row(key) is some(line)
+        and line.stage is :untyped | :needs_second {
+      line.typists.has(typist.id) or (line.hold is some(hold) and now < hold.until)
+    }
+  }
 }
 
 data Typed is Json { text: LineText, unsure: Bool = false }
