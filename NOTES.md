@@ -6,6 +6,9 @@ The spec is a short brief, so these were decided here. The owner may want them o
   doesn't match its check value. One that was repaired when several repairs fitted. And one that
   the check value can't vouch for: a look-alike would match too, or the line has spaces in
   quotation marks and the recipe skips those.
+- **Should a space that adds nothing count as skipped?** Today only `"spaces": "skipped"` does. But a
+  plain sum can't notice a miscounted space either if the machine's code for one is 0, or the modulus
+  is 16 or 32. One typist can then settle `?"A B"` for `?"A  B"`, and no doubt is marked.
 - **What clears a doubt?** Only a second typist who agrees, on a text that matches the check
   value, when at least one of the two was sure. Any disagreement stays marked, even if just one of
   the readings matches.
@@ -23,6 +26,9 @@ The spec is a short brief, so these were decided here. The owner may want them o
 5. Nobody is both typists of a line, and nobody can alter a reading that has been submitted. The
    librarian can only discard it, along with the rest of that line's work.
 6. Every doubt that remains is marked in the text that the club receives.
+7. Every ambiguous line waits for a second typist. Only a line with no doubts is settled, and only
+   its corrections rank questions.
+8. Once a listing is released, its text never changes.
 
 ## Other rules
 - A volunteer holds one line of a listing at a time, and is given the lowest that's open to them.
@@ -32,8 +38,10 @@ The spec is a short brief, so these were decided here. The owner may want them o
 - A repair undoes one mistake: a look-alike, two neighbors swapped, or a character typed once too
   often or too seldom. The look-alikes are a fixed list, in src/repairs.stet. A line with two
   mistakes, or a miscounted space in quotation marks, has to be typed again.
-- Typing a repair out counts as confirming it. Its rivals send the line to a second typist even if
-  the first ruled them out.
+- Typing out a repair of the latest try counts as confirming it. Its rivals send the line to a second
+  typist even if the first ruled them out.
+- A look-alike that would match too makes a line ambiguous even where it could never be offered as a
+  repair, as with `'` for a `"` that has a space after it.
 - Five questions come at once. They're ranked by how many lines had the same correction, then by how
   many had one of its kind, then by kind, and then from left to right. That counts the settled lines
   of every listing.

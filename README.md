@@ -75,26 +75,46 @@ A check value is `start`, plus each counted character's code times its weight, m
 | `codes` | `[]` | The machine's codes where they aren't Unicode's, as in `[["£", 96]]` |
 
 ## What's proved, and what's only tested
-Proved, for calls that return, and trusting the library's store and sign-in:
-- **Every repair that's offered matches the printed check value.** The weighted sum follows the
-  formula above. Choosing the characters and codes that go into it is only tested, and so is that
-  no repair is missed.
-- **No repair is applied unconfirmed.** After each step, a typist's text is exactly what they typed
-  or confirmed, and one that doesn't match is submitted only if they keep it. Turning a request into
-  that step, and saving its result, are only tested.
-- **No repair adds, drops or moves a space inside quotation marks.** Readings that differ in such a
-  space are judged to disagree. The text that's chosen for a line is one of its readings, and it's
-  written out unchanged.
-- **A line is judged clear only if it matches and a typist was sure of it.** Each doubt that's found
-  gets a mark in the text. Noticing rival repairs, look-alikes and spaces that a recipe skips is
-  only tested, as is fetching a line's readings.
-- **There are only three ways to read what was typed.** A volunteer can read their own draft. Their
-  request can learn whether a line is settled, and by which corrections, once their own reading is
-  in. And the librarian, who can't type, or anyone after a release, can read the result. That
-  nothing else gives a first reading away, such as the order of questions, is only tested.
-- **No route lets anyone be both typists of a line, alter a submitted reading, type in a released
-  listing or undo a release.** These are also checked on every change.
+The proofs are about calls that return, and trust the library's store and sign-in. They start from a
+handler's parsed inputs. That each path reaches its handler, and that JSON is read and written
+rightly, is only tested.
 
-Only tested: the ranking and wording of questions, who is handed which line, accounts, races, and
-that an accepted reading survives a crash or a disk fault. test/run.stet puts the largest listing,
-recipe and line through the built server.
+- **Every repair that's offered matches the printed check value,** by the formula above, down to
+  which characters and codes count. Each undoes one mistake, and the search misses none that matches
+  and spares the quoted spaces. Building the table of look-alikes is only tested, and so is that
+  every repair that's found comes up as a question.
+- **No repair is applied unconfirmed.** The draft or reading that's saved has exactly the text that
+  the request typed, or named and said was on the page, or else the draft's text as it was. One that
+  doesn't match is submitted only by `keep`. No other route makes a draft or a reading, and whoever
+  holds a line can type it.
+- **No repair adds, drops or moves a space inside quotation marks.** Readings that differ in such a
+  space are judged to disagree. A line's text is one of its readings, written out unchanged.
+- **A line has each doubt that applies, and no other.** A reading records truly whether its typist
+  was unsure, whether a look-alike matches too, and whether its repair had rivals. So one typist
+  can't settle such a line, or one with quoted spaces that the recipe skips.
+- **A line is settled just when it has no doubts.** With any, it waits for a second typist or has
+  had one. No volunteer is told that there's nothing to type while a line that they haven't typed
+  waits and isn't held. Only a settled line's corrections are counted, and they're its typists' own.
+  Counting them, and ranking questions by the counts, are only tested.
+- **The club's text has every line once, in order, and nothing else.** Each has a mark for each of
+  its doubts, and the other reading if the typists disagree. A line in the JSON has the same text
+  and doubts, but that the pages miss no line is only tested.
+- **A second typist learns nothing of the first reading.** Adding or changing someone else's reading
+  or draft makes no difference to the line that a volunteer is offered, their questions, a refusal
+  of their text or answer, or a listing's counts. A line that waits for a second typist records who
+  the first was, and nothing that they typed. Only the librarian, who can't type, or anyone after a
+  release, can read the result. Once a typist's own reading is in, the counts and the order of
+  questions can show that the line was settled. That the other routes give nothing away is only
+  tested, with each kind of doubt and with a draft left behind. Nothing checks how long a reply
+  takes.
+- **No route lets anyone be both typists of a line, or alter a submitted reading.** Nor can one take
+  a typist off a line or change its check value without discarding all of its work, change a
+  listing's recipe, change a released listing's lines or readings, or undo a release.
+
+The last of those, and that a line's stage and corrections follow from its readings, are also
+checked on every change, for the rows that it edits. Rows that an earlier version saved aren't
+checked again. Such a reading may have missed a look-alike for a quotation mark before a space.
+
+Also only tested: the wording of questions, that the lowest open line is handed out first, when a
+hold runs out, accounts, races, and that an accepted reading survives a crash or a disk fault.
+test/run.stet puts the largest listing, recipe and line through the built server.

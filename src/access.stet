@@ -1,4 +1,4 @@
-// Who may type, and who may see what was typed. Nothing else can look inside a draft or a reading.
+// Who may type, and who may see what was typed. Routes have no other way into a draft or a reading.
 import error
 import server/http { SignedIn }
 import server/private_rows

@@ -67,8 +67,9 @@ pub type State {
   pub listings: store.Table<Text, Listing> = store.Table(),
   pub lines: store.Table<LineKey, Line, store.InMemory, LineIndexes> = store.Table(),
 
-  // These belong to their typists, and only access.stet can look inside them. A draft is that of
-  // whoever holds the line. A reading's key is its listing, its line's number and its typist.
+  // These belong to their typists, and only access.stet and the rules can look inside them. A
+  // draft is that of whoever holds the line. A reading's key is its listing, its line's number and
+  // its typist.
   pub drafts: store.Table<LineKey, Private<Draft>> = store.Table(),
   pub readings: store.Table<(Text, LineNumber, Text), Private<Reading>> = store.Table(),
 }
@@ -77,7 +78,8 @@ pub State is store.Tables
 
 pub const database = saved_state.Database<State>.new()
 
-// These say what's saved, for claims. A claim never runs, so it may look at anyone's work.
+// These say what's saved, for claims. A claim never runs, so it may look at anyone's work. A
+// proof's text has no limit on its size and a key's does, hence the tests of that.
 pub spec fn State.saved_line(self, key: LineKey) -> PrintedLine? {
   if key.0.size > Size.max_items() { return none }
   PrintedLine {
