@@ -1,5 +1,6 @@
 import server/scenarios
 import ./club
+import ./recipe { Recipe }
 
 test "the text has every line in order, exactly as typed, under a mark for each doubt"
     with scenarios {
@@ -85,6 +86,25 @@ test "each doubt of a first reading is marked, and is cleared by a second who ag
     expect bo.type_next(text).text_at("status") == "submitted"
     expect maze.librarian.get("{maze.path}/text").body == "10 {text}\n"
     expect maze.count("settled") == 1
+  })
+}
+
+test "a space in quotation marks that the check value can't count waits for a second typist"
+    with scenarios {
+  plain_sum = Recipe { weights: [1], modulus: 256 }
+  (recipe, printed, typed) = each(
+    (Recipe { ..club.usual_recipe, spaces: :skipped }, `PRINT "SCORE ";S`, `PRINT "SCORE";S`),
+    (Recipe { ..plain_sum, codes: Map.of_pairs([(' ', u16(0))]) }, `?"A  B"`, `?"A B"`),
+    (Recipe { ..plain_sum, modulus: 32 }, `?"A B"`, `?"A  B"`),
+    (Recipe { ..plain_sum, step: 1 }, `?"NAME? `, `?"NAME?`),  // The space adds 8 * 32.
+  )
+
+  club.with_server(() => {
+    maze = club.enter(club.log_in("librarian"), [(10, printed)], recipe)
+    expect maze.typist("ann").type_next(typed).text_at("status") == "submitted"
+    expect maze.librarian.get("{maze.path}/lines").json_at("lines.0.doubts")
+      == `["unchecked_spaces"]`
+    expect maze.count("needs_second") == 1
   })
 }
 
