@@ -33,6 +33,17 @@ pub fn is_quoted_space(chars: [Char], at: Int) -> Bool {
   0 <= at < chars.size and chars[at] == ' ' and has_odd_quotes(chars[..at])
 }
 
+// The two lines are the same, but that one has a space more inside quotation marks.
+pub spec fn differ_by_a_quoted_space(one: [Char], other: [Char]) -> Bool {
+  has_extra_quoted_space(one, other) or has_extra_quoted_space(other, one)
+}
+
+spec fn has_extra_quoted_space(longer: [Char], shorter: [Char]) -> Bool {
+  any at, c in longer {
+    c == ' ' and ends_in_string(longer[..at]) and shorter == longer[..at] + longer[at + 1..]
+  }
+}
+
 pub fn without_unquoted_spaces(chars: [Char]) -> List<Char> {
   claim result == essence(chars)
 

@@ -1,5 +1,8 @@
 // What a line's readings come to: the text to use, and the doubts that remain.
-import ./line_text { ends_in_string, essence, is_quoted_space, LineText, without_unquoted_spaces }
+import ./line_text {
+  differ_by_a_quoted_space, ends_in_string, essence, is_quoted_space, LineText,
+  without_unquoted_spaces,
+}
 import ./reading { Act, advance, Draft, Reading }
 import ./recipe { PrintedLine, Recipe }
 import ./repairs { fitting_repairs, matches_with_look_alike }
@@ -114,6 +117,21 @@ pub proof fn one_typist_settles_nothing_ambiguous(line: PrintedLine, draft: Draf
           repairs = fitting_repairs(line, earlier.text)
           repairs.all(it => it.text == only.text) or repairs.all(it => it.text != only.text)
         }
+    }
+  }
+}
+
+// Whatever the recipe, a typist who is one space out in quotation marks can't settle the line.
+pub proof fn miscounted_space_settles_nothing(
+  line: PrintedLine,
+  on_page: LineText,
+  draft: Draft?,
+  act: Act,
+) {
+  require line.matches(on_page)
+  claim if advance(line, draft, act) returns :finished(only) {
+    if differ_by_a_quoted_space(only.text.char_list(), on_page.char_list()) {
+      not verdict(line, only, none).doubts.is_empty()
     }
   }
 }
