@@ -4,11 +4,8 @@
 The spec is a short brief, so these were decided here. The owner may want them otherwise.
 - **Which lines are ambiguous?** One whose typist said that they were unsure, or kept it though it
   doesn't match its check value. One that was repaired when several repairs fitted. And one that
-  the check value can't vouch for: a look-alike would match too, or the line has spaces in
-  quotation marks and the recipe skips those.
-- **Should a space that adds nothing count as skipped?** Today only `"spaces": "skipped"` does. But a
-  plain sum can't notice a miscounted space either if the machine's code for one is 0, or the modulus
-  is 16 or 32. One typist can then settle `?"A B"` for `?"A  B"`, and no doubt is marked.
+  the check value can't vouch for: it would match with a look-alike too, or with one space more or
+  fewer inside quotation marks. If the recipe skips those spaces, that's every line with a string.
 - **What clears a doubt?** Only a second typist who agrees, on a text that matches the check
   value, when at least one of the two was sure. Any disagreement stays marked, even if just one of
   the readings matches.

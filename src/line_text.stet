@@ -35,13 +35,17 @@ pub fn is_quoted_space(chars: [Char], at: Int) -> Bool {
 
 // The two lines are the same, but that one has a space more inside quotation marks.
 pub spec fn differ_by_a_quoted_space(one: [Char], other: [Char]) -> Bool {
-  has_extra_quoted_space(one, other) or has_extra_quoted_space(other, one)
+  any at in 0..=one.size { differ_by_quoted_space_at(one, other, at) }
 }
 
-spec fn has_extra_quoted_space(longer: [Char], shorter: [Char]) -> Bool {
-  any at, c in longer {
-    c == ' ' and ends_in_string(longer[..at]) and shorter == longer[..at] + longer[at + 1..]
-  }
+pub spec fn differ_by_quoted_space_at(one: [Char], other: [Char], at: Int) -> Bool {
+  has_extra_quoted_space(one, other, at) or has_extra_quoted_space(other, one, at)
+}
+
+spec fn has_extra_quoted_space(longer: [Char], shorter: [Char], at: Int) -> Bool {
+  longer.get(at) == ' '
+    and ends_in_string(longer[..at])
+    and shorter == longer[..at] + longer[at + 1..]
 }
 
 pub fn without_unquoted_spaces(chars: [Char]) -> List<Char> {

@@ -1,7 +1,10 @@
 // How one typist gets from their first try at a line to the reading that they submit.
 import ./line_text { LineText }
 import ./recipe { PrintedLine }
-import ./repairs { fitting_repairs, matches_with_look_alike, Mistake, Repair, spares_quoted_spaces }
+import ./repairs {
+  fitting_repairs, matches_with_look_alike, matches_with_miscounted_space, Mistake, Repair,
+  spares_quoted_spaces,
+}
 
 // A try that doesn't match the check value. `ruled_out` has the repairs that aren't on the page.
 pub data Draft { text: LineText, is_unsure: Bool, ruled_out: List<(Size, Mistake)> = [] }
@@ -13,7 +16,8 @@ pub data Reading {
   text: LineText,
   is_unsure: Bool = false,
   correction: Correction? = none,
-  has_look_alike: Bool = false,  // Whether it would match with a look-alike for one character.
+  has_look_alike: Bool = false,       // Whether it would match with a look-alike for one character.
+  has_unchecked_space: Bool = false,  // Whether it would with one quoted space more or fewer.
 }
 
 // A repair is named by the whole line that it gives, so an answer to an old question can't be taken
@@ -64,9 +68,10 @@ pub fn advance(line: PrintedLine, draft: Draft?, act: Act) -> Progress {
   claim if succeeds and result is :finished(reading) { line.matches(reading.text) or act is :keep }
   claim if act is :type_in(text, _) { succeeds and (result is :finished(_)) == line.matches(text) }
 
-  // A reading says truly whether a look-alike would match too.
+  // A reading says truly whether a look-alike would match too, and whether a miscount would.
   claim if succeeds and result is :finished(reading) {
     reading.has_look_alike == matches_with_look_alike(line, reading.text)
+      and reading.has_unchecked_space == matches_with_miscounted_space(line, reading.text)
   }
 
   // It has a correction just when it's a repair of the draft, however the typist got to it. That
@@ -111,7 +116,8 @@ pub fn advance(line: PrintedLine, draft: Draft?, act: Act) -> Progress {
 
 fn finish(line: PrintedLine, text: LineText, is_unsure: Bool, correction: Correction?) -> Progress {
   has_look_alike = matches_with_look_alike(line, text)
-  :finished(Reading { text, is_unsure, correction, has_look_alike })
+  has_unchecked_space = matches_with_miscounted_space(line, text)
+  :finished(Reading { text, is_unsure, correction, has_look_alike, has_unchecked_space })
 }
 
 spec fn text_of(progress: Progress) -> Str {

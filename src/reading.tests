@@ -80,3 +80,11 @@ test "a reading notes a look-alike for a quotation mark that comes before a spac
   expect advance(line, none, :type_in(text, false))
     == :finished(Reading { text, has_look_alike: true })
 }
+
+test "a reading notes a space that the check value can't count, only inside quotation marks" {
+  recipe = Recipe { weights: [1], modulus: 32 }
+  (text, has_unchecked_space) = each((`?""`, true), (`?"`, true), (`?" "`, true), ("? 2", false))
+  line = PrintedLine { recipe, number: 10, check: recipe.check_value(10, text) }
+  expect advance(line, none, :type_in(text, false))
+    == :finished(Reading { text, has_unchecked_space })
+}

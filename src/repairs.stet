@@ -1,7 +1,9 @@
 // Finds the single mistakes that would explain why a line doesn't match its check value.
 part proofs/repairs
 
-import ./line_text { has_odd_quotes, is_quoted_space, LineText }
+import ./line_text {
+  differ_by_a_quoted_space, differ_by_quoted_space_at, has_odd_quotes, is_quoted_space, LineText,
+}
 import ./recipe { PrintedLine }
 
 // In the order that they're asked about, until corrections show which are likelier.
@@ -60,6 +62,40 @@ fn with_char(chars: [Char], at: Size, other: Char) -> Text {
   claim result.char_list() == chars.with_item_at(at, other)
 
   Text.from_chars(chars[..at] + [other] + chars[at + 1..])
+}
+
+// Whether `text` would match with one space more or fewer, anywhere inside quotation marks.
+pub fn matches_with_miscounted_space(line: PrintedLine, text: Str) -> Bool {
+  claim result == any other: Text {
+    differ_by_a_quoted_space(text.char_list(), other.char_list()) and line.matches(other)
+  }
+
+  chars = text.char_list()
+  any at in 0..=chars.size { matches_with_miscount_at(line, chars, at) }
+}
+
+fn matches_with_miscount_at(line: PrintedLine, chars: [Char], at: Size) -> Bool {
+  claim result == any other: Text {
+    differ_by_quoted_space_at(chars, other.char_list(), at) and line.matches(other)
+  }
+
+  (head, tail) = (chars[..at], chars[at..])
+  if not has_odd_quotes(head) { return false }
+  spells_a_match(line, head + [' '] + tail)
+    or (tail.first() == ' ' and spells_a_match(line, head + tail[1..]))
+}
+
+fn spells_a_match(line: PrintedLine, chars: [Char]) -> Bool {
+  claim result == any text: Text { text.char_list() == chars and line.matches(text) }
+
+  whole = Text.from_chars(chars)
+  prove every text: Text {
+    if text.char_list() == chars { text == whole }
+  } by {
+    utf8_back(text, whole)
+  }
+
+  line.matches(whole)
 }
 
 // Returns every repair of one mistake that makes `typed` match, from left to right.

@@ -92,8 +92,8 @@ spec fn applies(doubt: Doubt, line: PrintedLine, first: Reading?, second: Readin
     :rival_repairs => is_lone_match and one.correction?.had_rivals == true
     :look_alike => is_lone_match and one.has_look_alike
     :unchecked_spaces => is_lone_match
-      and line.recipe.spaces is :skipped
-      and quotes_a_space(one.text.chars.remaining())
+      and (one.has_unchecked_space
+        or (line.recipe.spaces is :skipped and quotes_a_space(one.text.chars.remaining())))
     :disagreement => second is some(other) and differ(line.recipe, one.text, other.text)
   }
 }
@@ -142,10 +142,10 @@ fn doubts_of_one(line: PrintedLine, reading: Reading) -> List<Doubt> {
   if not line.matches(reading.text) { return doubts + [:mismatch] }
   if reading.correction?.had_rivals == true { doubts.push(:rival_repairs) }
   if reading.has_look_alike { doubts.push(:look_alike) }
-  if line.recipe.spaces is :skipped and has_quoted_space(reading.text) {
-    doubts.push(:unchecked_spaces)
-  }
 
+  // A reading that was saved before there was `has_unchecked_space` keeps the doubt that it had.
+  skips_a_space = line.recipe.spaces is :skipped and has_quoted_space(reading.text)
+  if reading.has_unchecked_space or skips_a_space { doubts.push(:unchecked_spaces) }
   doubts
 }
 

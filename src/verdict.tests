@@ -31,6 +31,7 @@ test "a line is in doubt after one typist, and clear if a second is sure of the 
     (Spaces.quoted, unsure(printed), Doubt.unsure),
     (Spaces.quoted, repaired(true), Doubt.rival_repairs),
     (Spaces.quoted, Reading { text: printed, has_look_alike: true }, Doubt.look_alike),
+    (Spaces.quoted, Reading { text: printed, has_unchecked_space: true }, Doubt.unchecked_spaces),
     (Spaces.skipped, sure(printed), Doubt.unchecked_spaces),
   )
 
