@@ -108,6 +108,26 @@ test "a space in quotation marks that the check value can't count waits for a se
   })
 }
 
+test "a repair has a rival even if that's never offered, for touching a space in quotation marks"
+    with scenarios {
+  (step, printed, typed, repair) = each(
+    (u16(0), `PRINT "A  B"`, `PRINT "A B"`, `PRINT  "A B"`),
+    (u16(0), `PRINT "AB "`, `PRINT "AB"`, `PRINT  "AB"`),
+    (u16(1), `?B "A BC"`, `?B "AB C"`, `? B"AB C"`),
+    (u16(0), `?"A A";8`, `?'A A";8`, `?'A A";3`),
+  )
+
+  club.with_server(() => {
+    recipe = Recipe { weights: [1], step, modulus: 65_536 }
+    maze = club.enter(club.log_in("librarian"), [(10, printed)], recipe)
+    ann = maze.typist("ann")
+    expect ann.type_next(typed).int_at("questions.size") == 1
+    expect ann.answer(10, repair, true).text_at("status") == "submitted"
+    expect maze.librarian.get("{maze.path}/lines").json_at("lines.0.doubts") == `["rival_repairs"]`
+    expect maze.count("needs_second") == 1
+  })
+}
+
 test "the pages have each of a listing's lines once, in order, and no other's" with scenarios {
   limit = each(1..=4)
   club.with_server(() => {
