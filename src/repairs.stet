@@ -223,6 +223,16 @@ spec fn is_allowed_repair(chars: [Char], repair: Repair) -> Bool {
   undoes_one_mistake(chars, repair) and spares_quoted_spaces(chars, repair)
 }
 
+// Undoing one mistake in `typed` gives `other`, even if no repair may do that.
+pub spec fn is_one_mistake_from(typed: [Char], other: [Char]) -> Bool {
+  any at in 0..typed.size {
+    any mistake: Mistake {
+      is_mistake_at(typed, at, mistake)
+        and other == typed[..at] + mistake.printed + typed[at + mistake.typed.size..]
+    }
+  }
+}
+
 // The repair's text is `chars` with its mistake put right, and nothing else changed.
 spec fn undoes_one_mistake(chars: [Char], repair: Repair) -> Bool {
   Repair { at, mistake, text } = repair

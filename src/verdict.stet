@@ -5,7 +5,7 @@ import ./line_text {
 }
 import ./reading { Act, advance, Draft, Reading }
 import ./recipe { PrintedLine, Recipe }
-import ./repairs { fitting_repairs, matches_with_look_alike }
+import ./repairs { fitting_repairs, is_one_mistake_from, matches_with_look_alike }
 
 pub table Doubt    | explanation: Str {
   not_typed        | "nobody has typed this line"
@@ -131,6 +131,26 @@ pub proof fn miscounted_space_settles_nothing(
   require line.matches(on_page)
   claim if advance(line, draft, act) returns :finished(only) {
     if differ_by_a_quoted_space(only.text.char_list(), on_page.char_list()) {
+      not verdict(line, only, none).doubts.is_empty()
+    }
+  }
+}
+
+// Nor can one who made a single mistake, of any kind, and then took the wrong repair for it.
+pub proof fn wrong_repair_settles_nothing(
+  line: PrintedLine,
+  on_page: LineText,
+  draft: Draft,
+  act: Act,
+) {
+  spec typed = draft.text.char_list()
+
+  require line.matches(on_page)
+  require is_one_mistake_from(typed, on_page.char_list())
+    or differ_by_a_quoted_space(typed, on_page.char_list())
+
+  claim if advance(line, draft, act) returns :finished(only) {
+    if only.correction is not none and only.text != on_page {
       not verdict(line, only, none).doubts.is_empty()
     }
   }
