@@ -37,8 +37,8 @@ The spec is a short brief, so these were decided here. The owner may want them o
   mistakes, or a miscounted space in quotation marks, has to be typed again.
 - Typing out a repair of the latest try counts as confirming it. Its rivals send the line to a second
   typist even if the first ruled them out.
-- A look-alike that would match too makes a line ambiguous even where it could never be offered as a
-  repair, as with `'` for a `"` that has a space after it.
+- A look-alike or a rival repair makes a line ambiguous even where it could never be offered, as with
+  `'` for a `"` that has a space after it, or a miscounted space in quotation marks.
 - Five questions come at once. They're ranked by how many lines had the same correction, then by how
   many had one of its kind, then by kind, and then from left to right. That counts the settled lines
   of every listing.

@@ -2,8 +2,8 @@
 import ./line_text { LineText }
 import ./recipe { PrintedLine }
 import ./repairs {
-  fitting_repairs, matches_with_look_alike, matches_with_miscounted_space, Mistake, Repair,
-  spares_quoted_spaces,
+  fitting_repairs, has_rival, matches_with_look_alike, matches_with_miscounted_space, Mistake,
+  Repair, spares_quoted_spaces,
 }
 
 // A try that doesn't match the check value. `ruled_out` has the repairs that aren't on the page.
@@ -75,13 +75,14 @@ pub fn advance(line: PrintedLine, draft: Draft?, act: Act) -> Progress {
   }
 
   // It has a correction just when it's a repair of the draft, however the typist got to it. That
-  // says truly what was corrected, and whether another repair matched, even one that was ruled out.
+  // says truly what was corrected, and whether it had a rival, even one that was ruled out or never
+  // offered.
   claim if succeeds and result is :finished(reading) and draft is some(earlier) {
     repairs = fitting_repairs(line, earlier.text)
     match reading.correction {
       some(Correction { mistake, had_rivals }) => {
         repairs.any(it => it.text == reading.text and it.mistake == mistake)
-          and had_rivals == repairs.any(it => it.text != reading.text)
+          and had_rivals == has_rival(line, earlier.text, reading.text)
       }
       none => act is :keep or repairs.all(it => it.text != reading.text)
     }
@@ -139,7 +140,7 @@ spec fn is_unsure_in(progress: Progress) -> Bool {
 fn Draft.correction_to(self, line: PrintedLine, text: Str) -> Correction? {
   repairs = fitting_repairs(line, @text)
   repair = try repairs.first_where(it => it.text == text)
-  Correction { mistake: repair.mistake, had_rivals: repairs.any(it => it.text != text) }
+  Correction { mistake: repair.mistake, had_rivals: has_rival(line, @text, text) }
 }
 
 fn Draft.ruling_out(self, line: PrintedLine, text: Str) -> Draft {

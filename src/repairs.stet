@@ -98,6 +98,34 @@ fn spells_a_match(line: PrintedLine, chars: [Char]) -> Bool {
   line.matches(whole)
 }
 
+// Whether something other than `repair` explains why `typed` doesn't match. That covers mistakes
+// that nobody is asked about, since undoing them would disturb a space in quotation marks.
+pub fn has_rival(line: PrintedLine, typed: Str, repair: Str) -> Bool {
+  matches_with_miscounted_space(line, typed) or matches_with_other_mistake(line, typed, repair)
+}
+
+fn matches_with_other_mistake(line: PrintedLine, typed: Str, repair: Str) -> Bool {
+  claim result == any rival: Text {
+    is_one_mistake_from(typed.char_list(), rival.char_list())
+      and rival != repair
+      and line.matches(rival)
+  }
+
+  prove every rival: Text {
+    (rival.char_list() == repair.char_list()) == (rival == repair)
+  } by {
+    utf8_back(rival, repair)
+  }
+
+  (chars, chosen) = (typed.char_list(), repair.char_list())
+  any at in 0..chars.size {
+    mistakes_at(chars, at).any(mistake => {
+      rival = chars[..at] + mistake.printed + chars[at + mistake.typed.size..]
+      rival != chosen and spells_a_match(line, rival)
+    })
+  }
+}
+
 // Returns every repair of one mistake that makes `typed` match, from left to right.
 pub fn fitting_repairs(line: PrintedLine, typed: Str) -> List<Repair> {
   claim every repair in result { line.matches(repair.text) }
