@@ -89,6 +89,27 @@ test "each doubt of a first reading is marked, and is cleared by a second who ag
   })
 }
 
+test "a reading's doubts stay marked when the other typist disagrees" with scenarios {
+  is_first = each(true, false)
+  club.with_server(() => {
+    maze = club.enter(club.log_in("librarian"), [(10, "I=0")], club.weak_recipe)
+    (ann, bo) = (maze.typist("ann"), maze.typist("bo"))
+    if is_first { _ = ann.type_next("I=0", unsure: true) }
+    _ = bo.type_next("X")
+    _ = bo.keep(10)
+    if not is_first { _ = ann.type_next("I=0", unsure: true) }
+
+    expected = [
+      "?? 10: no typist was sure of it",
+      "?? 10: a look-alike character would match the check value too",
+      "?? 10: the two typists disagree",
+      "?? 10: the other reading is: X",
+      "10 I=0",
+    ]
+    expect maze.librarian.get("{maze.path}/text").body == expected.join("\n") + "\n"
+  })
+}
+
 test "a space in quotation marks that the check value can't count waits for a second typist"
     with scenarios {
   plain_sum = Recipe { weights: [1], modulus: 256 }
