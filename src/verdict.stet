@@ -156,6 +156,14 @@ pub proof fn wrong_repair_settles_nothing(
   }
 }
 
+// A typist who disagrees never makes the text that's used look safer than it would alone.
+pub proof fn disagreeing_clears_no_doubt(line: PrintedLine, first: Reading, second: Reading) {
+  claim if verdict(line, first, second) returns both and both.doubts.has(:disagreement) {
+    used = if both.text == first.text { first } else { second }
+    every doubt in verdict(line, used, none).doubts { both.doubts.has(doubt) }
+  }
+}
+
 fn doubts_of_one(line: PrintedLine, reading: Reading) -> List<Doubt> {
   var doubts = List<Doubt>()
   if reading.is_unsure { doubts.push(:unsure) }
