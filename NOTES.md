@@ -8,7 +8,7 @@ The spec is a short brief, so these were decided here. The owner may want them o
   fewer inside quotation marks. If the recipe skips those spaces, that's every line with a string.
 - **What clears a doubt?** Only a second typist who agrees, on a text that matches the check
   value, when at least one of the two was sure. Any disagreement stays marked, even if just one of
-  the readings matches.
+  the readings matches, and so do the doubts of the reading that's used.
 - **When does the club get the text?** The text shows first readings, so volunteers get it only
   when the librarian releases the listing, which ends its typing for good. The librarian can read
   it at any time, and so may not type.

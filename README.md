@@ -93,7 +93,8 @@ rightly, is only tested.
   was unsure, whether it would match with a look-alike or with one quoted space more or fewer, and
   whether its repair had rivals. So one typist can't settle such a line. Whatever the recipe, they
   can't settle one that differs from the page by a single space inside quotation marks, or
-  settle one by taking the wrong repair for a single mistake.
+  settle one by taking the wrong repair for a single mistake. A typist who disagrees clears no doubt
+  of the text that's used.
 - **A line is settled just when it has no doubts.** With any, it waits for a second typist or has
   had one. No volunteer is told that there's nothing to type while a line that they haven't typed
   waits and isn't held. Only a settled line's corrections are counted, and they're its typists' own.

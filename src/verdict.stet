@@ -83,18 +83,21 @@ pub spec fn has_no_doubt(line: PrintedLine, first: Reading?, second: Reading?) -
 // When a line has each doubt, as NOTES.md gives it.
 spec fn applies(doubt: Doubt, line: PrintedLine, first: Reading?, second: Reading?) -> Bool {
   one = first else return doubt is :not_typed
-  is_lone_match = second is none and line.matches_by_formula(one.text)
+  other = second else one
+  is_backed = second is not none and not differ(line.recipe, one.text, other.text)
+  uses_second = line.matches_by_formula(other.text) and not line.matches_by_formula(one.text)
+  used = if uses_second { other } else { one }
+  is_lone_match = not is_backed and line.matches_by_formula(used.text)
   match doubt {
     :not_typed => false
-    :mismatch => not line.matches_by_formula(one.text)
-      and not (second is some(other) and line.matches_by_formula(other.text))
-    :unsure => one.is_unsure and second?.is_unsure != false
-    :rival_repairs => is_lone_match and one.correction?.had_rivals == true
-    :look_alike => is_lone_match and one.has_look_alike
+    :mismatch => not line.matches_by_formula(used.text)
+    :unsure => if is_backed { one.is_unsure and other.is_unsure } else { used.is_unsure }
+    :rival_repairs => is_lone_match and used.correction?.had_rivals == true
+    :look_alike => is_lone_match and used.has_look_alike
     :unchecked_spaces => is_lone_match
-      and (one.has_unchecked_space
-        or (line.recipe.spaces is :skipped and quotes_a_space(one.text.chars.remaining())))
-    :disagreement => second is some(other) and differ(line.recipe, one.text, other.text)
+      and (used.has_unchecked_space
+        or (line.recipe.spaces is :skipped and quotes_a_space(used.text.chars.remaining())))
+    :disagreement => second is not none and not is_backed
   }
 }
 
@@ -190,17 +193,16 @@ fn has_quoted_space(text: Str) -> Bool {
 
 fn compare(line: PrintedLine, first: Reading, second: Reading) -> Verdict {
   prefers_second = line.matches(second.text) and not line.matches(first.text)
-  (text, other_text) = if prefers_second {
-    (second.text, first.text)
-  } else {
-    (first.text, second.text)
+  (used, unused) = if prefers_second { (second, first) } else { (first, second) }
+  if not agree(line.recipe, used.text, unused.text) {
+    doubts = doubts_of_one(line, used) + [:disagreement]
+    return Verdict { text: used.text, other_text: unused.text, doubts }
   }
 
   var doubts = List<Doubt>()
   if first.is_unsure and second.is_unsure { doubts.push(:unsure) }
-  if not line.matches(text) { doubts.push(:mismatch) }
-  if agree(line.recipe, text, other_text) { return Verdict { text, doubts } }
-  Verdict { text, other_text, doubts: doubts + [:disagreement] }
+  if not line.matches(used.text) { doubts.push(:mismatch) }
+  Verdict { text: used.text, doubts }
 }
 
 // Spaces outside quotation marks matter only if the recipe counts them.

@@ -47,15 +47,18 @@ test "agreeing doesn't clear a mismatch, or a line that neither was sure of" {
 test "of two readings that differ, the one that matches is used, or else the first" {
   disputed = Verdict { text: printed, other_text: "?", doubts: [:disagreement] }
   expect verdict(page(), sure("?"), sure(printed)) == disputed
-  expect verdict(page(), unsure(printed), sure("?")) == disputed
+  expect verdict(page(), unsure("?"), sure(printed)) == disputed
+  expect verdict(page(), unsure(printed), sure("?"))
+    == Verdict { ..disputed, doubts: [:unsure, :disagreement] }
   expect verdict(page(), unsure(printed), sure(`? "B A"`))
-    == Verdict { ..disputed, other_text: `? "B A"` }
+    == Verdict { text: printed, other_text: `? "B A"`, doubts: [:unsure, :disagreement] }
   expect verdict(page(), sure("A"), sure("B"))
     == Verdict { text: "A", other_text: "B", doubts: [:mismatch, :disagreement] }
 }
 
 test "spaces always matter inside quotation marks, and outside only if the recipe counts them" {
   expect verdict(page(each(:quoted, :skipped)), unsure(printed), sure(`?"A B" `)) == clear
-  expect verdict(page(:all), unsure(printed), sure(`?"A B" `)).doubts == [:disagreement]
-  expect verdict(page(:skipped), sure(printed), sure(`? "A  B"`)).doubts == [:disagreement]
+  expect verdict(page(:all), unsure(printed), sure(`?"A B" `)).doubts == [:unsure, :disagreement]
+  expect verdict(page(:skipped), sure(printed), sure(`? "A  B"`)).doubts
+    == [:unchecked_spaces, :disagreement]
 }
