@@ -6,6 +6,14 @@ The spec is a short brief, so these were decided here. The owner may want them o
   doesn't match its check value. One that was repaired when several repairs fitted. And one that
   the check value can't vouch for: it would match with a look-alike too, or with one space more or
   fewer inside quotation marks. If the recipe skips those spaces, that's every line with a string.
+- **Should other mistakes that the recipe can't notice make a matching line ambiguous?** They don't,
+  so one typist can settle each of these with no mark. Doubting the first would send nearly every
+  line under a plain sum to a second typist.
+  - A swap, such as `GOTO 210` for `GOTO 120` or `"AB C"` for `"A BC"` under a plain sum.
+  - A character typed too often or too seldom, where the sum happens to come out the same.
+  - A count of quoted spaces that's out by more than one, such as by 8 under a plain sum modulo 256.
+  - A space outside quotation marks that the recipe skips, as in `DATA NEWYORK` for `DATA NEW YORK`.
+    Two typists who differ only in that are taken to agree.
 - **What clears a doubt?** Only a second typist who agrees, on a text that matches the check
   value, when at least one of the two was sure. Any disagreement stays marked, even if just one of
   the readings matches, and so do the doubts of the reading that's used.
@@ -42,8 +50,6 @@ The spec is a short brief, so these were decided here. The owner may want them o
 - Five questions come at once. They're ranked by how many lines had the same correction, then by how
   many had one of its kind, then by kind, and then from left to right. That counts the settled lines
   of every listing.
-- A swap that the recipe can't notice, as under a plain sum, doesn't make a matching line ambiguous,
-  since every line would be.
 - Each `"` opens or closes a string, even in a REM, and the line's end closes the last.
 - Spaces outside quotation marks are kept as typed too, but two readings may differ in them unless
   the recipe counts all spaces.

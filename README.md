@@ -91,10 +91,11 @@ rightly, is only tested.
   space are judged to disagree. A line's text is one of its readings, written out unchanged.
 - **A line has each doubt that applies, and no other.** A reading records truly whether its typist
   was unsure, whether it would match with a look-alike or with one quoted space more or fewer, and
-  whether its repair had rivals. So one typist can't settle such a line. Whatever the recipe, they
-  can't settle one that differs from the page by a single space inside quotation marks, or
-  settle one by taking the wrong repair for a single mistake. A typist who disagrees clears no doubt
-  of the text that's used.
+  whether its repair had rivals. So one typist can't settle such a line. A typist who disagrees
+  clears no doubt of the text that's used.
+- **Under any recipe, one typist can't settle a line that's one quoted space short or over.** Nor
+  can they settle one by taking the wrong repair for a single mistake. Other mistakes can still
+  match the check value and go unmarked, such as a swap under a plain sum. NOTES.md lists them.
 - **A line is settled just when it has no doubts.** With any, it waits for a second typist or has
   had one. No volunteer is told that there's nothing to type while a line that they haven't typed
   waits and isn't held. Only a settled line's corrections are counted, and they're its typists' own.
@@ -117,7 +118,8 @@ rightly, is only tested.
 The last of those, and that a line's stage and corrections follow from its readings, are also
 checked on every change, for the rows that it edits. Rows that an earlier version saved aren't
 checked again. Such a reading may have missed a look-alike for a quotation mark before a space, a
-quoted space that the check value couldn't count, or a rival repair that wasn't offered.
+quoted space that the check value couldn't count, or a rival repair that wasn't offered. Marks aren't
+saved, so a disputed line that an earlier version released may now have more of them.
 
 Also only tested: the wording of questions, that the lowest open line is handed out first, when a
 hold runs out, accounts, races, and that an accepted reading survives a crash or a disk fault.

@@ -139,7 +139,7 @@ pub proof fn miscounted_space_settles_nothing(
   }
 }
 
-// Nor can one who made a single mistake, of any kind, and then took the wrong repair for it.
+// A typist who made one mistake, and then took the wrong repair for it, can't settle the line.
 pub proof fn wrong_repair_settles_nothing(
   line: PrintedLine,
   on_page: LineText,
