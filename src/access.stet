@@ -4,6 +4,7 @@ import server/http { SignedIn }
 import server/private_rows
 import server/saved_state { Tx }
 import ./line_text { LineNumber }
+import ./lines { Line }
 import ./reading { Draft, Reading }
 import ./recipe { PrintedLine }
 import ./repairs { Mistake }
@@ -43,7 +44,8 @@ pub fn settlement(state: State, typist: Typist, key: LineKey, typists: [Text]) -
     (first, second) = (state.nth_reading(key, typists, 0), state.nth_reading(key, typists, 1))
     (every id in typists { state.saved_reading(key, id) is not none })
       and state.saved_line(key) is some(printed)
-      and if verdict.verdict(printed, first, second).doubts.is_empty() {
+      and state.lines.row(key) is some(line)
+      and if verdict.verdict(printed, first, second, line.is_queried).doubts.is_empty() {
         result == corrections_in(first) + corrections_in(second)
       } else {
         result is none
@@ -51,7 +53,7 @@ pub fn settlement(state: State, typist: Typist, key: LineKey, typists: [Text]) -
   }
 
   readings = typists.map(it => any_reading(state, key, it))
-  if not judge(state.printed_line(key), readings).doubts.is_empty() { return none }
+  if not judge(state, key, readings).doubts.is_empty() { return none }
   readings.filter_map(it => it.correction?.mistake)
 }
 
@@ -79,24 +81,30 @@ pub fn verdict_on(state: State, recipient: Recipient, number: LineNumber) -> Ver
 
   key: LineKey = (recipient.listing, number)
   readings = error.found(state.lines.get(key)).typists.map(it => any_reading(state, key, it))
-  judge(state.printed_line(key), readings)
+  judge(state, key, readings)
 }
 
 // The verdict on the saved readings of a line's first and second typists.
 pub spec fn saved_verdict(state: State, key: LineKey) -> Verdict? {
   if key.0.size > Size.max_items() { return none }
-  typists = (try state.lines.row(key)).typists
+  Line { typists, is_queried, .. } = try state.lines.row(key)
   (first, second) = (state.nth_reading(key, typists, 0), state.nth_reading(key, typists, 1))
-  known_verdict(try state.saved_line(key), first, second)
+  known_verdict(try state.saved_line(key), first, second, is_queried)
 }
 
 // A spec may call code that isn't proved to return, if its result is optional.
-fn known_verdict(line: PrintedLine, first: Reading?, second: Reading?) -> Verdict? {
-  verdict.verdict(line, first, second)
+fn known_verdict(
+  line: PrintedLine,
+  first: Reading?,
+  second: Reading?,
+  is_queried: Bool,
+) -> Verdict? {
+  verdict.verdict(line, first, second, is_queried)
 }
 
-fn judge(line: PrintedLine, readings: [Reading]) -> Verdict {
-  verdict.verdict(line, readings.get(0), readings.get(1))
+fn judge(state: State, key: LineKey, readings: [Reading]) -> Verdict {
+  is_queried = error.found(state.lines.get(key)).is_queried
+  verdict.verdict(state.printed_line(key), readings.get(0), readings.get(1), is_queried)
 }
 
 fn any_reading(state: State, key: LineKey, typist: Str) -> Reading {

@@ -28,6 +28,9 @@ pub fn volunteer(librarian: TestClient, name: Str) -> TestClient {
 // Each character is weighted by its position.
 pub const usual_recipe = Recipe { weights: [1], step: 1, modulus: 65_536, spaces: :quoted }
 
+// It can't notice a swap, or a space outside quotation marks.
+pub const plain_sum = Recipe { weights: [1], modulus: 65_536, spaces: :quoted }
+
 // It's so weak that one line can be given every kind of doubt.
 pub const weak_recipe = Recipe { weights: [1], modulus: 24, spaces: :skipped }
 
@@ -74,3 +77,17 @@ pub fn Typist.type_next(self, text: Str, unsure: Bool = false) -> Reply {
 }
 
 pub fn Listing.count(self, stage: Str) -> Int { @librarian.get(@path).int_at("lines.{stage}") }
+
+pub fn Listing.text(self) -> Text { @librarian.get("{@path}/text").body }
+
+pub fn Listing.query(self, number: Int) -> Reply {
+  @librarian.post("{@path}/lines/{number}/query", "")
+}
+
+// Runs a scene about a listing under a plain sum, with the volunteers Ann and Bob.
+pub fn with_ann_and_bob(page: [(Int, Str)], scene: fn(Listing, Typist, Typist)) {
+  with_server(() => {
+    listing = enter(log_in("librarian"), page, plain_sum)
+    scene(listing, listing.typist("ann"), listing.typist("bob"))
+  })
+}

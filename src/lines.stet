@@ -18,6 +18,7 @@ pub data Line {
   typists: List<Text> = [],
   hold: Hold? = none,
   corrections: List<Mistake> = [],
+  is_queried: Bool = false,  // Whether the librarian has asked for a second typist.
 } where (stage is :settled or corrections.is_empty()) and may_hold(hold, typists)
 
 // A line is only ever held for a first typist, or for a second who is someone else.
@@ -53,6 +54,15 @@ pub fn Line.settled_by(self, typist: Str, corrections: [Mistake]) -> Line {
 pub fn Line.left_in_doubt_by(self, typist: Str) -> Line {
   stage: Stage = if @typists.is_empty() { :needs_second } else { :in_doubt }
   Line { ..self, stage, typists: @typists + [Text(typist)], hold: none }
+}
+
+// A line that one typist had settled waits again. Any other stays at its stage.
+pub fn Line.queried(self) -> Line {
+  if @stage is :settled and @typists.size == 1 {
+    Line { ..self, is_queried: true, stage: :needs_second, corrections: [] }
+  } else {
+    Line { ..self, is_queried: true }
+  }
 }
 
 pub fn Line.held_for(self, typist: Str, now: Moment) -> Line {

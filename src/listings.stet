@@ -97,7 +97,7 @@ fn untyped_line(recipe: Recipe, number: LineNumber, check: CheckValue) -> Line {
 data NewCheck is Json { check: CheckValue }
 
 // Adds a line, or starts one afresh. Its readings go, since they were guided by the old check
-// value.
+// value, but its query stays.
 fn enter_line(
   librarian: Staff<Text>,
   request: Request,
@@ -108,12 +108,13 @@ fn enter_line(
   database.write(request, librarian, (state, _) => {
     state.check_unreleased(id)
     line = untyped_line(error.found(state.listings.get(id)).recipe, number, new.check)
+    is_queried = state.lines.get((id, number))?.is_queried == true
     state.remove_line((id, number))
     if state.lines.count_under(id) >= max_lines {
       fail error.conflict("a listing has at most 10,000 lines", code: "too_many_lines")
     }
 
-    state.lines.insert((id, number), line)
+    state.lines.insert((id, number), Line { ..line, is_queried })
     http.empty(204)
   })
 }

@@ -16,6 +16,7 @@ import ./access
 import ./accounts
 import ./listings
 import ./privacy
+import ./proofreading
 import ./state { database, librarian_role }
 import ./transcript
 import ./typing
@@ -38,6 +39,7 @@ fn add_routes(edit router: http.Router<Text>) {
   accounts.add_routes(edit router)
   listings.add_routes(edit router)
   typing.add_routes(edit router)
+  proofreading.add_routes(edit router)
   transcript.add_routes(edit router)
   router.health("/healthz", () => true)
 }

@@ -110,6 +110,7 @@ fn set_up(name: Str) -> Customer {
   spare_id = club.add_member(librarian, "{name}3")
   spare = Typist { client: club.log_in("{name}3"), path: maze.path }
   _ = spare.type_next("A=O")
+  _ = maze.query(20)
 
   Customer {
     people: [first.client, second.client],
@@ -119,6 +120,7 @@ fn set_up(name: Str) -> Customer {
       "/check-value",
       "POST /listings",
       "POST /listings/:id/release",
+      "POST /listings/:id/lines/:number/query",
       "PUT DELETE /listings/*",
     ],
     leavers: [(spare.client, librarian.new_request("DELETE", "/members/{spare_id}", ""))],

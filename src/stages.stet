@@ -13,18 +13,25 @@ pub spec fn State.is_valid_at(self, key: LineKey) -> Bool {
   printed = @saved_line(key)
   match line.stage {
     :untyped => line.typists.is_empty()
-    :needs_second =>
-      line.typists.size == 1 and first is not none and is_clear(printed, first, second) == false
-    :settled => line.hold is none and is_clear(printed, first, second) == true
-    :in_doubt =>
-      line.typists.size == 2 and second is not none and is_clear(printed, first, second) == false
+    :needs_second => line.typists.size == 1
+      and first is not none
+      and is_clear(printed, first, second, line.is_queried) == false
+    :settled => line.hold is none and is_clear(printed, first, second, line.is_queried) == true
+    :in_doubt => line.typists.size == 2
+      and second is not none
+      and is_clear(printed, first, second, line.is_queried) == false
   }
 }
 
 pub proof fn new_state_is_valid() { claim State {}.is_valid() }
 
-spec fn is_clear(printed: PrintedLine?, first: Reading?, second: Reading?) -> Bool? {
-  verdict.has_no_doubt(try printed, first, second)
+spec fn is_clear(
+  printed: PrintedLine?,
+  first: Reading?,
+  second: Reading?,
+  is_queried: Bool,
+) -> Bool? {
+  verdict.has_no_doubt(try printed, first, second, is_queried)
 }
 
 fn only_hold_differs(was: Line?, now: Line) -> Bool {
@@ -33,7 +40,12 @@ fn only_hold_differs(was: Line?, now: Line) -> Bool {
     and line.stage == now.stage
     and line.typists == now.typists
     and line.corrections == now.corrections
+    and line.is_queried == now.is_queried
 }
+
+// A whole listing is queried in one change, which hasn't the time to judge every line afresh. The
+// proof of `is_valid` shows that this leaves each at the right stage.
+fn is_just_queried(was: Line?, now: Line) -> Bool { was?.queried() == now }
 
 // This looks inside every typist's reading, so it's for `State.rules` alone.
 fn State.has_right_stage(self, key: LineKey, line: Line) -> Bool {
@@ -52,7 +64,7 @@ fn State.reading_by(self, key: LineKey, typist: Text?) -> Reading? {
 // A line is settled just when its verdict has no doubts, and its corrections are then its typists'.
 pub fn fits_readings(line: Line, printed: PrintedLine, first: Reading?, second: Reading?) -> Bool {
   if first is none or line.typists.size != if second is none { 1 } else { 2 } { return false }
-  if verdict.verdict(printed, first, second).doubts.is_empty() {
+  if verdict.verdict(printed, first, second, line.is_queried).doubts.is_empty() {
     line.stage is :settled and line.corrections == corrections_in(first) + corrections_in(second)
   } else {
     line.stage == if second is none { :needs_second } else { :in_doubt }

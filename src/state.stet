@@ -303,8 +303,20 @@ pub State is saved_state.Stored {
       tx.keeps_rule("the lines of a released listing never change", lines_before_release)
     proved require kept_lines_before_release
 
+    queries_stay = lines.all_changes(before.lines, (_, was, now) => match now {
+      some(line) =>
+        line.is_queried == (was?.is_queried == true) or (line.is_queried and by_librarian)
+      none => true
+    })
+
+    kept_queries_stay =
+      tx.keeps_rule("only the librarian queries a line, and nobody takes that back", queries_stay)
+    proved require kept_queries_stay
+
     stages_follow = lines.all_changes(before.lines, (key, was, now) => match now {
-      some(line) => only_hold_differs(was, line) or after.has_right_stage(key, line)
+      some(line) => only_hold_differs(was, line)
+        or is_just_queried(was, line)
+        or after.has_right_stage(key, line)
       none => true
     })
 

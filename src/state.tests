@@ -185,6 +185,17 @@ test "a listing keeps its recipe while it has lines" {
   expect is_allowed(before, "lib", state => state.remove_listing("maze"))
 }
 
+test "only the librarian queries a line, and nobody takes that back" {
+  rule = "only the librarian queries a line, and nobody takes that back"
+  var state = with_listing()
+  who = each("lib", "ann")
+  expect broken_rule(state, who, after => edit_line(edit after, line => { line = line.queried() }))
+    == unless(who == "lib", rule)
+
+  edit_line(edit state, line => { line = line.queried() })
+  expect broken_rule(state, who, after => after.lines.put(("maze", 10), Line { check: 65 })) == rule
+}
+
 const stage_rule = "a line's stage follows from its readings"
 
 // Returns the rule that's broken if Bo's reading leaves the line at this stage.
@@ -225,6 +236,16 @@ test "a line's stage and typists don't change without a reading" {
   expect broken_rule(typed_by(["ann"]), "bo", state => {
     edit_line(edit state, line => { line = Line { ..line.left_in_doubt_by("bo"), stage } })
   }) == stage_rule
+}
+
+test "a line that one typist settled doesn't stay settled once it's queried" {
+  var before = with_listing()
+  put_reading(edit before, "ann", "ann", "A")
+  edit_line(edit before, line => { line = line.settled_by("ann", []) })
+  stage = each(Stage.all)
+  expect broken_rule(before, "lib", state => {
+    edit_line(edit state, line => { line = Line { ..line, is_queried: true, stage } })
+  }) == unless(stage is :needs_second, stage_rule)
 }
 
 test "a settled line has its typists' corrections, and no others" {

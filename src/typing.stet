@@ -221,7 +221,12 @@ fn submit(edit state: State, typist: Typist, key: LineKey, line: Line, finished:
 
   // A line that waits for a second typist says who its first was, and nothing of what they typed.
   claim if succeeds and state.lines.row(key) is some(judged) and judged.stage is :needs_second {
-    judged == Line { check: line.check, stage: :needs_second, typists: [typist.id] }
+    judged == Line {
+      check: line.check,
+      stage: :needs_second,
+      typists: [typist.id],
+      is_queried: line.is_queried,
+    }
   }
 
   claim if succeeds { state.is_valid_at(key) }

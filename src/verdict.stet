@@ -14,6 +14,7 @@ pub table Doubt    | explanation: Str {
   rival_repairs    | "more than one repair matched the check value"
   look_alike       | "a look-alike character would match the check value too"
   unchecked_spaces | "the check value doesn't cover its spaces in quotation marks"
+  queried          | "the librarian asked for a second typist"
   disagreement     | "the two typists disagree"
 }
 
@@ -21,7 +22,12 @@ pub table Doubt    | explanation: Str {
 pub data Verdict { text: LineText?, other_text: LineText? = none, doubts: List<Doubt> }
 
 // A line has two typists at most, and `second` is none if `first` is.
-pub fn verdict(line: PrintedLine, first: Reading?, second: Reading?) -> Verdict {
+pub fn verdict(
+  line: PrintedLine,
+  first: Reading?,
+  second: Reading?,
+  is_queried: Bool = false,
+) -> Verdict {
   // The text is a typist's own, character for character.
   claim result.text == first?.text or (second is some(other) and result.text == other.text)
 
@@ -48,9 +54,12 @@ pub fn verdict(line: PrintedLine, first: Reading?, second: Reading?) -> Verdict 
     line.recipe.spaces is not :skipped or not quotes_a_space(only.text.char_list())
   }
 
+  // Nor can one typist settle a line that the librarian has queried.
+  claim if is_queried and second is none { not result.doubts.is_empty() }
+
   // It has each doubt that applies and no other, so a line that's clear isn't typed twice.
   claim every doubt: Doubt {
-    result.doubts.has(doubt) == applies(doubt, line, first, second)
+    result.doubts.has(doubt) == applies(doubt, line, first, second, is_queried)
   }
 
   // The first reading is used unless only the second matches. If they disagree, the other is kept.
@@ -70,18 +79,29 @@ pub fn verdict(line: PrintedLine, first: Reading?, second: Reading?) -> Verdict 
 
   match (first, second) {
     (none, _) => Verdict { text: none, doubts: [:not_typed] }
-    (some(only), none) => Verdict { text: only.text, doubts: doubts_of_one(line, only) }
-    (some(one), some(other)) => compare(line, one, other)
+    (some(only), none) => Verdict { text: only.text, doubts: doubts_alone(line, only, is_queried) }
+    (some(one), some(other)) => compare(line, one, other, is_queried)
   }
 }
 
-pub spec fn has_no_doubt(line: PrintedLine, first: Reading?, second: Reading?) -> Bool {
+pub spec fn has_no_doubt(
+  line: PrintedLine,
+  first: Reading?,
+  second: Reading?,
+  is_queried: Bool,
+) -> Bool {
   opaque
-  every doubt: Doubt { not applies(doubt, line, first, second) }
+  every doubt: Doubt { not applies(doubt, line, first, second, is_queried) }
 }
 
 // When a line has each doubt, as NOTES.md gives it.
-spec fn applies(doubt: Doubt, line: PrintedLine, first: Reading?, second: Reading?) -> Bool {
+spec fn applies(
+  doubt: Doubt,
+  line: PrintedLine,
+  first: Reading?,
+  second: Reading?,
+  is_queried: Bool,
+) -> Bool {
   one = first else return doubt is :not_typed
   other = second else one
   is_backed = second is not none and not differ(line.recipe, one.text, other.text)
@@ -97,6 +117,7 @@ spec fn applies(doubt: Doubt, line: PrintedLine, first: Reading?, second: Readin
     :unchecked_spaces => is_lone_match
       and (used.has_unchecked_space
         or (line.recipe.spaces is :skipped and quotes_a_space(used.text.chars.remaining())))
+    :queried => is_queried and not is_backed
     :disagreement => second is not none and not is_backed
   }
 }
@@ -160,11 +181,24 @@ pub proof fn wrong_repair_settles_nothing(
 }
 
 // A typist who disagrees never makes the text that's used look safer than it would alone.
-pub proof fn disagreeing_clears_no_doubt(line: PrintedLine, first: Reading, second: Reading) {
-  claim if verdict(line, first, second) returns both and both.doubts.has(:disagreement) {
+pub proof fn disagreeing_clears_no_doubt(
+  line: PrintedLine,
+  first: Reading,
+  second: Reading,
+  is_queried: Bool,
+) {
+  claim if verdict(line, first, second, is_queried) returns both
+      and both.doubts.has(:disagreement) {
     used = if both.text == first.text { first } else { second }
-    every doubt in verdict(line, used, none).doubts { both.doubts.has(doubt) }
+    every doubt in verdict(line, used, none, is_queried).doubts { both.doubts.has(doubt) }
   }
+}
+
+// The doubts of a reading that no other typist agrees with.
+fn doubts_alone(line: PrintedLine, reading: Reading, is_queried: Bool) -> List<Doubt> {
+  var doubts = doubts_of_one(line, reading)
+  if is_queried { doubts.push(:queried) }
+  doubts
 }
 
 fn doubts_of_one(line: PrintedLine, reading: Reading) -> List<Doubt> {
@@ -191,11 +225,11 @@ fn has_quoted_space(text: Str) -> Bool {
   false
 }
 
-fn compare(line: PrintedLine, first: Reading, second: Reading) -> Verdict {
+fn compare(line: PrintedLine, first: Reading, second: Reading, is_queried: Bool) -> Verdict {
   prefers_second = line.matches(second.text) and not line.matches(first.text)
   (used, unused) = if prefers_second { (second, first) } else { (first, second) }
   if not agree(line.recipe, used.text, unused.text) {
-    doubts = doubts_of_one(line, used) + [:disagreement]
+    doubts = doubts_alone(line, used, is_queried) + [:disagreement]
     return Verdict { text: used.text, other_text: unused.text, doubts }
   }
 

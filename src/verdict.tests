@@ -62,3 +62,13 @@ test "spaces always matter inside quotation marks, and outside only if the recip
   expect verdict(page(:skipped), sure(printed), sure(`? "A  B"`)).doubts
     == [:unchecked_spaces, :disagreement]
 }
+
+test "a query is a doubt from the first reading until a second typist agrees" {
+  expect verdict(page(), none, none, is_queried: true).doubts == [:not_typed]
+  expect verdict(page(), sure(printed), none, is_queried: true).doubts == [:queried]
+  expect verdict(page(), sure("?"), none, is_queried: true).doubts == [:mismatch, :queried]
+  expect verdict(page(), sure("?"), sure(printed), is_queried: true).doubts
+    == [:queried, :disagreement]
+  expect verdict(page(), sure("?"), sure("?"), is_queried: true).doubts == [:mismatch]
+  expect verdict(page(), sure(printed), sure(printed), is_queried: true) == clear
+}
