@@ -84,6 +84,8 @@ pub fn Listing.query(self, number: Int) -> Reply {
   @librarian.post("{@path}/lines/{number}/query", "")
 }
 
+pub fn Listing.query_all(self) -> Reply { @librarian.post("{@path}/query", "") }
+
 // Runs a scene about a listing under a plain sum, with the volunteers Ann and Bob.
 pub fn with_ann_and_bob(page: [(Int, Str)], scene: fn(Listing, Typist, Typist)) {
   with_server(() => {

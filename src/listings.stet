@@ -107,8 +107,9 @@ fn enter_line(
 ) -> Response {
   database.write(request, librarian, (state, _) => {
     state.check_unreleased(id)
-    line = untyped_line(error.found(state.listings.get(id)).recipe, number, new.check)
-    is_queried = state.lines.get((id, number))?.is_queried == true
+    listing = error.found(state.listings.get(id))
+    line = untyped_line(listing.recipe, number, new.check)
+    is_queried = listing.is_queried or state.lines.get((id, number))?.is_queried == true
     state.remove_line((id, number))
     if state.lines.count_under(id) >= max_lines {
       fail error.conflict("a listing has at most 10,000 lines", code: "too_many_lines")

@@ -43,6 +43,33 @@ test "a query outlasts a corrected check value, but not its line" {
   })
 }
 
+test "a listing's query covers its lines, and those that are entered later" {
+  with_ann_and_bob([(10, "STOP")], (maze, ann, bob) => {
+    expect maze.query_all().status() == 204
+    _ = maze.librarian.put("{maze.path}/lines/40", `{"check":215}`)
+    for text in ["STOP", "END"] { _ = ann.type_next(text) }
+    expect maze.count("needs_second") == 2
+
+    for text in ["STOP", "END"] { _ = bob.type_next(text) }
+    expect maze.query(40).status() == 204 and maze.query_all().status() == 204
+    expect maze.count("settled") == 2 and maze.text() == "10 STOP\n40 END\n"
+
+    _ = maze.librarian.put("{maze.path}/lines/40", `{"check":215}`)
+    _ = ann.type_next("END")
+    expect maze.count("needs_second") == 1
+  })
+}
+
+test "a listing's query reopens the lines that one typist had settled, and no other listing's" {
+  with_ann_and_bob([(10, "STOP"), (20, "END")], (maze, ann, _) => {
+    other = club.enter(maze.librarian, [(10, "END")], club.plain_sum)
+    _ = other.typist("cy").type_next("END")
+    for text in ["STOP", "END"] { _ = ann.type_next(text) }
+    _ = maze.query_all()
+    expect maze.count("needs_second") == 2 and other.count("settled") == 1
+  })
+}
+
 fn repairs_for(typist: Typist) -> List<Text> {
   prompt = typist.next()
   List.filled_by(prompt.int_at("questions.size"), at => prompt.text_at("questions.{at}.repair"))
@@ -63,7 +90,7 @@ test "a queried line's corrections stop ranking questions, until a second typist
 }
 
 // Each route that makes a change, as its method, its path below the listing's, and a body.
-const changes: List<(Text, Text, Text)> = [("POST", "lines/10/query", "")]
+const changes: List<(Text, Text, Text)> = [("POST", "query", ""), ("POST", "lines/10/query", "")]
 
 test "only the librarian proofreads, and only a listing that's there and isn't released" {
   (method, path, body) = each(changes)

@@ -17,8 +17,14 @@ pub const librarian_role = 1
 
 pub type Title = Text where 1 <= it.char_count() <= 200
 
-// Releasing a listing gives its text to every member, and ends its typing.
-pub data Listing { title: Title, recipe: Recipe, is_released: Bool = false }
+// Releasing a listing gives its text to every member, and ends its typing. Querying it queries each
+// line that it has, and `is_queried` is kept for those that are entered later.
+pub data Listing {
+  title: Title,
+  recipe: Recipe,
+  is_released: Bool = false,
+  is_queried: Bool = false,
+}
 
 // A listing's id and a line's number.
 pub type LineKey = (Text, LineNumber)
@@ -312,6 +318,21 @@ pub State is saved_state.Stored {
     kept_queries_stay =
       tx.keeps_rule("only the librarian queries a line, and nobody takes that back", queries_stay)
     proved require kept_queries_stay
+
+    stays_queried = listings.all_changes(before.listings, (_, was, now) => {
+      was?.is_queried != true or now?.is_queried != false
+    })
+
+    kept_stays_queried = tx.keeps_rule("a listing's query is never taken back", stays_queried)
+    proved require kept_stays_queried
+
+    later_lines_queried = lines.all_changes(before.lines, ((id, _), was, now) => {
+      was is not none or now?.is_queried != false or listings.get(id)?.is_queried != true
+    })
+
+    kept_later_lines_queried =
+      tx.keeps_rule("a line that's added to a queried listing is queried", later_lines_queried)
+    proved require kept_later_lines_queried
 
     stages_follow = lines.all_changes(before.lines, (key, was, now) => match now {
       some(line) => only_hold_differs(was, line)

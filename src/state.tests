@@ -196,6 +196,21 @@ test "only the librarian queries a line, and nobody takes that back" {
   expect broken_rule(state, who, after => after.lines.put(("maze", 10), Line { check: 65 })) == rule
 }
 
+fn set_queried(edit state: State, is_queried: Bool) {
+  _ = state.listings.update("maze", listing => { listing.is_queried = is_queried })
+}
+
+test "a listing's query is never taken back, and covers a line that's added" {
+  var before = with_listing()
+  set_queried(edit before, true)
+  expect broken_rule(before, "lib", state => set_queried(edit state, false))
+    == "a listing's query is never taken back"
+
+  line = Line { check: 65, is_queried: each(false, true) }
+  expect broken_rule(before, "lib", state => state.lines.insert(("maze", 20), line))
+    == unless(line.is_queried, "a line that's added to a queried listing is queried")
+}
+
 const stage_rule = "a line's stage follows from its readings"
 
 // Returns the rule that's broken if Bo's reading leaves the line at this stage.
