@@ -1,6 +1,6 @@
 // Who may type, and who may see what was typed. Routes have no other way into a draft or a reading.
 import error
-import server/http { SignedIn }
+import server/http { SignedIn, Staff }
 import server/private_rows
 import server/saved_state { Tx }
 import ./line_text { LineNumber }
@@ -76,12 +76,24 @@ pub fn recipient_for(state: State, caller: SignedIn<Text>, listing: Str) -> Reci
   Recipient { listing }
 }
 
+// The librarian may see a listing's readings at any time.
+pub fn proofreader_for(state: State, _: Staff<Text>, listing: Str) -> Recipient {
+  claim if succeeds { result.listing == listing }
+
+  _ = error.found(state.listings.get(listing))
+  Recipient { listing }
+}
+
+// A line's readings, in the order that they were submitted.
+pub fn readings_of(state: State, recipient: Recipient, number: LineNumber) -> List<Reading> {
+  key: LineKey = (recipient.listing, number)
+  error.found(state.lines.get(key)).typists.map(it => any_reading(state, key, it))
+}
+
 pub fn verdict_on(state: State, recipient: Recipient, number: LineNumber) -> Verdict {
   claim if succeeds { saved_verdict(state, (recipient.listing, number)) == result }
 
-  key: LineKey = (recipient.listing, number)
-  readings = error.found(state.lines.get(key)).typists.map(it => any_reading(state, key, it))
-  judge(state, key, readings)
+  judge(state, (recipient.listing, number), readings_of(state, recipient, number))
 }
 
 // The verdict on the saved readings of a line's first and second typists.

@@ -76,9 +76,19 @@ pub fn Typist.type_next(self, text: Str, unsure: Bool = false) -> Reply {
   @type_in(@next().int_at("number"), text, unsure)
 }
 
+// Submits this text for the next line, whether or not it matches.
+pub fn Typist.submit_next(self, text: Str, unsure: Bool = false) {
+  prompt = @type_next(text, unsure)
+  if prompt.text_at("status") == "mismatch" { _ = @keep(prompt.int_at("number")) }
+}
+
 pub fn Listing.count(self, stage: Str) -> Int { @librarian.get(@path).int_at("lines.{stage}") }
 
 pub fn Listing.text(self) -> Text { @librarian.get("{@path}/text").body }
+
+pub fn Listing.readings(self, query: Str = "") -> Reply {
+  @librarian.get("{@path}/readings?{query}")
+}
 
 pub fn Listing.query(self, number: Int) -> Reply {
   @librarian.post("{@path}/lines/{number}/query", "")

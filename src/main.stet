@@ -25,6 +25,7 @@ import ./typing
 // and the rules only pass or refuse a change.
 claim never uses private_rows.read_as except [
   access.own_draft,
+  access.readings_of,
   access.settlement,
   access.verdict_on,
   state.State.rules,

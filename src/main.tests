@@ -120,6 +120,7 @@ fn set_up(name: Str) -> Customer {
       "/check-value",
       "POST /listings",
       "POST /listings/:id/release",
+      "GET /listings/:id/readings",
       "POST /listings/:id/query",
       "POST /listings/:id/lines/:number/query",
       "PUT DELETE /listings/*",

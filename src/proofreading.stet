@@ -1,13 +1,77 @@
 // The routes by which the librarian proofreads a listing before releasing it.
 import error
+import json { Json }
 import server/http { Request, Response, Staff }
 import server/verbs { Verbs }
-import ./line_text { LineNumber }
+import ./access { Recipient }
+import ./line_text { LineNumber, LineText }
+import ./lines { Line, Stage }
+import ./paging { Wanted }
 import ./state { database, LineKey, State }
+import ./verdict { differs_at, Doubt }
 
 pub fn add_routes(edit router: http.Router<Text>) {
+  router.read("GET /listings/:id/readings", list_readings)
   router.write("POST /listings/:id/query", query_listing)
   router.write("POST /listings/:id/lines/:number/query", query_line)
+}
+
+data Filter is http.Query { stage: Stage? }
+
+data ReadingReply { text: LineText, unsure: Bool, matches: Bool }
+
+data LineReply {
+  number: LineNumber,
+  check: Int,
+  stage: Stage,
+  doubts: List<Doubt>,
+  readings: List<ReadingReply>,
+  differs_at: Int?,
+}
+
+data LinePage is Json { lines: List<LineReply>, next: Text? }
+
+fn list_readings(
+  librarian: Staff<Text>,
+  request: Request,
+  id: Str,
+  wanted: Wanted,
+  filter: Filter,
+) -> LinePage {
+  database.read(request, state => {
+    proofreader = access.proofreader_for(state, librarian, id)
+    page = match filter.stage {
+      some(stage) => state.lines
+        .all_with_key(it => it.stage, (id, stage.name))
+        .page(wanted.from, wanted.limit, (key, line) => line_reply(state, proofreader, key.1, line))
+      none => state.lines.all()
+        .under(id)
+        .page(wanted.from, wanted.limit, (key, line) => line_reply(state, proofreader, key.1, line))
+    }
+
+    LinePage { lines: page.items, next: page.next }
+  })
+}
+
+fn line_reply(state: State, proofreader: Recipient, number: LineNumber, line: Line) -> LineReply {
+  printed = state.printed_line((proofreader.listing, number))
+  readings = access.readings_of(state, proofreader, number)
+  LineReply {
+    number,
+    check: line.check,
+    stage: line.stage,
+    doubts: access.verdict_on(state, proofreader, number).doubts,
+    readings: readings.map(it => ReadingReply {
+      text: it.text,
+      unsure: it.is_unsure,
+      matches: printed.matches(it.text),
+    }),
+    differs_at: if readings is [first, second] {
+      differs_at(printed.recipe, first.text, second.text)
+    } else {
+      none
+    },
+  }
 }
 
 fn query_listing(librarian: Staff<Text>, request: Request, id: Str) -> Response {

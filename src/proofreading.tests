@@ -17,8 +17,8 @@ test "a queried line that one typist had settled waits for a second, who is told
     expect ann.next().status() == 204 and bob.next().body == as_untyped
     _ = bob.type_in(30, "POKE 53280,0")
     expect maze.count("in_doubt") == 1
-    expect maze.librarian.get("{maze.path}/lines").json_at("lines.0.doubts")
-      == `["queried","disagreement"]`
+    expect maze.readings().json_at("lines.0.doubts") == `["queried","disagreement"]`
+    expect maze.readings().int_at("lines.0.differs_at") == 7
   })
 }
 
@@ -108,5 +108,58 @@ test "only the librarian proofreads, and only a listing that's there and isn't r
     refusal = maze.librarian.call(method, "{maze.path}/{path}", body)
     expect refusal.status() == 409 and refusal.text_at("error") == "released"
     expect maze.text() == "10 END\n"
+  })
+}
+
+test "the readings are listed in the order submitted, with where they differ, and no draft" {
+  with_ann_and_bob([(10, "GOTO 20"), (20, "END"), (30, "STOP")], (maze, ann, bob) => {
+    ann.submit_next("GOTO2O")
+    bob.submit_next("GOTO 20")
+    ann.submit_next("END", unsure: true)
+    _ = bob.type_next("EMD")
+
+    lines = [
+      `{"number":10,"check":411,"stage":"in_doubt","doubts":["disagreement"],"readings":[`
+        + `{"text":"GOTO2O","unsure":false,"matches":false},`
+        + `{"text":"GOTO 20","unsure":false,"matches":true}],"differs_at":6}`,
+      `{"number":20,"check":215,"stage":"needs_second","doubts":["unsure"],"readings":[`
+        + `{"text":"END","unsure":true,"matches":true}]}`,
+      `{"number":30,"check":326,"stage":"untyped","doubts":["not_typed"],"readings":[]}`,
+    ]
+    expect maze.readings().json_at("lines") == "[{lines.join(",")}]"
+    expect maze.readings("stage=in_doubt").json_at("lines") == "[{lines[0]}]"
+    expect maze.readings("stage=settled").json_at("lines") == "[]"
+  })
+}
+
+test "only the librarian lists the readings, even once they're released" {
+  with_ann_and_bob([(10, "END")], (maze, ann, _) => {
+    ann.submit_next("END")
+    if each(false, true) { _ = maze.librarian.post("{maze.path}/release", "") }
+    expect ann.client.get("{maze.path}/readings").status() == 403
+    expect maze.readings().text_at("lines.0.readings.0.text") == "END"
+    expect maze.readings("stage=finished").status() == 400
+      and maze.readings("limit=0").status() == 400
+    expect maze.librarian.get("/listings/nothing/readings").status() == 404
+  })
+}
+
+test "the pages of readings have each line at their stage once, in order" {
+  limit = each(1..=3)
+  (stage, expected) =
+    each(("", "0 5 256 999999999"), ("settled", "0 256"), ("untyped", "999999999"))
+  with_ann_and_bob([(256, "A"), (0, "A"), (999_999_999, "A"), (5, "A")], (maze, ann, _) => {
+    _ = club.enter(maze.librarian, [(7, "A")])
+    for unsure in [false, true, false] { ann.submit_next("A", unsure) }
+
+    var numbers = List<Text>(), from = ""
+    loop {
+      page = maze.readings("stage={stage}&limit={limit}&from={from}")
+      for at in 0..page.int_at("lines.size") { numbers.push(page.json_at("lines.{at}.number")) }
+      if not page.body.contains(`"next"`) { break }
+      from = page.text_at("next")
+    }
+
+    expect numbers.join(" ") == expected
   })
 }

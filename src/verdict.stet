@@ -244,3 +244,23 @@ fn agree(recipe: Recipe, one: Str, other: Str) -> Bool {
   if recipe.spaces is :all { return one == other }
   without_unquoted_spaces(one.char_list()) == without_unquoted_spaces(other.char_list())
 }
+
+// The column in `first`, counting from 1, of the first difference that matters, or one past its end
+// if it stops short. It's none if the two agree.
+pub fn differs_at(recipe: Recipe, first: Str, second: Str) -> Int? {
+  counts_all = recipe.spaces is :all
+  chars = first.char_list()
+  wanted = if counts_all { second.char_list() } else { without_unquoted_spaces(second.char_list()) }
+
+  var matched = 0, is_quoted = false
+  for at, c in chars {
+    if counts_all or c != ' ' or is_quoted {
+      if wanted.get(matched) != c { return at + 1 }
+      matched += 1
+    }
+
+    if c == '"' { is_quoted = not is_quoted }
+  }
+
+  if matched < wanted.size { chars.size + 1 } else { none }
+}
