@@ -1,4 +1,5 @@
-// Who may type, and who may see what was typed. Routes have no other way into a draft or a reading.
+// Who may type, and who may see what was typed. Routes have no other way into a draft, a reading
+// or a ruling.
 import error
 import server/http { SignedIn, Staff }
 import server/private_rows
@@ -8,6 +9,7 @@ import ./lines { Line }
 import ./reading { Draft, Reading }
 import ./recipe { PrintedLine }
 import ./repairs { Mistake }
+import ./ruling { Ruling }
 import ./state { corrections_in, librarian_role, LineKey, State }
 import ./verdict { Verdict }
 
@@ -90,18 +92,27 @@ pub fn readings_of(state: State, recipient: Recipient, number: LineNumber) -> Li
   error.found(state.lines.get(key)).typists.map(it => any_reading(state, key, it))
 }
 
+pub fn ruling_on(state: State, recipient: Recipient, number: LineNumber) -> Ruling? {
+  stored = try state.rulings.get((recipient.listing, number))
+  stored.read(private_rows.read_as(stored.owner))
+}
+
 pub fn verdict_on(state: State, recipient: Recipient, number: LineNumber) -> Verdict {
   claim if succeeds { saved_verdict(state, (recipient.listing, number)) == result }
 
-  judge(state, (recipient.listing, number), readings_of(state, recipient, number))
+  key: LineKey = (recipient.listing, number)
+  match ruling_on(state, recipient, number) {
+    some(ruling) => verdict.ruled_verdict(state.printed_line(key), ruling)
+    none => judge(state, key, readings_of(state, recipient, number))
+  }
 }
 
-// The verdict on the saved readings of a line's first and second typists.
+// The verdict on a line's saved ruling, or else on the readings of its first and second typists.
 pub spec fn saved_verdict(state: State, key: LineKey) -> Verdict? {
   if key.0.size > Size.max_items() { return none }
   Line { typists, is_queried, .. } = try state.lines.row(key)
   (first, second) = (state.nth_reading(key, typists, 0), state.nth_reading(key, typists, 1))
-  known_verdict(try state.saved_line(key), first, second, is_queried)
+  known_verdict(try state.saved_line(key), first, second, is_queried, state.saved_ruling(key))
 }
 
 // A spec may call code that isn't proved to return, if its result is optional.
@@ -110,7 +121,9 @@ fn known_verdict(
   first: Reading?,
   second: Reading?,
   is_queried: Bool,
+  ruling: Ruling?,
 ) -> Verdict? {
+  if ruling is some(given) { return verdict.ruled_verdict(line, given) }
   verdict.verdict(line, first, second, is_queried)
 }
 

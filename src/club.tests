@@ -96,6 +96,12 @@ pub fn Listing.query(self, number: Int) -> Reply {
 
 pub fn Listing.query_all(self) -> Reply { @librarian.post("{@path}/query", "") }
 
+pub fn Listing.rule(self, number: Int, text: Str, misprint: Str? = none) -> Reply {
+  var body = json.object().put("text", text)
+  if misprint is some(reason) { body = body.put("misprint", reason) }
+  @librarian.put("{@path}/lines/{number}/ruling", body.finish())
+}
+
 // Runs a scene about a listing under a plain sum, with the volunteers Ann and Bob.
 pub fn with_ann_and_bob(page: [(Int, Str)], scene: fn(Listing, Typist, Typist)) {
   with_server(() => {

@@ -5,13 +5,14 @@ import ./repairs { Mistake }
 // How long a volunteer can be silent before their line may be given to someone else.
 pub const hold_time = 30m
 
-// A line that's `in_doubt` has had both of its typists.
-pub type Stage = untyped | needs_second | settled | in_doubt
+// A line that's `in_doubt` has had both of its typists. One that's `ruled` has the librarian's
+// text.
+pub type Stage = untyped | needs_second | settled | in_doubt | ruled
 
 pub data Hold { typist: Text, until: Moment }
 
 // `typists` are those who have submitted a reading, in order. `corrections` rank everyone's
-// questions, so they wait until the line is settled, or they'd hint at its first reading.
+// questions, so they wait until the line is settled or ruled, or they'd hint at its first reading.
 pub data Line {
   check: CheckValue,
   stage: Stage = :untyped,
@@ -19,7 +20,10 @@ pub data Line {
   hold: Hold? = none,
   corrections: List<Mistake> = [],
   is_queried: Bool = false,  // Whether the librarian has asked for a second typist.
-} where (stage is :settled or corrections.is_empty()) and may_hold(hold, typists)
+}
+  where (stage is :settled | :ruled or corrections.is_empty())
+    and may_hold(hold, typists)
+    and (stage is not :ruled or (hold is none and 1 <= typists.size <= 2))
 
 // A line is only ever held for a first typist, or for a second who is someone else.
 fn may_hold(hold: Hold?, typists: [Text]) -> Bool {

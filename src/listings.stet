@@ -21,7 +21,7 @@ pub fn add_routes(edit router: http.Router<Text>) {
 }
 
 // How many lines are at each stage.
-pub data Counts { untyped: Int, needs_second: Int, settled: Int, in_doubt: Int }
+pub data Counts { untyped: Int, needs_second: Int, settled: Int, in_doubt: Int, ruled: Int }
 pub data ListingReply { id: Text, title: Text, recipe: Recipe, released: Bool, lines: Counts }
 pub ListingReply is Json
 
@@ -31,6 +31,7 @@ pub fn describe(state: State, id: Str, listing: Listing) -> ListingReply {
     needs_second: count_at(state, id, :needs_second),
     settled: count_at(state, id, :settled),
     in_doubt: count_at(state, id, :in_doubt),
+    ruled: count_at(state, id, :ruled),
   }
 
   ListingReply {
@@ -96,8 +97,8 @@ fn untyped_line(recipe: Recipe, number: LineNumber, check: CheckValue) -> Line {
 
 data NewCheck is Json { check: CheckValue }
 
-// Adds a line, or starts one afresh. Its readings go, since they were guided by the old check
-// value, but its query stays.
+// Adds a line, or starts one afresh. Its readings and its ruling go, since they were guided by the
+// old check value, but its query stays.
 fn enter_line(
   librarian: Staff<Text>,
   request: Request,

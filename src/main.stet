@@ -21,18 +21,20 @@ import ./state { database, librarian_role }
 import ./transcript
 import ./typing
 
-// These are the only ways to what a volunteer has typed. src/access.stet says whom each lets in,
-// and the rules only pass or refuse a change.
+// These are the only ways to what a volunteer has typed, or the librarian has ruled.
+// src/access.stet says whom each lets in, and the rules only pass or refuse a change.
 claim never uses private_rows.read_as except [
   access.own_draft,
   access.readings_of,
+  access.ruling_on,
   access.settlement,
   access.verdict_on,
   state.State.rules,
 ]
 
 // A draft or a reading is only ever made by `apply`, for a request to one of these three routes.
-claim never uses private_rows.Private.new except [typing.apply]
+// `rule` makes only a ruling, as its own claim says.
+claim never uses private_rows.Private.new except [typing.apply, proofreading.rule]
 claim never uses typing.apply except [typing.act_on_line]
 claim never uses typing.act_on_line except [typing.type_in, typing.answer, typing.keep]
 

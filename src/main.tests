@@ -111,6 +111,7 @@ fn set_up(name: Str) -> Customer {
   spare = Typist { client: club.log_in("{name}3"), path: maze.path }
   _ = spare.type_next("A=O")
   _ = maze.query(20)
+  _ = maze.rule(10, "A=8", misprint: "see the erratum")
 
   Customer {
     people: [first.client, second.client],

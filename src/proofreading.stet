@@ -2,11 +2,13 @@
 import error
 import json { Json }
 import server/http { Request, Response, Staff }
+import server/private_rows { Private }
 import server/verbs { Verbs }
 import ./access { Recipient }
 import ./line_text { LineNumber, LineText }
 import ./lines { Line, Stage }
 import ./paging { Wanted }
+import ./ruling { Reason, Ruling }
 import ./state { database, LineKey, State }
 import ./verdict { differs_at, Doubt }
 
@@ -14,17 +16,22 @@ pub fn add_routes(edit router: http.Router<Text>) {
   router.read("GET /listings/:id/readings", list_readings)
   router.write("POST /listings/:id/query", query_listing)
   router.write("POST /listings/:id/lines/:number/query", query_line)
+  router.write("PUT /listings/:id/lines/:number/ruling", put_ruling)
 }
 
 data Filter is http.Query { stage: Stage? }
 
 data ReadingReply { text: LineText, unsure: Bool, matches: Bool }
 
+// A ruling, as the librarian sends it and reads it back.
+data RulingBody is Json { text: LineText, misprint: Reason? = none }
+
 data LineReply {
   number: LineNumber,
   check: Int,
   stage: Stage,
   doubts: List<Doubt>,
+  ruling: RulingBody?,
   readings: List<ReadingReply>,
   differs_at: Int?,
 }
@@ -61,6 +68,8 @@ fn line_reply(state: State, proofreader: Recipient, number: LineNumber, line: Li
     check: line.check,
     stage: line.stage,
     doubts: access.verdict_on(state, proofreader, number).doubts,
+    ruling: access.ruling_on(state, proofreader, number)
+      .map(it => RulingBody { text: it.text, misprint: it.misprint }),
     readings: readings.map(it => ReadingReply {
       text: it.text,
       unsure: it.is_unsure,
@@ -98,4 +107,46 @@ fn query_line(librarian: Staff<Text>, request: Request, id: Str, number: LineNum
 // Fails with 404 if there's no such line.
 fn query(edit state: State, key: LineKey) {
   state.lines.put(key, error.found(state.lines.get(key)).queried())
+}
+
+fn put_ruling(
+  librarian: Staff<Text>,
+  request: Request,
+  id: Str,
+  number: LineNumber,
+  new: RulingBody,
+) -> Response {
+  database.write(request, librarian, (state, _) => {
+    state.check_unreleased(id)
+    rule(edit state, librarian, (id, number), Ruling { text: new.text, misprint: new.misprint })
+    http.empty(204)
+  })
+}
+
+pub fn rule(edit state: State, librarian: Staff<Text>, key: LineKey, ruling: Ruling) {
+  // A ruling never alters anyone's work.
+  claim identical(state.readings, (old state).readings)
+    and identical(state.drafts, (old state).drafts)
+
+  line = error.found(state.lines.get(key))
+  if line.wants_typist() {
+    fail error.conflict("this line is waiting for a typist", code: "awaits_typist")
+  }
+
+  if not ruling.fits(state.printed_line(key)) {
+    fail if ruling.misprint is none {
+      error.bad_request(
+        "that doesn't match the check value, so it needs a misprint's reason",
+        code: "mismatch",
+      )
+    } else {
+      error.bad_request("that matches the check value, so there's no misprint", code: "no_misprint")
+    }
+  }
+
+  readings = access.readings_of(state, access.proofreader_for(state, librarian, key.0), key.1)
+  corrections =
+    readings.filter(it => it.text == ruling.text).filter_map(it => it.correction?.mistake)
+  state.lines.put(key, Line { ..line, stage: :ruled, corrections })
+  state.rulings.put(key, Private(librarian.id, ruling))
 }

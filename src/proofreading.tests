@@ -1,4 +1,4 @@
-import server/scenarios
+import server/scenarios { kill, start }
 import ./club { Typist, with_ann_and_bob }
 
 with scenarios
@@ -14,11 +14,14 @@ test "a queried line that one typist had settled waits for a second, who is told
       expect maze.text() == "?? 30: {queried_mark}\n30 POKE 52380,0\n"
     }
 
+    expect maze.rule(30, "POKE 53280,0").status() == 409
     expect ann.next().status() == 204 and bob.next().body == as_untyped
     _ = bob.type_in(30, "POKE 53280,0")
     expect maze.count("in_doubt") == 1
     expect maze.readings().json_at("lines.0.doubts") == `["queried","disagreement"]`
     expect maze.readings().int_at("lines.0.differs_at") == 7
+
+    expect maze.rule(30, "POKE 53280,0").status() == 204 and maze.text() == "30 POKE 53280,0\n"
   })
 }
 
@@ -75,7 +78,7 @@ fn repairs_for(typist: Typist) -> List<Text> {
   List.filled_by(prompt.int_at("questions.size"), at => prompt.text_at("questions.{at}.repair"))
 }
 
-test "a queried line's corrections stop ranking questions, until a second typist agrees" {
+test "a correction stops ranking questions while its line is queried, or ruled to be another text" {
   with_ann_and_bob([(10, "X=6"), (20, "E=6")], (maze, ann, bob) => {
     expect ann.type_next("X=5").int_at("check") == 203
     _ = ann.answer(10, "X=6", true)
@@ -86,11 +89,18 @@ test "a queried line's corrections stop ranking questions, until a second typist
     expect repairs_for(ann) == ["F=5", "E=6"]
     _ = bob.type_next("X=6")
     expect repairs_for(ann) == ["E=6", "F=5"]
+
+    expect maze.rule(10, "X=6").status() == 204 and repairs_for(ann) == ["E=6", "F=5"]
+    expect maze.rule(10, each("6=X", "X =6")).status() == 204 and repairs_for(ann) == ["F=5", "E=6"]
   })
 }
 
 // Each route that makes a change, as its method, its path below the listing's, and a body.
-const changes: List<(Text, Text, Text)> = [("POST", "query", ""), ("POST", "lines/10/query", "")]
+const changes: List<(Text, Text, Text)> = [
+  ("POST", "query", ""),
+  ("POST", "lines/10/query", ""),
+  ("PUT", "lines/10/ruling", `{"text":"END"}`),
+]
 
 test "only the librarian proofreads, and only a listing that's there and isn't released" {
   (method, path, body) = each(changes)
@@ -161,5 +171,87 @@ test "the pages of readings have each line at their stage once, in order" {
     }
 
     expect numbers.join(" ") == expected
+  })
+}
+
+test "a ruling takes the place of a disagreement, and leaves both readings" {
+  is_ann_first = each(true, false)
+  with_ann_and_bob([(10, "GOTO 20")], (maze, ann, bob) => {
+    if is_ann_first { ann.submit_next("GOTO2O") }
+    bob.submit_next("GOTO 20", unsure: not is_ann_first)  // Or he'd settle it alone.
+    if not is_ann_first { ann.submit_next("GOTO2O") }
+    readings = maze.readings("stage=in_doubt").json_at("lines.0.readings")
+
+    expect maze.rule(10, "GOTO 20").status() == 204
+    kill()
+    start([])
+    expect maze.text() == "10 GOTO 20\n"
+      and maze.count("ruled") == 1
+      and maze.count("in_doubt") == 0
+
+    listed = maze.readings("stage=ruled")
+    expect listed.json_at("lines.0.readings") == readings
+      and listed.json_at("lines.0.doubts") == "[]"
+    expect listed.json_at("lines.0.ruling") == `{"text":"GOTO 20"}`
+    expect listed.int_at("lines.0.differs_at") == if is_ann_first { 6 } else { 7 }
+  })
+}
+
+test "a ruling names a misprint just when it doesn't match, and that's marked" {
+  reason = "see the May erratum"
+  with_ann_and_bob([(20, "ENE")], (maze, ann, bob) => {
+    for typist in [ann, bob] { typist.submit_next("END") }
+    before = maze.readings().body
+    expect maze.rule(20, "END").status() == 400 and maze.readings().body == before
+
+    expect maze.rule(20, "END", reason).status() == 204
+    expect maze.text() == "?? 20: the printed check value is wrong: {reason}\n20 END\n"
+    expect maze.librarian.get("{maze.path}/lines").json_at("lines.0")
+      == `{"number":20,"check":216,"text":"END","doubts":["misprint"],"ruled":true,`
+        + `"misprint":"see the May erratum"}`
+
+    expect maze.rule(20, "ENE", reason).status() == 400
+    expect maze.rule(20, "ENE").status() == 204 and maze.text() == "20 ENE\n"
+  })
+}
+
+test "a ruling is within a typist's limits, and its reason is one short line" {
+  with_ann_and_bob([(10, "END")], (maze, ann, _) => {
+    expect maze.rule(10, "END").text_at("error") == "awaits_typist"
+    ann.submit_next("END")
+    for text in ["", "A\n20 B", "£".repeat(501)] {
+      expect maze.rule(10, text, "torn").status() == 400
+    }
+
+    for reason in ["", "torn\n20 B", "torn\t", "£".repeat(201)] {
+      expect maze.rule(10, "A", reason).status() == 400
+    }
+
+    expect maze.rule(10, "£".repeat(500), "£".repeat(200)).status() == 204
+  })
+}
+
+test "the club receives a ruling's quoted spaces exactly" {
+  with_ann_and_bob([(60, `PRINT "A  B"`)], (maze, ann, bob) => {
+    ann.submit_next(`PRINT "A B"`)
+    bob.submit_next(`PRINT "A  B`)
+    expect maze.readings().int_at("lines.0.differs_at") == 10
+    _ = maze.rule(60, `PRINT "A  B"`)
+    _ = maze.librarian.post("{maze.path}/release", "")
+    expect ann.client.get("{maze.path}/text").body == `60 PRINT "A  B"` + "\n"
+    expect ann.client.get("{maze.path}/lines").json_at("lines.0")
+      == `{"number":60,"check":660,"text":"PRINT \"A  B\"","doubts":[],"ruled":true}`
+  })
+}
+
+test "entering or removing a line discards its ruling" {
+  with_ann_and_bob([(10, "END")], (maze, ann, _) => {
+    ann.submit_next("END")
+    _ = maze.rule(10, "DEN")
+    if each(false, true) { _ = maze.librarian.delete("{maze.path}/lines/10") }
+    expect maze.librarian.put("{maze.path}/lines/10", `{"check":215}`).status() == 204
+    expect maze.text() == "?? 10: nobody has typed this line\n"
+    ann.submit_next("END")
+    expect maze.text() == "10 END\n"
   })
 }

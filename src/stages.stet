@@ -1,4 +1,4 @@
-// What a line's stage and corrections have to be, given its readings.
+// What a line's stage and corrections have to be, given its readings and any ruling.
 part of state
 
 // `State.rules` looks only at what a change edits. This is what its rules add up to, for all lines.
@@ -8,7 +8,9 @@ pub spec fn State.is_valid(self) -> Bool {
 
 pub spec fn State.is_valid_at(self, key: LineKey) -> Bool {
   if key.0.size > Size.max_items() { return true }
-  line = @lines.row(key) else return true
+  line = @lines.row(key) else return @rulings.row(key) is none
+  if (line.stage is :ruled) != (@rulings.row(key) is not none) { return false }
+
   (first, second) = (@nth_reading(key, line.typists, 0), @nth_reading(key, line.typists, 1))
   printed = @saved_line(key)
   match line.stage {
@@ -20,6 +22,7 @@ pub spec fn State.is_valid_at(self, key: LineKey) -> Bool {
     :in_doubt => line.typists.size == 2
       and second is not none
       and is_clear(printed, first, second, line.is_queried) == false
+    :ruled => true
   }
 }
 
@@ -47,13 +50,30 @@ fn only_hold_differs(was: Line?, now: Line) -> Bool {
 // proof of `is_valid` shows that this leaves each at the right stage.
 fn is_just_queried(was: Line?, now: Line) -> Bool { was?.queried() == now }
 
-// This looks inside every typist's reading, so it's for `State.rules` alone.
+// This and the next look inside readings and rulings, so they're for `State.rules` alone.
+fn State.agrees_with_ruling(self, key: LineKey) -> Bool {
+  match @lines.get(key) {
+    some(line) if line.stage is :ruled => @has_right_stage(key, line)
+    else => not @rulings.has(key)
+  }
+}
+
 fn State.has_right_stage(self, key: LineKey, line: Line) -> Bool {
   if line.typists.is_empty() { return line.stage is :untyped }
 
   recipe = (@listings.get(key.0) else return false).recipe
   (first, second) = (@reading_by(key, line.typists.get(0)), @reading_by(key, line.typists.get(1)))
-  fits_readings(line, PrintedLine { recipe, number: key.1, check: line.check }, first, second)
+  printed = PrintedLine { recipe, number: key.1, check: line.check }
+  if line.stage is not :ruled { return fits_readings(line, printed, first, second) }
+
+  stored = @rulings.get(key) else return false
+  ruling = stored.read(private_rows.read_as(stored.owner)) else return false
+  ruling.fits(printed) and line.corrections == upheld(first, ruling) + upheld(second, ruling)
+}
+
+// A typist's correction counts on a ruled line only if it gave exactly the librarian's text.
+fn upheld(reading: Reading?, ruling: Ruling) -> List<Mistake> {
+  if reading?.text == ruling.text { corrections_in(reading) } else { [] }
 }
 
 fn State.reading_by(self, key: LineKey, typist: Text?) -> Reading? {

@@ -10,6 +10,7 @@ import ./lines { Line }
 import ./reading { Draft, Reading }
 import ./recipe { PrintedLine, Recipe }
 import ./repairs { Mistake, Precedent }
+import ./ruling { Ruling }
 import ./verdict
 
 // Volunteers have role 0.
@@ -49,8 +50,8 @@ pub LineIndexes is store.Indexes<LineKey, Line> {
         == ((old @holder).has(held) or (held.0 == key.0 and line.hold?.typist == held.1))
     }
 
-    // Only a settled line's corrections rank questions.
-    claim if line.stage is not :settled {
+    // Only a settled or a ruled line's corrections rank questions.
+    claim if line.stage is not :settled and line.stage is not :ruled {
       identical(@mistake, old @mistake) and identical(@mistake_kind, old @mistake_kind)
     }
 
@@ -78,6 +79,9 @@ pub type State {
   // its typist.
   pub drafts: store.Table<LineKey, Private<Draft>> = store.Table(),
   pub readings: store.Table<(Text, LineNumber, Text), Private<Reading>> = store.Table(),
+
+  // A ruling is hidden in the same way, since it would tell a typist as much as a reading does.
+  pub rulings: store.Table<LineKey, Private<Ruling>> = store.Table(),
 }
 
 pub State is store.Tables
@@ -104,6 +108,11 @@ pub spec fn State.saved_reading(self, key: LineKey, typist: Text) -> Reading? {
   (try @readings.row((key.0, key.1, typist))).read(private_rows.read_as(typist))
 }
 
+pub spec fn State.saved_ruling(self, key: LineKey) -> Ruling? {
+  stored = try @rulings.row(key)
+  stored.read(private_rows.read_as(stored.owner))
+}
+
 // The reading of a line's first or second typist.
 pub spec fn State.nth_reading(self, key: LineKey, typists: [Text], nth: Int) -> Reading? {
   @saved_reading(key, try typists.get(nth))
@@ -125,7 +134,7 @@ pub fn State.check_unreleased(self, id: Str) {
   }
 }
 
-// Removes a line, if it's there, with all that was typed for it.
+// Removes a line, if it's there, with all that was typed for it, and its ruling.
 pub fn State.remove_line(edit self, key: LineKey) {
   claim @lines.row(key) is none
   claim if (old self).lines.row(key) is some(line) { @has_nothing_of(key, line) }
@@ -143,6 +152,7 @@ pub fn State.remove_line(edit self, key: LineKey) {
   }
 
   @drafts.remove(key)
+  @rulings.remove(key)
   @lines.remove(key)
 }
 
@@ -191,6 +201,7 @@ spec fn State.has_same_readings_but_for(self, before: State, line_key: LineKey) 
 
 spec fn State.has_nothing_of(self, key: LineKey, line: Line) -> Bool {
   @drafts.row(key) is none
+    and @rulings.row(key) is none
     and every typist in line.typists { @readings.row((key.0, key.1, typist)) is none }
 }
 
@@ -209,7 +220,7 @@ pub State is saved_state.Stored {
 
   fn rules(before: State, after: State, edit tx: Tx) {
     // A new table won't compile until it's listed here.
-    State { listings, lines, drafts, readings } = after
+    State { listings, lines, drafts, readings, rulings } = after
     by_librarian = tx.role >= librarian_role
 
     only_librarian = listings.all_changes(before.listings, (_, _, _) => by_librarian)
@@ -344,13 +355,40 @@ pub State is saved_state.Stored {
     kept_stages_follow = tx.keeps_rule("a line's stage follows from its readings", stages_follow)
     proved require kept_stages_follow
 
+    librarian_rules = rulings.all_changes(before.rulings, ((id, _), _, _) => {
+      by_librarian and before.listings.get(id)?.is_released == false
+    })
+
+    kept_librarian_rules = tx.keeps_rule(
+      "only the librarian changes a ruling, and only before the release",
+      librarian_rules,
+    )
+    proved require kept_librarian_rules
+
+    no_typist_replaced = rulings.all_changes(before.rulings, (key, _, now) => {
+      now is none or before.lines.get(key)?.stage is some(:settled | :in_doubt | :ruled)
+    })
+
+    kept_no_typist_replaced =
+      tx.keeps_rule("a ruling never replaces an awaited typist", no_typist_replaced)
+    proved require kept_no_typist_replaced
+
+    rulings_fit = rulings.all_changes(before.rulings, (key, _, _) => after.agrees_with_ruling(key))
+      and lines.all_changes(before.lines, (key, was, now) => {
+        (was?.stage == :ruled) == (now?.stage == :ruled) or after.agrees_with_ruling(key)
+      })
+
+    kept_rulings_fit =
+      tx.keeps_rule("a line is ruled just when it has a ruling that fits it", rulings_fit)
+    proved require kept_rulings_fit
+
     if not tx.skips_proof {
       proved require if before.is_valid() { after.is_valid() }
     }
   }
 }
 
-// Readings and drafts were guided by the check value, so they can't outlast it.
+// Readings, drafts and rulings were guided by the check value, so they can't outlast it.
 fn keeps_work(was: Line, now: Line?) -> Bool {
   now is some(line)
     and line.check == was.check
@@ -358,5 +396,7 @@ fn keeps_work(was: Line, now: Line?) -> Bool {
 }
 
 fn State.has_discarded(self, key: LineKey, was: Line) -> Bool {
-  not @drafts.has(key) and was.typists.all(typist => not @readings.has((key.0, key.1, typist)))
+  not @drafts.has(key)
+    and not @rulings.has(key)
+    and was.typists.all(typist => not @readings.has((key.0, key.1, typist)))
 }

@@ -241,9 +241,12 @@ test "a line's stage follows from its readings" {
 
 test "a line's stage and typists don't change without a reading" {
   stage = each(Stage.all)
-  restaged = Line { check: 65, stage }
-  expect broken_rule(with_listing(), "bo", state => state.lines.put(("maze", 10), restaged))
-    == unless(stage is :untyped, stage_rule)
+  if stage is not :ruled {  // The type Line doesn't allow a ruled line with no typist.
+    restaged = Line { check: 65, stage }
+    expect broken_rule(with_listing(), "bo", state => state.lines.put(("maze", 10), restaged))
+      == unless(stage is :untyped, stage_rule)
+  }
+
   expect broken_rule(typed_by(["ann"]), "bo", state => {
     edit_line(edit state, line => { line.stage = stage })
   }) == unless(stage is :needs_second, stage_rule)
@@ -279,4 +282,55 @@ test "removing a line leaves nothing of it" {
   state.drafts.put(("maze", 10), Private("bo", Draft { text: "B", is_unsure: false }))
   state.remove_line(("maze", 10))
   expect state.lines.size() + state.readings.size() + state.drafts.size() == 0
+}
+
+fn put_ruling(edit state: State, ruling: Ruling) {
+  state.rulings.put(("maze", 10), Private("lib", ruling))
+}
+
+fn rule_on_line(edit state: State, ruling: Ruling = Ruling { text: "A" }) {
+  put_ruling(edit state, ruling)
+  edit_line(edit state, line => { line.stage = :ruled })
+}
+
+test "only the librarian changes a ruling, and only before the release" {
+  rule = "only the librarian changes a ruling, and only before the release"
+  (who, is_released) = (each("lib", "ann"), each(false, true))
+  var before = typed_by(["ann", "bo"])
+  rule_on_line(edit before)
+  set_released(edit before, is_released)
+  expect broken_rule(before, who, state => put_ruling(edit state, Ruling {
+    text: " A",
+    misprint: "torn",
+  })) == unless(who == "lib" and not is_released, rule)
+}
+
+test "a ruling never replaces an awaited typist" {
+  expect is_allowed(typed_by(["ann", "bo"]), "lib", state => rule_on_line(edit state))
+  expect broken_rule(typed_by(["ann"]), "lib", state => rule_on_line(edit state))
+    == "a ruling never replaces an awaited typist"
+}
+
+test "a line is ruled just when it has a ruling that fits it" {
+  rule = "a line is ruled just when it has a ruling that fits it"
+  var before = typed_by(["ann", "bo"])
+  expect broken_rule(before, "lib", state => put_ruling(edit state, Ruling { text: "A" })) == rule
+
+  rule_on_line(edit before)
+  unfit = each(Ruling { text: "B" }, Ruling { text: "A", misprint: "torn" })
+  expect broken_rule(before, "lib", state => put_ruling(edit state, unfit)) == rule
+  expect broken_rule(before, "lib", state => state.rulings.remove(("maze", 10))) == rule
+  expect broken_rule(before, "lib", state => edit_line(edit state, line => {
+    line.stage = :in_doubt
+  })) == rule
+
+  expect is_allowed(before, "lib", state => state.remove_listing("maze"))
+}
+
+test "a ruled line has no correction but those that gave its text" {
+  mistake = Mistake { kind: :misread, typed: ['4'], printed: ['A'] }
+  expect broken_rule(typed_by(["ann", "bo"]), "lib", state => {
+    rule_on_line(edit state)
+    edit_line(edit state, line => { line.corrections = [mistake] })
+  }) == stage_rule
 }

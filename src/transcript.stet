@@ -5,6 +5,7 @@ import server/verbs { Verbs }
 import ./access { Recipient }
 import ./line_text { LineNumber, LineText }
 import ./paging { Wanted }
+import ./ruling { Reason }
 import ./state { database, LineKey, State }
 import ./verdict { Doubt, Verdict }
 
@@ -56,7 +57,7 @@ spec fn saved_entry(state: State, key: LineKey) -> [u8] {
 
 // A line's part of the text. It shares no helper with `marked`.
 spec fn entry(number: Int, verdict: Verdict) -> [u8] {
-  verdict.doubts.flat_map(doubt => "?? {number}: {doubt.explanation}\n".bytes)
+  verdict.doubts.flat_map(doubt => mark_of(number, doubt, verdict.misprint))
     + (if verdict.other_text is some(other) {
       "?? {number}: the other reading is: {other}\n".bytes
     } else {
@@ -65,18 +66,37 @@ spec fn entry(number: Int, verdict: Verdict) -> [u8] {
     + (if verdict.text is some(text) { "{number} {text}\n".bytes } else { [] })
 }
 
+spec fn mark_of(number: Int, doubt: Doubt, misprint: Str?) -> [u8] {
+  if doubt is :misprint and misprint is some(reason) {
+    "?? {number}: {doubt.explanation}: {reason}\n".bytes
+  } else {
+    "?? {number}: {doubt.explanation}\n".bytes
+  }
+}
+
 // A doubt is marked on a line of its own, above the line that it's about. So a mark can't run into
 // a string that was left open, and nothing that's typed can pass for one.
 fn marked(number: LineNumber, verdict: Verdict) -> Text {
   claim if not verdict.doubts.is_empty() { result.starts_with("?? ") }
-  claim every doubt in verdict.doubts { result.contains(mark(number, doubt.explanation)) }
+  claim every doubt in verdict.doubts {
+    result.contains(mark(number, explain(doubt, verdict.misprint)))
+  }
+
   claim if verdict.text is some(text) { result.ends_with(program_line(number, text)) }
   claim result == entry(number, verdict)
 
   var marks = ""
-  for doubt in verdict.doubts { marks.add(mark(number, doubt.explanation)) }
+  for doubt in verdict.doubts { marks.add(mark(number, explain(doubt, verdict.misprint))) }
   if verdict.other_text is some(other) { marks.add(mark(number, "the other reading is: {other}")) }
   if verdict.text is some(text) { marks + program_line(number, text) } else { marks }
+}
+
+fn explain(doubt: Doubt, misprint: Reason?) -> Text {
+  if doubt is :misprint and misprint is some(reason) {
+    "{doubt.explanation}: {reason}"
+  } else {
+    doubt.explanation
+  }
 }
 
 fn mark(number: LineNumber, words: Str) -> Text { "?? {number}: {words}\n" }
@@ -89,6 +109,8 @@ data LineReply {
   text: LineText?,
   other_text: LineText?,
   doubts: List<Doubt>,
+  ruled: Bool?,  // It's true, or else left out.
+  misprint: Reason?,
 }
 
 data LinePage is Json { lines: List<LineReply>, next: Text? }
@@ -107,10 +129,24 @@ fn list_lines(caller: SignedIn<Text>, request: Request, id: Str, wanted: Wanted)
 fn line_reply(state: State, recipient: Recipient, number: LineNumber, check: Int) -> LineReply {
   // It has the line's whole verdict. That the pages have every line is only tested.
   claim if succeeds {
-    access.saved_verdict(state, (recipient.listing, result.number))
-      == Verdict { text: result.text, other_text: result.other_text, doubts: result.doubts }
+    access.saved_verdict(state, (recipient.listing, result.number)) == Verdict {
+      text: result.text,
+      other_text: result.other_text,
+      doubts: result.doubts,
+      is_ruled: result.ruled == true,
+      misprint: result.misprint,
+    }
   }
 
-  Verdict { text, other_text, doubts } = access.verdict_on(state, recipient, number)
-  LineReply { number, check, text, other_text, doubts }
+  Verdict { text, other_text, doubts, is_ruled, misprint } =
+    access.verdict_on(state, recipient, number)
+  LineReply {
+    number,
+    check,
+    text,
+    other_text,
+    doubts,
+    ruled: if is_ruled { true } else { none },
+    misprint,
+  }
 }

@@ -6,6 +6,7 @@ import ./line_text {
 import ./reading { Act, advance, Draft, Reading }
 import ./recipe { PrintedLine, Recipe }
 import ./repairs { fitting_repairs, is_one_mistake_from, matches_with_look_alike }
+import ./ruling { Reason, Ruling }
 
 pub table Doubt    | explanation: Str {
   not_typed        | "nobody has typed this line"
@@ -16,10 +17,24 @@ pub table Doubt    | explanation: Str {
   unchecked_spaces | "the check value doesn't cover its spaces in quotation marks"
   queried          | "the librarian asked for a second typist"
   disagreement     | "the two typists disagree"
+  misprint         | "the printed check value is wrong"
 }
 
-// `other_text` is the reading that wasn't used, if the typists disagree.
-pub data Verdict { text: LineText?, other_text: LineText? = none, doubts: List<Doubt> }
+// `other_text` is the reading that wasn't used, if the typists disagree. `misprint` is the
+// librarian's reason for the doubt of that name.
+pub data Verdict {
+  text: LineText?,
+  other_text: LineText? = none,
+  doubts: List<Doubt>,
+  is_ruled: Bool = false,
+  misprint: Reason? = none,
+}
+
+// A ruling takes the place of all that the readings come to.
+pub fn ruled_verdict(line: PrintedLine, ruling: Ruling) -> Verdict {
+  doubts: List<Doubt> = if line.matches(ruling.text) { [] } else { [:misprint] }
+  Verdict { text: ruling.text, doubts, is_ruled: true, misprint: ruling.misprint }
+}
 
 // A line has two typists at most, and `second` is none if `first` is.
 pub fn verdict(
@@ -109,7 +124,7 @@ spec fn applies(
   used = if uses_second { other } else { one }
   is_lone_match = not is_backed and line.matches_by_formula(used.text)
   match doubt {
-    :not_typed => false
+    :not_typed | :misprint => false
     :mismatch => not line.matches_by_formula(used.text)
     :unsure => if is_backed { one.is_unsure and other.is_unsure } else { used.is_unsure }
     :rival_repairs => is_lone_match and used.correction?.had_rivals == true
