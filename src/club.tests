@@ -102,6 +102,10 @@ pub fn Listing.rule(self, number: Int, text: Str, misprint: Str? = none) -> Repl
   @librarian.put("{@path}/lines/{number}/ruling", body.finish())
 }
 
+pub fn Listing.withdraw(self, number: Int) -> Reply {
+  @librarian.delete("{@path}/lines/{number}/ruling")
+}
+
 // Runs a scene about a listing under a plain sum, with the volunteers Ann and Bob.
 pub fn with_ann_and_bob(page: [(Int, Str)], scene: fn(Listing, Typist, Typist)) {
   with_server(() => {

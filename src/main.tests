@@ -112,6 +112,8 @@ fn set_up(name: Str) -> Customer {
   _ = spare.type_next("A=O")
   _ = maze.query(20)
   _ = maze.rule(10, "A=8", misprint: "see the erratum")
+  _ = maze.withdraw(10)
+  _ = maze.rule(10, "A=0")
 
   Customer {
     people: [first.client, second.client],

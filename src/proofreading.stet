@@ -17,6 +17,7 @@ pub fn add_routes(edit router: http.Router<Text>) {
   router.write("POST /listings/:id/query", query_listing)
   router.write("POST /listings/:id/lines/:number/query", query_line)
   router.write("PUT /listings/:id/lines/:number/ruling", put_ruling)
+  router.write("DELETE /listings/:id/lines/:number/ruling", delete_ruling)
 }
 
 data Filter is http.Query { stage: Stage? }
@@ -149,4 +150,36 @@ pub fn rule(edit state: State, librarian: Staff<Text>, key: LineKey, ruling: Rul
     readings.filter(it => it.text == ruling.text).filter_map(it => it.correction?.mistake)
   state.lines.put(key, Line { ..line, stage: :ruled, corrections })
   state.rulings.put(key, Private(librarian.id, ruling))
+}
+
+fn delete_ruling(
+  librarian: Staff<Text>,
+  request: Request,
+  id: Str,
+  number: LineNumber,
+) -> Response {
+  database.write(request, librarian, (state, _) => {
+    state.check_unreleased(id)
+    withdraw(edit state, librarian, (id, number))
+    http.empty(204)
+  })
+}
+
+// The line is judged afresh and not put back as it was, since it may have been queried meanwhile.
+fn withdraw(edit state: State, librarian: Staff<Text>, key: LineKey) {
+  line = error.found(state.lines.get(key))
+  if line.stage is not :ruled { fail error.not_found() }
+
+  state.rulings.remove(key)
+  proofreader = access.proofreader_for(state, librarian, key.0)
+  judged = if access.verdict_on(state, proofreader, key.1).doubts.is_empty() {
+    corrections =
+      access.readings_of(state, proofreader, key.1).filter_map(it => it.correction?.mistake)
+    Line { ..line, stage: :settled, corrections }
+  } else {
+    stage: Stage = if line.typists.size == 1 { :needs_second } else { :in_doubt }
+    Line { ..line, stage, corrections: [] }
+  }
+
+  state.lines.put(key, judged)
 }

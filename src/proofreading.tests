@@ -92,6 +92,7 @@ test "a correction stops ranking questions while its line is queried, or ruled t
 
     expect maze.rule(10, "X=6").status() == 204 and repairs_for(ann) == ["E=6", "F=5"]
     expect maze.rule(10, each("6=X", "X =6")).status() == 204 and repairs_for(ann) == ["F=5", "E=6"]
+    expect maze.withdraw(10).status() == 204 and repairs_for(ann) == ["E=6", "F=5"]
   })
 }
 
@@ -100,12 +101,14 @@ const changes: List<(Text, Text, Text)> = [
   ("POST", "query", ""),
   ("POST", "lines/10/query", ""),
   ("PUT", "lines/10/ruling", `{"text":"END"}`),
+  ("DELETE", "lines/10/ruling", ""),
 ]
 
 test "only the librarian proofreads, and only a listing that's there and isn't released" {
   (method, path, body) = each(changes)
   with_ann_and_bob([(10, "END")], (maze, ann, _) => {
     _ = ann.type_next("END")
+    if method == "DELETE" { _ = maze.rule(10, "END") }
     expect ann.client.call(method, "{maze.path}/{path}", body).status() == 403
     expect maze.librarian.call(method, "/listings/nothing/{path}", body).status() == 404
     if path.contains("10") {
@@ -174,13 +177,14 @@ test "the pages of readings have each line at their stage once, in order" {
   })
 }
 
-test "a ruling takes the place of a disagreement, and leaves both readings" {
+test "a ruling takes the place of a disagreement until it's withdrawn, and leaves both readings" {
   is_ann_first = each(true, false)
   with_ann_and_bob([(10, "GOTO 20")], (maze, ann, bob) => {
     if is_ann_first { ann.submit_next("GOTO2O") }
     bob.submit_next("GOTO 20", unsure: not is_ann_first)  // Or he'd settle it alone.
     if not is_ann_first { ann.submit_next("GOTO2O") }
     readings = maze.readings("stage=in_doubt").json_at("lines.0.readings")
+    unruled = maze.text()
 
     expect maze.rule(10, "GOTO 20").status() == 204
     kill()
@@ -194,6 +198,9 @@ test "a ruling takes the place of a disagreement, and leaves both readings" {
       and listed.json_at("lines.0.doubts") == "[]"
     expect listed.json_at("lines.0.ruling") == `{"text":"GOTO 20"}`
     expect listed.int_at("lines.0.differs_at") == if is_ann_first { 6 } else { 7 }
+
+    expect maze.withdraw(10).status() == 204 and maze.text() == unruled
+    expect maze.withdraw(10).status() == 404 and maze.count("in_doubt") == 1
   })
 }
 
@@ -251,7 +258,21 @@ test "entering or removing a line discards its ruling" {
     if each(false, true) { _ = maze.librarian.delete("{maze.path}/lines/10") }
     expect maze.librarian.put("{maze.path}/lines/10", `{"check":215}`).status() == 204
     expect maze.text() == "?? 10: nobody has typed this line\n"
+    expect maze.withdraw(10).status() == 404
     ann.submit_next("END")
     expect maze.text() == "10 END\n"
+  })
+}
+
+test "a query on a ruled line takes effect only when the ruling is withdrawn" {
+  with_ann_and_bob([(50, "DATA NEW YORK")], (maze, ann, bob) => {
+    expect ann.type_next("DATA NEWYORK").int_at("check") == 841
+    _ = maze.rule(50, "DATA NEW YORK")
+    expect (if each(false, true) { maze.query_all() } else { maze.query(50) }).status() == 204
+    expect maze.count("ruled") == 1 and bob.next().status() == 204
+    expect maze.text() == "50 DATA NEW YORK\n"
+
+    expect maze.withdraw(50).status() == 204 and bob.next().int_at("number") == 50
+    expect maze.text() == "?? 50: {queried_mark}\n50 DATA NEWYORK\n"
   })
 }
