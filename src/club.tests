@@ -82,6 +82,15 @@ pub fn Typist.submit_next(self, text: Str, unsure: Bool = false) {
   if prompt.text_at("status") == "mismatch" { _ = @keep(prompt.int_at("number")) }
 }
 
+// Tries the routes that are the librarian's alone, with arguments that would work for the
+// librarian.
+pub fn Typist.try_to_proofread(self, number: Int) {
+  ruling = "{@path}/lines/{number}/ruling"
+  expect @client.put(ruling, `{"text":"A","misprint":"torn"}`).status() == 403
+  expect @client.delete(ruling).status() == 403
+  expect @client.get("{@path}/readings").status() == 403
+}
+
 pub fn Listing.count(self, stage: Str) -> Int { @librarian.get(@path).int_at("lines.{stage}") }
 
 pub fn Listing.text(self) -> Text { @librarian.get("{@path}/text").body }

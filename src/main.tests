@@ -30,6 +30,7 @@ test "nothing that a second typist can ask for depends on the first reading" {
 
     expect bo.type_next("I=8").int_at("questions.size") == 2
     _ = bo.answer(10, "1=8", false)
+    bo.try_to_proofread(10)
   })
 }
 
@@ -59,6 +60,33 @@ test "when a release races with a reading, the text has it only if it was accept
 
     expect statuses[1] == 200 and statuses[0] is 200 | 409
     expect (ann.client.get("{maze.path}/text").body == "10 CLS\n") == (statuses[0] == 200)
+  })
+}
+
+test "when a query races with a first reading, the line waits for a second typist either way" {
+  club.with_listing([(10, "CLS")], maze => {
+    ann = maze.typist("ann")
+    _ = ann.next()
+    statuses = simulate(only: [], () => tasks.map_index(2, i => {
+      if i == 0 { ann.type_in(10, "CLS").status() } else { maze.query_all().status() }
+    }))
+
+    expect statuses == [200, 204] and maze.count("needs_second") == 1
+  })
+}
+
+test "when a ruling races with a query and a second typist, it never takes the line from them" {
+  club.with_listing([(10, "CLS")], maze => {
+    (ann, bo) = (maze.typist("ann"), maze.typist("bo"))
+    ann.submit_next("CLS")
+    statuses = simulate(only: [], () => tasks.map_index(2, i => {
+      if i == 0 { return maze.rule(10, "CLS").status() }
+      expect maze.query(10).status() == 204
+      bo.next().status()
+    }))
+
+    is_ruled = maze.count("ruled") == 1
+    expect statuses == if is_ruled { [204, 204] } else { [409, 200] }
   })
 }
 

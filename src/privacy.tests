@@ -30,6 +30,7 @@ fn probe(bo: club.Typist) {
   expect bo.answer(10, ">)g", false).text_at("status") == "mismatch"
   expect bo.answer(10, ">", true).text_at("error") == "not_offered"
   expect bo.next().text_at("text") == "))g"
+  bo.try_to_proofread(10)
 }
 
 test "a second typist can't tell which doubt the first reading has" {
@@ -78,4 +79,32 @@ test "whoever takes a line over learns nothing of the draft that was left behind
     wait(30m)
     probe(bo)
   })
+}
+
+// two_worlds has Bo submit Ann's text as a guess, and the counts may then show whether he agreed.
+// So her two readings differ only in spaces that don't count.
+test "a second typist learns nothing of a ruling, or of the reading that it stood for" {
+  set_time_limit(5m)
+  is_withdrawn = each(false, true)
+  two_worlds.run(club.with_server, worlds => {
+    maze = club.enter(club.log_in("librarian"), [(10, "END")], club.plain_sum)
+    (ann, bo) = (maze.typist("ann"), maze.typist("bo"))
+    _ = worlds.secretly_either(
+      owner: maze.librarian,
+      outsiders: [bo.client],
+      () => type_and_rule(maze, ann, "END", none),
+      () => type_and_rule(maze, ann, "E N D", "torn"),
+    )
+
+    _ = maze.query(10)
+    if is_withdrawn { _ = maze.withdraw(10) }
+    expect bo.next().status() == if is_withdrawn { 200 } else { 204 }
+    expect bo.type_in(10, "EMD").status() == if is_withdrawn { 200 } else { 409 }
+    bo.try_to_proofread(10)
+  })
+}
+
+fn type_and_rule(maze: club.Listing, ann: club.Typist, text: Str, misprint: Str?) -> Reply {
+  ann.submit_next(text)
+  maze.rule(10, if misprint is none { text } else { "{text}S" }, misprint)
 }
