@@ -1,0 +1,153 @@
+// Compares the server with a plain model of one line, which is written from the librarian's rules
+// and shares no code with it. The model keeps no stage, so a withdrawn ruling can't leave a trace.
+import server/scenarios
+import ./club { Listing, Typist }
+
+// The page has X=6, under a plain sum. `repaired` is typed as X=5, and then confirmed.
+table Attempt | text: Str | matches: Bool {
+  right       | "X=6"     | true
+  repaired    | "X=6"     | true
+  spaced      | "X = 6"   | true
+  swapped     | "6=X"     | true
+  wrong       | "X=9"     | false
+}
+
+type Step =
+  | submit(Attempt)
+  | query
+  | query_all
+  | rule(Attempt)
+  | withdraw
+  | enter
+  | remove_and_enter
+
+type Steps = List<Step> where it.size <= 12
+
+data Model {
+  readings: List<Attempt> = [],
+  ruling: Attempt? = none,
+  is_queried: Bool = false,
+  is_listing_queried: Bool = false,
+}
+
+fn Model.agrees(self) -> Bool {
+  @readings is [first, second] and first.text.replace(" ", "") == second.text.replace(" ", "")
+}
+
+fn Model.used(self) -> Attempt? {
+  @ruling else @readings.first_where(it => it.matches) else @readings.first()
+}
+
+fn Model.doubts(self) -> List<Text> {
+  used = @used() else return ["not_typed"]
+  if @ruling is not none {
+    return if used.matches { [] } else { ["misprint"] }
+  }
+
+  var doubts = List<Text>()
+  if not used.matches { doubts.push("mismatch") }
+  if @is_queried and not @agrees() { doubts.push("queried") }
+  if @readings.size == 2 and not @agrees() { doubts.push("disagreement") }
+  doubts
+}
+
+fn Model.stage(self) -> Str {
+  if @ruling is not none { return "ruled" }
+  if @doubts().is_empty() { return "settled" }
+  ["untyped", "needs_second", "in_doubt"][@readings.size]
+}
+
+fn Model.ranks_repair(self) -> Bool {
+  @readings.has(:repaired) and (@stage() == "settled" or @ruling?.text == "X=6")
+}
+
+fn take_step(edit model: Model, maze: Listing, typists: [Typist], step: Step) {
+  is_awaited = model.stage() is "untyped" | "needs_second"
+  match step {
+    :submit(attempt) => {
+      typist = typists[model.readings.size]
+      expect typist.next().status() == if is_awaited { 200 } else { 204 }
+      if not is_awaited { return }
+      if attempt is :repaired { _ = typist.type_next("X=5") }
+      typist.submit_next(attempt.text)
+      model.readings.push(attempt)
+    }
+    :query => {
+      expect maze.query(10).status() == 204
+      model.is_queried = true
+    }
+    :query_all => {
+      expect maze.query_all().status() == 204
+      model = Model { ..model, is_queried: true, is_listing_queried: true }
+    }
+    :rule(attempt) => {
+      reply = maze.rule(10, attempt.text, if attempt.matches { none } else { "torn" })
+      expect reply.status() == if is_awaited { 409 } else { 204 }
+      if not is_awaited { model.ruling = attempt }
+    }
+    :withdraw => {
+      expect maze.withdraw(10).status() == if model.ruling is none { 404 } else { 204 }
+      model.ruling = none
+    }
+    :enter | :remove_and_enter => {
+      if step is :remove_and_enter {
+        _ = maze.librarian.delete("{maze.path}/lines/10")
+        model.is_queried = model.is_listing_queried
+      }
+
+      _ = maze.librarian.put("{maze.path}/lines/10", `{"check":203}`)
+      model = Model { ..model, readings: [], ruling: none }
+    }
+  }
+}
+
+// `onlooker` has a draft in another listing, whose first question shows whether the repair ranks.
+fn compare(model: Model, maze: Listing, onlooker: Typist) {
+  listed = maze.readings("stage={model.stage()}")
+  expect listed.json_at("lines.0.doubts") == "[{model.doubts().map(it => "\"{it}\"").join(",")}]"
+  expect listed.int_at("lines.0.readings.size") == model.readings.size
+  for at, attempt in model.readings {
+    expect listed.text_at("lines.0.readings.{at}.text") == attempt.text
+  }
+
+  text = maze.text()
+  expect text.starts_with("?? 10: ") == not model.doubts().is_empty()
+  if model.used() is some(used) { expect text.ends_with("10 {used.text}\n") }
+  expect onlooker.next().text_at("questions.0.repair")
+    == if model.ranks_repair() { "E=6" } else { "F=5" }
+}
+
+fn play(steps: [Step]) {
+  club.with_ann_and_bob([(10, "X=6")], (maze, ann, bob) => {
+    typists = [ann, bob, maze.typist("cy")]
+    onlooker = Typist {
+      ..ann,
+      path: club.enter(maze.librarian, [(20, "E=6")], club.plain_sum).path,
+    }
+
+    _ = onlooker.type_next("E=5")
+
+    var model = Model {}
+    for step in steps {
+      take_step(edit model, maze, typists, step)
+      compare(model, maze, onlooker)
+    }
+  })
+}
+
+test "a line follows the model, whatever is typed, queried and ruled" (steps: Steps)
+    with scenarios {
+  set_time_limit(2m)
+  play(steps)
+}
+
+// Generated steps seldom get this far.
+test "a line follows the model as any two readings are ruled on, and the rulings withdrawn"
+    with scenarios {
+  set_time_limit(2m)
+  (first, second) = (each(Attempt.all), each(Attempt.all))
+  rulings = Attempt.all.map(it => Step.rule(it)) + [:withdraw]
+  play(
+    [Step.submit(first)] + rulings + [:rule(:right), :query, :withdraw, :submit(second)] + rulings
+  )
+}
