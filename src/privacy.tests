@@ -99,6 +99,7 @@ test "a second typist learns nothing of a ruling, or of the reading that it stoo
     _ = maze.query(10)
     if is_withdrawn { _ = maze.withdraw(10) }
     expect bo.next().status() == if is_withdrawn { 200 } else { 204 }
+    expect bo.keep(10).status() == 409 and bo.answer(10, "END", true).status() == 409
     expect bo.type_in(10, "EMD").status() == if is_withdrawn { 200 } else { 409 }
     bo.try_to_proofread(10)
   })
