@@ -46,6 +46,9 @@ data Typed is Json { text: Text }
 data Answer is Json { repair: Text, on_page: Bool }
 data Question { repair: Text }
 data Prompt is Json { number: Int, status: Text, questions: List<Question>, more_questions: Int }
+data Ruling is Json { text: Text, misprint: Text }
+data Proofread { number: Int, ruling: Ruling? }
+data Readings is Json { lines: List<Proofread> }
 
 const most_lines = 10_000
 const first_number = 999_990_000
@@ -75,6 +78,21 @@ fn type_longest_line(typist: web.Client, path: Url) -> Text {
   answer.repair
 }
 
+// Queries every line, and makes the longest ruling on the first, which it then withdraws.
+fn proofread(librarian: web.Client, path: Url) {
+  _ = librarian.post("{path}/query", :empty)
+  ruling = Ruling { text: "😀".repeat(500), misprint: "😀".repeat(200) }
+  ruling_path: Url = "{path}/lines/{first_number}/ruling"
+  _ = librarian.request(ruling_path, web.Request {
+    method: "PUT",
+    body: :json(json.encode(ruling)),
+  })
+
+  listed = librarian.get_json<Readings>("{path}/readings?limit=500").lines
+  check(listed.size == 500 and listed[0].ruling == ruling, "the ruling isn't listed")
+  _ = librarian.request(ruling_path, web.Request { method: "DELETE" })
+}
+
 fn main() {
   var server = start()
   librarian = log_in("librarian")
@@ -93,6 +111,7 @@ fn main() {
     "the typists were asked differently",
   )
 
+  proofread(librarian, "/listings/{id}")
   received = librarian.get("/listings/{id}/text").body.utf8_lossy()
   check(received.starts_with("{first_number} {text}\n"), "the line isn't settled")
   check(received.count("nobody has typed this line") == most_lines - 1, "a doubt isn't marked")
