@@ -88,6 +88,15 @@ pub fn proofreader_for(state: State, _: Staff<Text>, listing: Str) -> Recipient 
 
 // A line's readings, in the order that they were submitted.
 pub fn readings_of(state: State, recipient: Recipient, number: LineNumber) -> List<Reading> {
+  claim succeeds == (state.lines.row((recipient.listing, number)) is not none)
+  claim if succeeds {
+    state.lines.row((recipient.listing, number)) is some(line)
+      and result.size == line.typists.size
+      and every nth, reading in result {
+        state.nth_reading((recipient.listing, number), line.typists, nth) == reading
+      }
+  }
+
   key: LineKey = (recipient.listing, number)
   error.found(state.lines.get(key)).typists.map(it => any_reading(state, key, it))
 }
@@ -99,6 +108,13 @@ pub fn ruling_on(state: State, recipient: Recipient, number: LineNumber) -> Ruli
 
 pub fn verdict_on(state: State, recipient: Recipient, number: LineNumber) -> Verdict {
   claim if succeeds { saved_verdict(state, (recipient.listing, number)) == result }
+
+  // Whoever typed it or ruled on it, a text that doesn't match its check value has a doubt.
+  claim if succeeds and result.doubts.is_empty() {
+    result.text is some(text)
+      and state.saved_line((recipient.listing, number)) is some(printed)
+      and printed.matches_by_formula(text)
+  }
 
   key: LineKey = (recipient.listing, number)
   match ruling_on(state, recipient, number) {

@@ -68,3 +68,14 @@ pub spec fn essence(chars: [Char]) -> [Char] {
   head = chars[..chars.size - 1]
   essence(head) + if last != ' ' or ends_in_string(head) { [last] } else { [] }
 }
+
+pub spec fn leads_to(start: [Char], whole: [Char]) -> Bool {
+  start.size <= whole.size and whole[..start.size] == start
+}
+
+pub proof fn essence_grows(chars: [Char], end: Int) {
+  require 0 <= end <= chars.size
+  claim leads_to(essence(chars[..end]), essence(chars))
+
+  if end < chars.size { essence_grows(chars[..chars.size - 1], end) }
+}

@@ -1,15 +1,17 @@
-// Proves that what a volunteer is told doesn't depend on what anyone else has typed. Nothing calls
-// this code. Each proof answers one request twice, and changes someone else's work in between.
+// Proves that what a volunteer is told doesn't depend on what anyone else has typed, or on a
+// ruling. Nothing calls this code. Each proof answers one request twice, and changes someone else's
+// work in between.
 import error
 import server/private_rows { Private }
 import ./access { Typist }
 import ./listings
 import ./prompts { Prompt }
 import ./reading { Act, Draft, Reading }
+import ./ruling { Ruling }
 import ./state { LineKey, Listing, State }
 import ./typing
 
-pub type Work = reading(Private<Reading>) | draft(Private<Draft>)
+pub type Work = reading(Private<Reading>) | draft(Private<Draft>) | ruling(Private<Ruling>)
 
 // Adds this work to a line, in place of any that's there. The typist's own is left alone.
 fn put_others_work(edit state: State, typist: Typist, key: LineKey, work: Work) {
@@ -20,6 +22,7 @@ fn put_others_work(edit state: State, typist: Typist, key: LineKey, work: Work) 
     :draft(draft) => if draft.owner != typist.id and state.drafts.get(key)?.owner != typist.id {
       state.drafts.put(key, draft)
     }
+    :ruling(ruling) => state.rulings.put(key, ruling)
   }
 }
 

@@ -8,8 +8,10 @@ import ./access { Recipient }
 import ./line_text { LineNumber, LineText }
 import ./lines { Line, Stage }
 import ./paging { Wanted }
+import ./reading { Reading }
+import ./recipe { PrintedLine }
 import ./ruling { Reason, Ruling }
-import ./state { database, LineKey, State }
+import ./state { database, fits_readings, LineKey, State, upheld }
 import ./verdict { differs_at, Doubt }
 
 pub fn add_routes(edit router: http.Router<Text>) {
@@ -93,8 +95,25 @@ fn query_listing(librarian: Staff<Text>, request: Request, id: Str) -> Response 
 }
 
 fn query_all(edit state: State, id: Str) {
+  claim succeeds
+  claim every key: LineKey {
+    was = (old state).lines.row(key)
+    identical(state.lines.row(key), if key.0 == id { was?.queried() } else { was })
+  }
+
+  claim if (old state).is_valid() { state.is_valid() }
+
   _ = state.listings.update(id, listing => { listing.is_queried = true })
-  for key in state.lines.all().under(id).keys() { query(edit state, key) }
+  keys = state.lines.all().under(id).keys()
+  for done, key in keys {
+    invariant if (old state).is_valid() { state.is_valid() }
+    invariant every other: LineKey {
+      was = (old state).lines.row(other)
+      identical(state.lines.row(other), if keys[..done].has(other) { was?.queried() } else { was })
+    }
+
+    query(edit state, key)
+  }
 }
 
 fn query_line(librarian: Staff<Text>, request: Request, id: Str, number: LineNumber) -> Response {
@@ -107,7 +126,18 @@ fn query_line(librarian: Staff<Text>, request: Request, id: Str, number: LineNum
 
 // Fails with 404 if there's no such line.
 fn query(edit state: State, key: LineKey) {
-  state.lines.put(key, error.found(state.lines.get(key)).queried())
+  claim succeeds == ((old state).lines.row(key) is not none)
+  claim identical(state.lines.row(key), (old state).lines.row(key)?.queried())
+  claim touches_only(old state, state, key) and identical(state.rulings, (old state).rulings)
+  claim if (old state).is_valid() { state.is_valid() }
+
+  line = error.found(state.lines.get(key))
+  proof verdict.query_needs_two(
+    state.saved_line(key),
+    state.nth_reading(key, line.typists, 0),
+    state.nth_reading(key, line.typists, 1),
+  )
+  state.lines.put(key, line.queried())
 }
 
 fn put_ruling(
@@ -125,9 +155,26 @@ fn put_ruling(
 }
 
 pub fn rule(edit state: State, librarian: Staff<Text>, key: LineKey, ruling: Ruling) {
-  // A ruling never alters anyone's work.
-  claim identical(state.readings, (old state).readings)
-    and identical(state.drafts, (old state).drafts)
+  // A ruling never alters a reading.
+  claim touches_only(old state, state, key)
+
+  // It's taken just when no typist is awaited, and it names a misprint if and only if it doesn't
+  // match.
+  claim succeeds
+    == ((old state).lines.row(key)?.stage is some(:settled | :in_doubt | :ruled)
+      and (old state).saved_line(key) is some(printed)
+      and printed.matches_by_formula(ruling.text) == (ruling.misprint is none))
+
+  // It's saved as it was given, and the line keeps all but its stage and corrections.
+  claim if succeeds {
+    state.saved_ruling(key) == ruling
+      and (old state).lines.row(key) is some(was)
+      and state.lines.row(key) is some(now)
+      and now == Line { ..was, stage: :ruled, hold: none, corrections: now.corrections }
+      and now.corrections
+        == upheld(state.nth_reading(key, was.typists, 0), ruling)
+          + upheld(state.nth_reading(key, was.typists, 1), ruling)
+  }
 
   line = error.found(state.lines.get(key))
   if line.wants_typist() {
@@ -148,7 +195,7 @@ pub fn rule(edit state: State, librarian: Staff<Text>, key: LineKey, ruling: Rul
   readings = access.readings_of(state, access.proofreader_for(state, librarian, key.0), key.1)
   corrections =
     readings.filter(it => it.text == ruling.text).filter_map(it => it.correction?.mistake)
-  state.lines.put(key, Line { ..line, stage: :ruled, corrections })
+  state.lines.put(key, Line { ..line, stage: :ruled, hold: none, corrections })
   state.rulings.put(key, Private(librarian.id, ruling))
 }
 
@@ -165,21 +212,105 @@ fn delete_ruling(
   })
 }
 
-// The line is judged afresh and not put back as it was, since it may have been queried meanwhile.
 fn withdraw(edit state: State, librarian: Staff<Text>, key: LineKey) {
+  claim touches_only(old state, state, key)
+  claim succeeds
+    == ((old state).lines.row(key)?.stage == :ruled and (old state).saved_line(key) is not none)
+
+  // Only the line's stage and corrections change, and those now follow from its readings.
+  claim if succeeds {
+    state.rulings.row(key) is none
+      and (old state).lines.row(key) is some(was)
+      and state.lines.row(key) is some(now)
+      and now == Line { ..was, stage: now.stage, corrections: now.corrections }
+      and state.saved_line(key) is some(printed)
+      and fits_readings(
+        now,
+        printed,
+        state.nth_reading(key, now.typists, 0),
+        state.nth_reading(key, now.typists, 1),
+      )
+  }
+
+  claim if succeeds { state.is_valid_at(key) }
+  claim if succeeds and (old state).is_valid() { state.is_valid() }
+
   line = error.found(state.lines.get(key))
   if line.stage is not :ruled { fail error.not_found() }
 
+  readings = access.readings_of(state, access.proofreader_for(state, librarian, key.0), key.1)
+  state.lines.put(key, unruled(line, state.printed_line(key), readings))
   state.rulings.remove(key)
-  proofreader = access.proofreader_for(state, librarian, key.0)
-  judged = if access.verdict_on(state, proofreader, key.1).doubts.is_empty() {
-    corrections =
-      access.readings_of(state, proofreader, key.1).filter_map(it => it.correction?.mistake)
-    Line { ..line, stage: :settled, corrections }
+  prove state.is_valid_at(key)
+  prove every other: LineKey {
+    other == key or state.is_valid_at(other) == (old state).is_valid_at(other)
+  }
+}
+
+// The line is judged afresh and not put back as it was, since it may have been queried meanwhile.
+fn unruled(line: Line, printed: PrintedLine, readings: [Reading]) -> Line {
+  proved require line.stage is :ruled and readings.size == line.typists.size
+  claim result == Line { ..line, stage: result.stage, corrections: result.corrections }
+  claim fits_readings(result, printed, readings.get(0), readings.get(1))
+
+  if verdict.verdict(printed, readings[0], readings.get(1), line.is_queried).doubts.is_empty() {
+    Line { ..line, stage: :settled, corrections: readings.filter_map(it => it.correction?.mistake) }
   } else {
-    stage: Stage = if line.typists.size == 1 { :needs_second } else { :in_doubt }
-    Line { ..line, stage, corrections: [] }
+    Line {
+      ..line,
+      stage: if readings.size == 1 { :needs_second } else { :in_doubt },
+      corrections: [],
+    }
+  }
+}
+
+// Nothing calls this. It proves that a withdrawn ruling leaves no trace, even if it replaced
+// another or the line was queried meanwhile, by comparing with a state where the librarian never
+// ruled.
+pub fn withdrawing_leaves_no_trace(
+  edit state: State,
+  librarian: Staff<Text>,
+  key: LineKey,
+  ruling: Ruling,
+  replacement: Ruling?,
+  is_queried_meanwhile: Bool,
+) -> ProofOnly<Bool> {
+  proved require state.is_valid() and state.rulings.row(key) is none
+  claim if succeeds { result }
+
+  var never_ruled = copy state
+  rule(edit state, librarian, key, ruling)
+  if is_queried_meanwhile {
+    query(edit state, key)
+
+    // allow(lost-edit): this state is only compared with the other.
+    query(edit never_ruled, key)
   }
 
-  state.lines.put(key, judged)
+  if replacement is some(later) { rule(edit state, librarian, key, later) }
+  withdraw(edit state, librarian, key)
+  prove never_ruled.is_valid_at(key)
+  prove state.is_valid_at(key)
+  prove identical(state.saved_line(key), never_ruled.saved_line(key))
+  prove state.lines.row(key) is some(now)
+    and never_ruled.lines.row(key) is some(was)
+    and now.stage is not :ruled
+    and was.stage is not :ruled
+    and now == Line { ..was, stage: now.stage, corrections: now.corrections }
+  prove state.lines.row(key)?.stage == never_ruled.lines.row(key)?.stage
+  prove state.lines.row(key)?.corrections == never_ruled.lines.row(key)?.corrections
+  proof_only(
+    identical(state.lines.row(key), never_ruled.lines.row(key))
+      and state.rulings.row(key) is none
+      and touches_only(never_ruled, state, key)
+  )
+}
+
+// Nothing differs but this line and its ruling. So no reading or draft is made, altered or removed.
+spec fn touches_only(before: State, after: State, key: LineKey) -> Bool {
+  after.lines.differs_only_at(before.lines, key)
+    and after.rulings.differs_only_at(before.rulings, key)
+    and identical(after.listings, before.listings)
+    and identical(after.readings, before.readings)
+    and identical(after.drafts, before.drafts)
 }

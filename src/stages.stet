@@ -3,14 +3,16 @@ part of state
 
 // `State.rules` looks only at what a change edits. This is what its rules add up to, for all lines.
 pub spec fn State.is_valid(self) -> Bool {
-  every key: LineKey { @is_valid_at(key) }
+  every key: LineKey { @is_valid_at(key) and @is_ruled_just_with_ruling(key) }
+}
+
+spec fn State.is_ruled_just_with_ruling(self, key: LineKey) -> Bool {
+  (@lines.row(key)?.stage == :ruled) == (@rulings.row(key) is not none)
 }
 
 pub spec fn State.is_valid_at(self, key: LineKey) -> Bool {
   if key.0.size > Size.max_items() { return true }
-  line = @lines.row(key) else return @rulings.row(key) is none
-  if (line.stage is :ruled) != (@rulings.row(key) is not none) { return false }
-
+  line = @lines.row(key) else return true
   (first, second) = (@nth_reading(key, line.typists, 0), @nth_reading(key, line.typists, 1))
   printed = @saved_line(key)
   match line.stage {
@@ -18,7 +20,10 @@ pub spec fn State.is_valid_at(self, key: LineKey) -> Bool {
     :needs_second => line.typists.size == 1
       and first is not none
       and is_clear(printed, first, second, line.is_queried) == false
-    :settled => line.hold is none and is_clear(printed, first, second, line.is_queried) == true
+    :settled => line.hold is none
+      and line.typists.size == (if second is none { 1 } else { 2 })
+      and line.corrections == corrections_in(first) + corrections_in(second)
+      and is_clear(printed, first, second, line.is_queried) == true
     :in_doubt => line.typists.size == 2
       and second is not none
       and is_clear(printed, first, second, line.is_queried) == false
@@ -72,7 +77,7 @@ fn State.has_right_stage(self, key: LineKey, line: Line) -> Bool {
 }
 
 // A typist's correction counts on a ruled line only if it gave exactly the librarian's text.
-fn upheld(reading: Reading?, ruling: Ruling) -> List<Mistake> {
+pub fn upheld(reading: Reading?, ruling: Ruling) -> List<Mistake> {
   if reading?.text == ruling.text { corrections_in(reading) } else { [] }
 }
 

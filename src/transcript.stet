@@ -79,23 +79,25 @@ spec fn mark_of(number: Int, doubt: Doubt, misprint: Str?) -> [u8] {
 fn marked(number: LineNumber, verdict: Verdict) -> Text {
   claim if not verdict.doubts.is_empty() { result.starts_with("?? ") }
   claim every doubt in verdict.doubts {
-    result.contains(mark(number, explain(doubt, verdict.misprint)))
+    result.contains(doubt_mark(number, doubt, verdict.misprint))
   }
 
   claim if verdict.text is some(text) { result.ends_with(program_line(number, text)) }
   claim result == entry(number, verdict)
 
   var marks = ""
-  for doubt in verdict.doubts { marks.add(mark(number, explain(doubt, verdict.misprint))) }
+  for doubt in verdict.doubts { marks.add(doubt_mark(number, doubt, verdict.misprint)) }
   if verdict.other_text is some(other) { marks.add(mark(number, "the other reading is: {other}")) }
   if verdict.text is some(text) { marks + program_line(number, text) } else { marks }
 }
 
-fn explain(doubt: Doubt, misprint: Reason?) -> Text {
+fn doubt_mark(number: LineNumber, doubt: Doubt, misprint: Reason?) -> Text {
+  claim result == mark_of(number, doubt, misprint) and result.starts_with("?? ")
+
   if doubt is :misprint and misprint is some(reason) {
-    "{doubt.explanation}: {reason}"
+    mark(number, "{doubt.explanation}: {reason}")
   } else {
-    doubt.explanation
+    mark(number, doubt.explanation)
   }
 }
 

@@ -207,7 +207,12 @@ fn submit(edit state: State, typist: Typist, key: LineKey, line: Line, finished:
   proved require identical(state.lines.row(key), some(line)) and line.is_held_by(typist.id)
   claim if (old state).saved_line(key) is not none { succeeds }
   claim state.saved_reading(key, typist.id) == finished
-  claim if succeeds { state.lines.row(key)?.typists == line.typists + [typist.id] }
+  claim if succeeds {
+    state.lines.row(key)?.typists == line.typists + [typist.id]
+      and not line.typists.has(typist.id)
+      and line.typists.size < 2
+  }
+
   claim if succeeds {
     state.lines.row(key) is some(judged)
       and state.saved_line(key) is some(printed)

@@ -1,7 +1,7 @@
 // What a line's readings come to: the text to use, and the doubts that remain.
 import ./line_text {
-  differ_by_a_quoted_space, ends_in_string, essence, is_quoted_space, LineText,
-  without_unquoted_spaces,
+  differ_by_a_quoted_space, ends_in_string, essence, essence_grows, leads_to, is_quoted_space,
+  LineText, without_unquoted_spaces,
 }
 import ./reading { Act, advance, Draft, Reading }
 import ./recipe { PrintedLine, Recipe }
@@ -32,6 +32,10 @@ pub data Verdict {
 
 // A ruling takes the place of all that the readings come to.
 pub fn ruled_verdict(line: PrintedLine, ruling: Ruling) -> Verdict {
+  claim result.text == ruling.text and result.other_text is none
+  claim result.is_ruled and result.misprint == ruling.misprint
+  claim result.doubts == if line.matches_by_formula(ruling.text) { [] } else { [Doubt.misprint] }
+
   doubts: List<Doubt> = if line.matches(ruling.text) { [] } else { [:misprint] }
   Verdict { text: ruling.text, doubts, is_ruled: true, misprint: ruling.misprint }
 }
@@ -107,6 +111,15 @@ pub spec fn has_no_doubt(
 ) -> Bool {
   opaque
   every doubt: Doubt { not applies(doubt, line, first, second, is_queried) }
+}
+
+// A query leaves a line clear only if two typists had cleared it.
+pub proof fn query_needs_two(printed: PrintedLine?, first: Reading?, second: Reading?) {
+  claim if printed is some(line) {
+    has_no_doubt(line, first, second, true)
+        == (has_no_doubt(line, first, second, false) and second is not none)
+      and (first is not none or not has_no_doubt(line, first, second, false))
+  }
 }
 
 // When a line has each doubt, as NOTES.md gives it.
@@ -263,12 +276,30 @@ fn agree(recipe: Recipe, one: Str, other: Str) -> Bool {
 // The column in `first`, counting from 1, of the first difference that matters, or one past its end
 // if it stops short. It's none if the two agree.
 pub fn differs_at(recipe: Recipe, first: Str, second: Str) -> Int? {
+  spec one = first.char_list()
+  spec other = second.char_list()
+
+  claim (result is none) == (compared(recipe, one) == compared(recipe, other))
+
+  // All that's before the column agrees, and the character there doesn't.
+  claim if result is some(column) {
+    1 <= column <= one.size + 1
+      and leads_to(compared(recipe, one[..column - 1]), compared(recipe, other))
+      and (column > one.size
+        or not leads_to(compared(recipe, one[..column]), compared(recipe, other)))
+  }
+
   counts_all = recipe.spaces is :all
   chars = first.char_list()
   wanted = if counts_all { second.char_list() } else { without_unquoted_spaces(second.char_list()) }
 
   var matched = 0, is_quoted = false
   for at, c in chars {
+    invariant is_quoted == ends_in_string(chars[..at])
+    invariant 0 <= matched <= wanted.size and compared(recipe, chars[..at]) == wanted[..matched]
+
+    proof essence_grows(chars, at + 1)
+
     if counts_all or c != ' ' or is_quoted {
       if wanted.get(matched) != c { return at + 1 }
       matched += 1
@@ -278,4 +309,9 @@ pub fn differs_at(recipe: Recipe, first: Str, second: Str) -> Int? {
   }
 
   if matched < wanted.size { chars.size + 1 } else { none }
+}
+
+// The characters in which two readings have to agree.
+spec fn compared(recipe: Recipe, chars: [Char]) -> [Char] {
+  if recipe.spaces is :all { chars } else { essence(chars) }
 }
