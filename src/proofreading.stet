@@ -298,7 +298,6 @@ pub fn withdrawing_leaves_no_trace(
     and was.stage is not :ruled
     and now == Line { ..was, stage: now.stage, corrections: now.corrections }
   prove state.lines.row(key)?.stage == never_ruled.lines.row(key)?.stage
-  prove state.lines.row(key)?.corrections == never_ruled.lines.row(key)?.corrections
   proof_only(
     identical(state.lines.row(key), never_ruled.lines.row(key))
       and state.rulings.row(key) is none

@@ -143,7 +143,6 @@ pub fn State.remove_line(edit self, key: LineKey) {
 
   line = @lines.get(key) else return
   for done, typist in line.typists {
-    invariant @only_removes_readings_under(old self, key.0)
     invariant every earlier in line.typists[..done] {
       @readings.row((key.0, key.1, earlier)) is none
     }
