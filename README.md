@@ -4,7 +4,8 @@ An HTTP service that leads volunteers through retyping faded program listings. T
 a listing's line numbers, its printed check values and the recipe for them. Volunteers type the
 lines that they're asked for, and a mismatch brings questions about misread, swapped or doubled
 characters, ranked by earlier corrections. Ambiguous lines go to a second typist unseen, and the
-club receives the text with every remaining doubt marked.
+club receives the text with every remaining doubt marked. Before releasing it, the librarian can
+proofread: ask for a second typist on any line, or rule on what the page shows.
 
 ## Running it
 
@@ -49,17 +50,47 @@ with the `next` of the page before.
 | `GET /members`, `DELETE /members/:id` | librarian | Lists members, or dismisses a volunteer |
 | `POST /check-value` | librarian | Tries a `recipe` on a line's `number` and `text` |
 | `POST /listings` | librarian | Takes a `title`, a `recipe` and `lines`, each a `number` and a `check` |
-| `PUT /listings/:id/lines/:number` | librarian | Takes a `check`, and adds the line or **discards its readings** to start afresh |
+| `PUT /listings/:id/lines/:number` | librarian | Takes a `check`, and adds the line or **discards its readings and its ruling** to start afresh |
 | `DELETE /listings/:id/lines/:number`, `DELETE /listings/:id` | librarian | Removes a line or a listing |
+| `GET /listings/:id/readings` | librarian | Lists the `lines` with their readings, or just those at one `?stage=` |
+| `POST /listings/:id/lines/:number/query` | librarian | Asks for a second typist on a line |
+| `POST /listings/:id/query` | librarian | The same for all of its lines, including those entered later |
+| `PUT /listings/:id/lines/:number/ruling` | librarian | Takes the `text` that's on the page, and a `misprint` if that doesn't match |
+| `DELETE /listings/:id/lines/:number/ruling` | librarian | Withdraws the ruling |
 | `POST /listings/:id/release` | librarian | Gives the text to the club, and ends all changes to it |
-| `GET /listings`, `GET /listings/:id` | any member | Shows how many lines are at each stage |
+| `GET /listings`, `GET /listings/:id` | any member | Shows how many lines are at each stage: `untyped`, `needs_second`, `settled`, `in_doubt` or `ruled` |
 | `POST /listings/:id/next` | volunteer | Returns the line to type, or 204 if there's none for them now |
 | `POST /listings/:id/lines/:number/text` | volunteer | Takes the `text`, without the line's number, and `unsure` if they are. A match is submitted, and a mismatch returns `questions` |
 | `POST /listings/:id/lines/:number/answer` | volunteer | Takes a question's `repair`, and whether it's `on_page` |
 | `POST /listings/:id/lines/:number/keep` | volunteer | Submits the text although it doesn't match |
 | `GET /listings/:id/text` | librarian, or any member once released | The listing as text. Each doubt is a line that starts with `??` |
-| `GET /listings/:id/lines` | the same | The same as JSON |
+| `GET /listings/:id/lines` | the same | The same as JSON. A ruled line has `ruled: true`, and any `misprint` |
 | `GET /healthz` | anyone | Says whether the server is ready |
+
+## Proofreading
+**A mistake that the recipe can't notice doesn't make a line ambiguous,** so one typist can settle
+each of these with no mark. Queries and rulings are the remedy.
+- A swap, such as `POKE 52380,0` for `POKE 53280,0` or `"AB C"` for `"A BC"` under a plain sum.
+- A character typed too often or too seldom, where the sum happens to come out the same.
+- A count of quoted spaces that's out by more than one, such as by 8 under a plain sum modulo 256.
+- A space outside quotation marks that the recipe skips, as in `DATA NEWYORK` for `DATA NEW YORK`.
+  Two typists who differ only in that are taken to agree, so only a ruling mends it.
+
+**A query** gives a line the doubt `queried`, from its first reading until a second typist agrees.
+It can't be taken back. A line that one typist had settled waits again, and its corrections stop
+ranking questions. But they may have hinted at its reading while it was settled, or ruled to be that
+reading, through the order of other volunteers' questions. To avoid that, query before it's typed.
+
+**The readings** show each line's `number`, `check`, `stage`, `doubts`, any `ruling` as it was sent,
+and `readings` in the order submitted, each with `text`, `unsure` and `matches`. Where the typists
+disagree, even on a ruled line, `differs_at` is the column in the first reading of the first
+difference that matters. It counts characters from 1, and is one past the end of a first reading
+that stops short.
+
+**A ruling** gives the club exactly the librarian's text, without the earlier doubts. A line that
+awaits a typist is refused with 409. A text that doesn't match the check value needs `misprint`, a
+reason of 1 to 200 characters, which is marked above the line. One that matches may not have one. A
+query on a ruled line takes effect only if the ruling is withdrawn.
 
 ## Recipes
 A check value is `start`, plus each counted character's code times its weight, modulo `modulus`.
@@ -88,39 +119,57 @@ rightly, is only tested.
   doesn't match is submitted only by `keep`. No other route makes a draft or a reading, and whoever
   holds a line can type it.
 - **No repair adds, drops or moves a space inside quotation marks.** Readings that differ in such a
-  space are judged to disagree. A line's text is one of its readings, written out unchanged.
+  space are judged to disagree. A line's text is its ruling's, or else one of its readings, written
+  out unchanged.
 - **A line has each doubt that applies, and no other.** A reading records truly whether its typist
   was unsure, whether it would match with a look-alike or with one quoted space more or fewer, and
-  whether its repair had rivals. So one typist can't settle such a line. A typist who disagrees
-  clears no doubt of the text that's used.
+  whether its repair had rivals. So one typist can't settle such a line, or a queried one. A
+  typist who disagrees clears no doubt of the text that's used. A ruled line's only doubt is a
+  misprint, which it has just when its text doesn't match.
+- **Every line in the club's text matches its check value or is marked,** whoever typed it or ruled
+  on it.
 - **Under any recipe, one typist can't settle a line that's one quoted space short or over.** Nor
   can they settle one by taking the wrong repair for a single mistake. Other mistakes can still
-  match the check value and go unmarked, such as a swap under a plain sum. NOTES.md lists them.
-- **A line is settled just when it has no doubts.** With any, it waits for a second typist or has
-  had one. No volunteer is told that there's nothing to type while a line that they haven't typed
-  waits and isn't held. Only a settled line's corrections are counted, and they're its typists' own.
-  Counting them, and ranking questions by the counts, are only tested.
+  match the check value and go unmarked, as Proofreading says.
+- **A line with no ruling is settled just when it has no doubts.** With any, it waits for a typist
+  or has had two. No volunteer is told that there's nothing to type while a line that they haven't
+  typed waits and isn't held, and none is offered a ruled line. The only corrections that are counted
+  are a settled line's, and those of a ruled line that gave exactly the ruling's text. They're its
+  typists' own. Counting them, and ranking questions by the counts, are only tested.
+- **A ruling never alters a reading or replaces an awaited typist.** It's saved as it was given, and
+  is taken just when the line awaits nobody and it names a misprint if and only if it doesn't match.
+- **Withdrawing a ruling leaves the line as it would be had there been none,** even if it was
+  replaced or the line was queried meanwhile, and touches no other line.
+- **Only the librarian queries or rules, and a query stays while its line does.** A listing's query
+  covers each line that it has, and each that's added.
+- **`differs_at` finds the first difference that matters,** and finds none if there's none. Putting
+  it and the readings into the librarian's list, and that list's filter and pages, are only tested.
 - **The club's text has every line once, in order, and nothing else.** Each has a mark for each of
   its doubts, and the other reading if the typists disagree. A line in the JSON has the same text
   and doubts, but that the pages miss no line is only tested.
-- **A second typist learns nothing of the first reading.** Adding or changing someone else's reading
-  or draft makes no difference to the line that a volunteer is offered, their questions, a refusal
-  of their text or answer, or a listing's counts. A line that waits for a second typist records who
-  the first was, and nothing that they typed. Only the librarian, who can't type, or anyone after a
-  release, can read the result. Once a typist's own reading is in, the counts and the order of
-  questions can show that the line was settled. That the other routes give nothing away is only
-  tested, with each kind of doubt and with a draft left behind. Nothing checks how long a reply
-  takes.
+- **A second typist is shown nothing of the first reading, or of a ruling.** Adding or changing a
+  ruling, or someone else's reading or draft, makes no difference to the line that a volunteer is
+  offered, their questions, a refusal of their text or answer, or a listing's counts. That leaves
+  out the line's stage and corrections. While it waits for a second typist, it records who the first
+  was, and nothing that they typed. While it's settled or ruled, its corrections can hint at its
+  text, as Proofreading says. Only the librarian, who can't type, or anyone after a release, can
+  read the club's text. Once a typist's own reading is in, the counts and the order of questions can
+  show that the line was settled. That only the librarian lists the readings is only tested. So is
+  that the other routes give nothing away, with each kind of doubt, a ruling and a draft left
+  behind. Nothing checks how long a reply takes.
 - **No route lets anyone be both typists of a line, or alter a submitted reading.** Nor can one take
   a typist off a line or change its check value without discarding all of its work, change a
-  listing's recipe, change a released listing's lines or readings, or undo a release.
+  listing's recipe, change a released listing's lines, readings or rulings, or undo a release.
 
-The last of those, and that a line's stage and corrections follow from its readings, are also
-checked on every change, for the rows that it edits. Rows that an earlier version saved aren't
-checked again. Such a reading may have missed a look-alike for a quotation mark before a space, a
-quoted space that the check value couldn't count, or a rival repair that wasn't offered. Marks aren't
-saved, so a disputed line that an earlier version released may now have more of them.
+The last of those, and that a line's stage and corrections follow from its readings and its ruling,
+are also checked on every change, for the rows that it edits. A query doesn't judge a line afresh,
+so its stage rests on the proof, which takes it to have been right before. Rows that an earlier
+version saved aren't checked again. Such a reading may have missed a look-alike for a quotation mark
+before a space, a quoted space that the check value couldn't count, or a rival repair that wasn't
+offered. Marks aren't saved, so a disputed line that an earlier version released may now have more
+of them.
 
 Also only tested: the wording of questions, that the lowest open line is handed out first, when a
 hold runs out, accounts, races, and that an accepted reading survives a crash or a disk fault.
-test/run.stet puts the largest listing, recipe and line through the built server.
+src/model.tests compares generated runs of readings, queries and rulings on a line with a plain model, and
+test/run.stet puts the largest listing, recipe, line and ruling through the built server.
