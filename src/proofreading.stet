@@ -195,6 +195,8 @@ pub fn rule(edit state: State, librarian: Staff<Text>, key: LineKey, ruling: Rul
   readings = access.readings_of(state, access.proofreader_for(state, librarian, key.0), key.1)
   corrections =
     readings.filter(it => it.text == ruling.text).filter_map(it => it.correction?.mistake)
+
+  // allow(slow-guard): a line has two typists at most.
   state.lines.put(key, Line { ..line, stage: :ruled, hold: none, corrections })
   state.rulings.put(key, Private(librarian.id, ruling))
 }
