@@ -1,8 +1,7 @@
 # Notes
 
 ## Open questions about the spec
-- **Does a line's query outlast its removal?** It doesn't. A line that's removed and then entered is
-  a new line, and is queried only if its listing is. One that's just entered again keeps its query.
+None.
 
 ## Rules that must always hold
 1. Every repair that I'm offered matches the printed check value.
@@ -19,19 +18,30 @@
 9. A ruling never alters a reading or replaces an awaited second typist. Withdrawing it leaves the
    line exactly as it would be had the librarian never ruled.
 10. Every line in the club's text matches its check value or is marked.
-11. A query can't be taken back, and outlasts a corrected check value.
+11. A query can't be taken back, and outlasts correcting the check value or entering the line again.
+12. Correcting a check value never loses a reading or changes what was typed, and touches no other
+    line.
+13. If the librarian corrects a check value and then puts it back, with nothing done in between, the
+    club's text is exactly as it was.
 
 ## Other rules
-- A line is ambiguous if its typist said that they were unsure, or kept it though it doesn't match its
-  check value, or repaired it when several repairs fitted. So is one that the check value can't vouch
+- A line is ambiguous if its typist said that they were unsure, or it doesn't match its present check
+  value, or they repaired it when several repairs fitted. So is one that the check value can't vouch
   for: it would match with a look-alike too, or with one space more or fewer inside quotation marks.
   If the recipe skips those spaces, that's every line with a string. Other mistakes that the recipe
   can't notice don't make a line ambiguous.
 - A queried line has the doubt `queried` from its first reading until a second typist agrees, even if
   they agree on a text that doesn't match. Querying a listing queries the lines entered later too.
-- Only a ruling clears the other doubts, or a second typist who agrees, on a text that matches the
-  check value, when at least one of the two was sure. Until a ruling, any disagreement stays marked,
-  even if just one of the readings matches, and so do the doubts of the reading that's used.
+  A removed line's own query goes with it.
+- While the check value stands, only a ruling clears the other doubts, or a second typist who agrees,
+  on a text that matches it, when at least one of the two was sure. Until a ruling, any disagreement
+  stays marked, even if just one of the readings matches, and so do the doubts of the reading that's
+  used.
+- Correcting a check value keeps the line's readings and its query, and judges them by the new value.
+  A reading that matches only now is ambiguous if that value can't vouch for it, whatever the old one
+  could. One that matched when it was submitted has the doubts that it had then, whenever it matches.
+- A correction of the check value ends the line's hold, and drops the draft. A ruled line is refused,
+  even for the value that it has. On any other line, that value changes nothing.
 - The librarian may rule on a line that's settled, in doubt or already ruled. The text has to match
   the check value, or else come with the reason for a misprint, and not both. The club gets just that
   text, with a mark only for a misprint. Nobody types a ruled line, and a query on it takes effect
