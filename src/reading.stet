@@ -20,6 +20,31 @@ pub data Reading {
   has_unchecked_space: Bool = false,  // Whether it would with one quoted space more or fewer.
 }
 
+// A reading's last two fields are about the check value that it was typed for, which the librarian
+// may correct. They only count while its text matches, so these are the same two for the one value
+// that it can match.
+pub data Recheck { has_look_alike: Bool, has_unchecked_space: Bool }
+
+// If the text matched when it was submitted, they're kept and not worked out again. An earlier
+// version may have answered differently, and putting a check value back mustn't change a mark.
+pub fn Reading.recheck(self, typed_for: PrintedLine) -> Recheck {
+  if typed_for.matches(@text) {
+    return Recheck { has_look_alike: @has_look_alike, has_unchecked_space: @has_unchecked_space }
+  }
+
+  line = PrintedLine { ..typed_for, check: typed_for.recipe.check_value(typed_for.number, @text) }
+  Recheck {
+    has_look_alike: matches_with_look_alike(line, @text),
+    has_unchecked_space: matches_with_miscounted_space(line, @text),
+  }
+}
+
+// The reading as it's judged.
+pub fn Reading.with_recheck(self, recheck: Recheck?) -> Reading {
+  Recheck { has_look_alike, has_unchecked_space } = recheck else return self
+  Reading { ..self, has_look_alike, has_unchecked_space }
+}
+
 // A repair is named by the whole line that it gives, so an answer to an old question can't be taken
 // for an answer to a new one.
 pub type Act =

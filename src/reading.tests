@@ -88,3 +88,33 @@ test "a reading notes a space that the check value can't count, only inside quot
   expect advance(line, none, :type_in(text, false))
     == :finished(Reading { text, has_unchecked_space })
 }
+
+fn submitted(line: PrintedLine, text: LineText) -> Reading {
+  match advance(
+    line,
+    draft_of(text),
+    if line.matches(text) { :type_in(text, false) } else { :keep },
+  ) {
+    :finished(reading) => reading
+    :asking(_) => panic("it wasn't submitted")
+  }
+}
+
+test "a rechecked reading is as if it were typed for the value that it matches, whatever it was for" {
+  recipe = Recipe { weights: [1], modulus: each(31, 32) }
+  text: LineText = each("A=0", "A=2", `?"A"`, `?"0 `)
+  right = PrintedLine { recipe, number: 10, check: recipe.check_value(10, text) }
+  for check in 0..recipe.modulus {
+    typed_for = PrintedLine { ..right, check }
+    reading = submitted(typed_for, text)
+    expect reading.with_recheck(reading.recheck(typed_for)) == submitted(right, text)
+  }
+}
+
+test "a reading that matched is rechecked as it was saved, even if that missed a look-alike" {
+  recipe = Recipe { weights: [1], modulus: 31 }
+  line = PrintedLine { recipe, number: 10, check: recipe.check_value(10, "A=0") }
+  saved = Reading { text: "A=0" }
+  expect submitted(line, "A=0").has_look_alike
+  expect saved.with_recheck(saved.recheck(line)) == saved
+}
