@@ -86,7 +86,7 @@ pub fn proofreader_for(state: State, _: Staff<Text>, listing: Str) -> Recipient 
   Recipient { listing }
 }
 
-// A line's readings, in the order that they were submitted.
+// A line's readings as they're judged, in the order that they were submitted.
 pub fn readings_of(state: State, recipient: Recipient, number: LineNumber) -> List<Reading> {
   claim succeeds == (state.lines.row((recipient.listing, number)) is not none)
   claim if succeeds {
@@ -149,8 +149,10 @@ fn judge(state: State, key: LineKey, readings: [Reading]) -> Verdict {
 }
 
 fn any_reading(state: State, key: LineKey, typist: Str) -> Reading {
-  claim state.saved_reading(key, typist) == result
+  claim state.judged_reading(key, typist) == result
 
   stored = state.readings.get((key.0, key.1, typist)) else panic("a line's typist has no reading")
-  stored.read(private_rows.read_as(typist)) else panic("a reading isn't its typist's")
+  reader = private_rows.read_as(typist)
+  reading = stored.read(reader) else panic("a reading isn't its typist's")
+  reading.with_recheck(state.rechecks.get((key.0, key.1, typist))?.read(reader))
 }

@@ -83,7 +83,9 @@ pub fn upheld(reading: Reading?, ruling: Ruling) -> List<Mistake> {
 
 fn State.reading_by(self, key: LineKey, typist: Text?) -> Reading? {
   id = try typist
-  (try @readings.get((key.0, key.1, id))).read(private_rows.read_as(id))
+  reader = private_rows.read_as(id)
+  reading = try (try @readings.get((key.0, key.1, id))).read(reader)
+  reading.with_recheck(@rechecks.get((key.0, key.1, id))?.read(reader))
 }
 
 // A line is settled just when its verdict has no doubts, and its corrections are then its typists'.

@@ -7,7 +7,7 @@ import server/saved_state { Tx }
 import server/store
 import ./line_text { LineNumber }
 import ./lines { Line }
-import ./reading { Draft, Reading }
+import ./reading { Draft, Reading, Recheck }
 import ./recipe { PrintedLine, Recipe }
 import ./repairs { Mistake, Precedent }
 import ./ruling { Ruling }
@@ -80,6 +80,11 @@ pub type State {
   pub drafts: store.Table<LineKey, Private<Draft>> = store.Table(),
   pub readings: store.Table<(Text, LineNumber, Text), Private<Reading>> = store.Table(),
 
+  // A reading is never altered, so its recheck is kept beside it, under the same key. It's made
+  // when the line's check value is first corrected. A reading with none was typed for the present
+  // value.
+  pub rechecks: store.Table<(Text, LineNumber, Text), Private<Recheck>> = store.Table(),
+
   // A ruling is hidden in the same way, since it would tell a typist as much as a reading does.
   pub rulings: store.Table<LineKey, Private<Ruling>> = store.Table(),
 }
@@ -108,14 +113,23 @@ pub spec fn State.saved_reading(self, key: LineKey, typist: Text) -> Reading? {
   (try @readings.row((key.0, key.1, typist))).read(private_rows.read_as(typist))
 }
 
+pub spec fn State.saved_recheck(self, key: LineKey, typist: Text) -> Recheck? {
+  if max(key.0.size, typist.size) > Size.max_items() { return none }
+  (try @rechecks.row((key.0, key.1, typist))).read(private_rows.read_as(typist))
+}
+
+pub spec fn State.judged_reading(self, key: LineKey, typist: Text) -> Reading? {
+  (try @saved_reading(key, typist)).with_recheck(@saved_recheck(key, typist))
+}
+
 pub spec fn State.saved_ruling(self, key: LineKey) -> Ruling? {
   stored = try @rulings.row(key)
   stored.read(private_rows.read_as(stored.owner))
 }
 
-// The reading of a line's first or second typist.
+// The reading of a line's first or second typist, as it's judged.
 pub spec fn State.nth_reading(self, key: LineKey, typists: [Text], nth: Int) -> Reading? {
-  @saved_reading(key, try typists.get(nth))
+  @judged_reading(key, try typists.get(nth))
 }
 
 // Fails with 404 if there's no such line.
@@ -148,6 +162,7 @@ pub fn State.remove_line(edit self, key: LineKey) {
     }
 
     @readings.remove((key.0, key.1, typist))
+    @rechecks.remove((key.0, key.1, typist))
   }
 
   @drafts.remove(key)
@@ -219,7 +234,7 @@ pub State is saved_state.Stored {
 
   fn rules(before: State, after: State, edit tx: Tx) {
     // A new table won't compile until it's listed here.
-    State { listings, lines, drafts, readings, rulings } = after
+    State { listings, lines, drafts, readings, rechecks, rulings } = after
     by_librarian = tx.role >= librarian_role
 
     only_librarian = listings.all_changes(before.listings, (_, _, _) => by_librarian)
@@ -294,13 +309,27 @@ pub State is saved_state.Stored {
     proved require kept_readings_listed
 
     work_kept_whole = lines.all_changes(before.lines, (key, was, now) => match was {
-      some(earlier) => keeps_work(earlier, now) or after.has_discarded(key, earlier)
+      some(earlier) => after.keeps_work(key, earlier, now) or after.has_discarded(key, earlier)
       none => true
     })
 
     kept_work_whole =
       tx.keeps_rule("a line's work is kept, or else discarded whole", work_kept_whole)
     proved require kept_work_whole
+
+    rechecks_follow = rechecks.all_changes(before.rechecks, (key, was, now) => match now {
+      some(recheck) => was is none
+        and recheck.owner == key.2
+        and readings.has(key)
+        and before.lines.get((key.0, key.1))?.check != lines.get((key.0, key.1))?.check
+      none => not readings.has(key)
+    })
+
+    kept_rechecks_follow = tx.keeps_rule(
+      "a recheck comes with a corrected check value, and lasts as long as its reading",
+      rechecks_follow,
+    )
+    proved require kept_rechecks_follow
 
     same_recipe = listings.all_changes(before.listings, (id, was, now) => match (was, now) {
       (some(earlier), some(later)) => earlier.recipe == later.recipe
@@ -387,15 +416,24 @@ pub State is saved_state.Stored {
   }
 }
 
-// Readings, drafts and rulings were guided by the check value, so they can't outlast it.
-fn keeps_work(was: Line, now: Line?) -> Bool {
+fn State.keeps_work(self, key: LineKey, was: Line, now: Line?) -> Bool {
   now is some(line)
-    and line.check == was.check
+    and (line.check == was.check or @suits_new_check(key, line))
     and line.typists.first_items(was.typists.size) == was.typists
+}
+
+// Drafts and rulings were guided by the check value, so they can't outlast it. A reading can, once
+// it's rechecked.
+fn State.suits_new_check(self, key: LineKey, line: Line) -> Bool {
+  line.hold is none
+    and not @drafts.has(key)
+    and not @rulings.has(key)
+    and line.typists.all(typist => @rechecks.has((key.0, key.1, typist)))
 }
 
 fn State.has_discarded(self, key: LineKey, was: Line) -> Bool {
   not @drafts.has(key)
     and not @rulings.has(key)
     and was.typists.all(typist => not @readings.has((key.0, key.1, typist)))
+    and was.typists.all(typist => not @rechecks.has((key.0, key.1, typist)))
 }

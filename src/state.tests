@@ -279,9 +279,11 @@ test "removing a line leaves nothing of it" {
   var state = with_listing()
   state.lines.put(("maze", 10), Line { check: 65, typists: ["ann"] })
   put_reading(edit state, "ann", "ann")
+  put_recheck(edit state)
   state.drafts.put(("maze", 10), Private("bo", Draft { text: "B", is_unsure: false }))
   state.remove_line(("maze", 10))
   expect state.lines.size() + state.readings.size() + state.drafts.size() == 0
+  expect state.rechecks.size() == 0
 }
 
 fn put_ruling(edit state: State, ruling: Ruling) {
@@ -333,4 +335,67 @@ test "a ruled line has no correction but those that gave its text" {
     rule_on_line(edit state)
     edit_line(edit state, line => { line.corrections = [mistake] })
   }) == stage_rule
+}
+
+fn put_recheck(edit state: State, typist: Str = "ann", owner: Str = "ann", is_open: Bool = false) {
+  recheck = Recheck { has_look_alike: is_open, has_unchecked_space: false }
+  state.rechecks.put(("maze", 10, typist), Private(owner, recheck))
+}
+
+// No reading matches the new value, so the line's stage is still right.
+fn change_check(edit state: State) {
+  edit_line(edit state, line => { line = Line { ..line, check: 67, hold: none } })
+}
+
+test "a check value changes only with every reading rechecked, and no hold, draft or ruling left" {
+  rule = "a line's work is kept, or else discarded whole"
+  var drafted = typed_by(["ann"])
+  hold(edit drafted, "bo")
+  put_draft(edit drafted, "bo")
+  left = each("nothing", "reading", "hold", "draft")
+  expect broken_rule(drafted, "lib", state => {
+    change_check(edit state)
+    if left != "reading" { put_recheck(edit state) }
+    if left != "draft" { state.drafts.remove(("maze", 10)) }
+    if left == "hold" { hold(edit state, "bo") }
+  }) == unless(left == "nothing", rule)
+
+  var ruled = typed_by(["ann", "bo"])
+  rule_on_line(edit ruled, Ruling { text: "B", misprint: "torn" })
+  expect broken_rule(ruled, "lib", state => {
+    change_check(edit state)
+    for typist in ["ann", "bo"] { put_recheck(edit state, typist, typist) }
+  }) == rule
+}
+
+test "a recheck comes with a corrected check value, and lasts as long as its reading" {
+  rule = "a recheck comes with a corrected check value, and lasts as long as its reading"
+  var before = typed_by(["ann"])
+  expect broken_rule(before, "lib", state => put_recheck(edit state)) == rule
+  expect broken_rule(before, "lib", state => {
+    change_check(edit state)
+    put_recheck(edit state, owner: "lib")
+  }) == rule
+
+  put_recheck(edit before)
+  expect broken_rule(before, "lib", state => state.rechecks.remove(("maze", 10, "ann"))) == rule
+  typist = each("ann", "bo")
+  expect broken_rule(before, "lib", state => {
+    change_check(edit state)
+    put_recheck(edit state, typist, typist, is_open: true)
+  }) == rule
+
+  expect is_allowed(before, "lib", state => state.remove_line(("maze", 10)))
+  expect broken_rule(before, "lib", state => {
+    state.remove_line(("maze", 10))
+    put_recheck(edit state)
+  }) == "a line's work is kept, or else discarded whole"
+}
+
+test "a rechecked reading is judged by its recheck" {
+  (is_open, stage) = (each(false, true), each(Stage.settled, Stage.needs_second))
+  expect broken_rule(typed_by(["ann"]), "lib", state => {
+    put_recheck(edit state, is_open: is_open)
+    edit_line(edit state, line => { line = Line { ..line, check: 66, stage } })
+  }) == unless(is_open == (stage is :needs_second), stage_rule)
 }
