@@ -89,6 +89,7 @@ pub fn Typist.try_to_proofread(self, number: Int) {
   expect @client.put(ruling, `{"text":"A","misprint":"torn"}`).status() == 403
   expect @client.delete(ruling).status() == 403
   expect @client.get("{@path}/readings").status() == 403
+  expect @client.put("{@path}/lines/{number}/check", `{"check":1}`).status() == 403
 }
 
 pub fn Listing.count(self, stage: Str) -> Int { @librarian.get(@path).int_at("lines.{stage}") }
@@ -113,6 +114,10 @@ pub fn Listing.rule(self, number: Int, text: Str, misprint: Str? = none) -> Repl
 
 pub fn Listing.withdraw(self, number: Int) -> Reply {
   @librarian.delete("{@path}/lines/{number}/ruling")
+}
+
+pub fn Listing.correct(self, number: Int, check: Int) -> Reply {
+  @librarian.put("{@path}/lines/{number}/check", json.object().put("check", check).finish())
 }
 
 // Runs a scene about a listing under a plain sum, with the volunteers Ann and Bob.

@@ -85,20 +85,24 @@ fn create(librarian: Staff<Text>, request: Request, new: NewListing) -> Response
 }
 
 fn untyped_line(recipe: Recipe, number: LineNumber, check: CheckValue) -> Line {
+  check_possible(recipe, number, check)
+  Line { check }
+}
+
+// Fails with 400 if the recipe could never give this value.
+pub fn check_possible(recipe: Recipe, number: LineNumber, check: CheckValue) {
   if check >= recipe.modulus {
     fail error.bad_request(
       "line {number}'s check value isn't below the modulus",
       code: "impossible_check",
     )
   }
-
-  Line { check }
 }
 
-data NewCheck is Json { check: CheckValue }
+pub data NewCheck { check: CheckValue }
+pub NewCheck is Json
 
-// Adds a line, or starts one afresh. Its readings and its ruling go, since they were guided by the
-// old check value, but its query stays.
+// Adds a line, or starts one afresh. Its readings and its ruling go, but its query stays.
 fn enter_line(
   librarian: Staff<Text>,
   request: Request,

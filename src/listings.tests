@@ -50,7 +50,7 @@ test "the librarian tries a recipe on a line" {
   })
 }
 
-test "correcting a check value starts its line afresh" {
+test "entering a line again starts it afresh" {
   with_listing([(10, "B")], maze => {
     (ann, bo) = (maze.typist("ann"), maze.typist("bo"))
     _ = ann.type_next("A")

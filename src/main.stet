@@ -33,8 +33,13 @@ claim never uses private_rows.read_as except [
 ]
 
 // A draft or a reading is only ever made by `apply`, for a request to one of these three routes.
-// `rule` makes only a ruling, as its own claim says.
-claim never uses private_rows.Private.new except [typing.apply, proofreading.rule]
+// `rule` makes only a ruling, and `correct_check` only rechecks, as their own claims say.
+claim never uses private_rows.Private.new except [
+  typing.apply,
+  proofreading.rule,
+  proofreading.correct_check,
+]
+
 claim never uses typing.apply except [typing.act_on_line]
 claim never uses typing.act_on_line except [typing.type_in, typing.answer, typing.keep]
 

@@ -139,6 +139,8 @@ fn set_up(name: Str) -> Customer {
   spare = Typist { client: club.log_in("{name}3"), path: maze.path }
   _ = spare.type_next("A=O")
   _ = maze.query(20)
+  _ = maze.correct(10, 1)
+  _ = maze.correct(10, club.usual_recipe.check_value(10, "A=0"))
   _ = maze.rule(10, "A=8", misprint: "see the erratum")
   _ = maze.withdraw(10)
   _ = maze.rule(10, "A=0")

@@ -7,9 +7,10 @@ import server/verbs { Verbs }
 import ./access { Recipient }
 import ./line_text { LineNumber, LineText }
 import ./lines { Line, Stage }
+import ./listings { NewCheck }
 import ./paging { Wanted }
 import ./reading { Reading }
-import ./recipe { PrintedLine }
+import ./recipe { CheckValue, PrintedLine }
 import ./ruling { Reason, Ruling }
 import ./state { database, fits_readings, LineKey, State, upheld }
 import ./verdict { differs_at, Doubt }
@@ -20,6 +21,7 @@ pub fn add_routes(edit router: http.Router<Text>) {
   router.write("POST /listings/:id/lines/:number/query", query_line)
   router.write("PUT /listings/:id/lines/:number/ruling", put_ruling)
   router.write("DELETE /listings/:id/lines/:number/ruling", delete_ruling)
+  router.write("PUT /listings/:id/lines/:number/check", put_check)
 }
 
 data Filter is http.Query { stage: Stage? }
@@ -241,7 +243,9 @@ fn withdraw(edit state: State, librarian: Staff<Text>, key: LineKey) {
   if line.stage is not :ruled { fail error.not_found() }
 
   readings = access.readings_of(state, access.proofreader_for(state, librarian, key.0), key.1)
-  state.lines.put(key, unruled(line, state.printed_line(key), readings))
+
+  // The line isn't just put back as it was, since it may have been queried meanwhile.
+  state.lines.put(key, judged_afresh(line, state.printed_line(key), readings))
   state.rulings.remove(key)
   prove state.is_valid_at(key)
   prove every other: LineKey {
@@ -249,13 +253,16 @@ fn withdraw(edit state: State, librarian: Staff<Text>, key: LineKey) {
   }
 }
 
-// The line is judged afresh and not put back as it was, since it may have been queried meanwhile.
-fn unruled(line: Line, printed: PrintedLine, readings: [Reading]) -> Line {
-  proved require line.stage is :ruled and readings.size == line.typists.size
+// The line with the stage and corrections that its readings give it.
+fn judged_afresh(line: Line, printed: PrintedLine, readings: [Reading]) -> Line {
+  proved require readings.size == line.typists.size
   claim result == Line { ..line, stage: result.stage, corrections: result.corrections }
-  claim fits_readings(result, printed, readings.get(0), readings.get(1))
+  claim if readings.size is 1 | 2 {
+    fits_readings(result, printed, readings.get(0), readings.get(1))
+  }
 
-  if verdict.verdict(printed, readings[0], readings.get(1), line.is_queried).doubts.is_empty() {
+  first = readings.first() else return Line { ..line, stage: :untyped, corrections: [] }
+  if verdict.verdict(printed, first, readings.get(1), line.is_queried).doubts.is_empty() {
     Line { ..line, stage: :settled, corrections: readings.filter_map(it => it.correction?.mistake) }
   } else {
     Line {
@@ -305,6 +312,44 @@ pub fn withdrawing_leaves_no_trace(
       and state.rulings.row(key) is none
       and touches_only(never_ruled, state, key)
   )
+}
+
+fn put_check(
+  librarian: Staff<Text>,
+  request: Request,
+  id: Str,
+  number: LineNumber,
+  new: NewCheck,
+) -> Response {
+  database.write(request, librarian, (state, _) => {
+    state.check_unreleased(id)
+    correct_check(edit state, librarian, (id, number), new.check)
+    http.empty(204)
+  })
+}
+
+pub fn correct_check(edit state: State, librarian: Staff<Text>, key: LineKey, check: CheckValue) {
+  line = error.found(state.lines.get(key))
+  if line.stage is :ruled {
+    fail error.conflict("withdraw this line's ruling first", code: "ruled")
+  }
+
+  printed = state.printed_line(key)
+  listings.check_possible(printed.recipe, key.1, check)
+  if check == line.check { return }
+
+  proofreader = access.proofreader_for(state, librarian, key.0)
+  for nth, reading in access.readings_of(state, proofreader, key.1) {
+    typist = line.typists[nth]
+    if not state.rechecks.has((key.0, key.1, typist)) {
+      state.rechecks.insert((key.0, key.1, typist), Private(typist, reading.recheck(printed)))
+    }
+  }
+
+  rechecked = access.readings_of(state, proofreader, key.1)
+  corrected = Line { ..line, check, hold: none }
+  state.lines.put(key, judged_afresh(corrected, PrintedLine { ..printed, check }, rechecked))
+  state.drafts.remove(key)
 }
 
 // Nothing differs but this line and its ruling. So no reading or draft is made, altered or removed.

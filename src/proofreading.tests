@@ -1,5 +1,6 @@
 import server/scenarios { kill, start }
 import ./club { Typist, with_ann_and_bob }
+import ./recipe { Recipe }
 
 with scenarios
 
@@ -35,7 +36,7 @@ test "a query leaves a line's holder at work, and is marked only from the first 
   })
 }
 
-test "a query outlasts a corrected check value, but not its line" {
+test "a query outlasts entering its line again, but not removing it" {
   is_removed = each(false, true)
   with_ann_and_bob([(10, "B")], (maze, ann, _) => {
     _ = maze.query(10)
@@ -102,6 +103,7 @@ const changes: List<(Text, Text, Text)> = [
   ("POST", "lines/10/query", ""),
   ("PUT", "lines/10/ruling", `{"text":"END"}`),
   ("DELETE", "lines/10/ruling", ""),
+  ("PUT", "lines/10/check", `{"check":216}`),
 ]
 
 test "only the librarian proofreads, and only a listing that's there and isn't released" {
@@ -274,5 +276,168 @@ test "a query on a ruled line takes effect only when the ruling is withdrawn" {
 
     expect maze.withdraw(50).status() == 204 and bob.next().int_at("number") == 50
     expect maze.text() == "?? 50: {queried_mark}\n50 DATA NEWYORK\n"
+  })
+}
+
+// In the next tests, the page that's entered only stands for its wrong check value: ENE is 216.
+test "correcting a check value settles a kept reading that now matches" {
+  with_ann_and_bob([(20, "ENE")], (maze, ann, bob) => {
+    ann.submit_next("END")
+    expect maze.count("needs_second") == 1 and maze.readings().int_at("lines.0.check") == 216
+    expect maze.correct(20, 215).status() == 204
+    if each(false, true) {
+      kill()
+      start([])
+    }
+
+    expect maze.readings().json_at("lines.0")
+      == `{"number":20,"check":215,"stage":"settled","doubts":[],"readings":[`
+        + `{"text":"END","unsure":false,"matches":true}]}`
+    expect maze.count("settled") == 1 and maze.text() == "20 END\n" and bob.next().status() == 204
+  })
+}
+
+test "correcting a check value keeps both readings, and putting it back restores the text" {
+  with_ann_and_bob([(10, "GOTO 26")], (maze, ann, bob) => {
+    for typist in [ann, bob] { typist.submit_next("GOTO 20") }
+    expect maze.count("in_doubt") == 1
+    before = maze.text()
+
+    expect maze.correct(10, 411).status() == 204
+    expect maze.count("settled") == 1 and maze.count("in_doubt") == 0
+    expect maze.readings().int_at("lines.0.readings.size") == 2 and maze.text() == "10 GOTO 20\n"
+    expect maze.correct(10, 417).status() == 204 and maze.text() == before
+  })
+}
+
+test "a settled line that no longer matches waits for a second typist" {
+  with_ann_and_bob([(30, "X=6")], (maze, ann, bob) => {
+    _ = ann.type_next("X=5")
+    _ = ann.answer(30, "X=6", true)
+    expect maze.count("settled") == 1 and maze.correct(30, 202).status() == 204
+    expect maze.text() == "?? 30: it doesn't match its printed check value\n30 X=6\n"
+    expect ann.next().status() == 204
+
+    prompt = bob.next()
+    expect prompt.int_at("number") == 30 and prompt.int_at("check") == 202
+    _ = bob.type_in(30, "X=5")
+    expect maze.count("in_doubt") == 1
+    expect maze.librarian.get("{maze.path}/lines").json_at("lines.0")
+      == `{"number":30,"check":202,"text":"X=5","other_text":"X=6","doubts":["disagreement"]}`
+  })
+}
+
+test "a query outlasts a corrected check value" {
+  with_ann_and_bob([(40, "STOJ")], (maze, ann, bob) => {
+    _ = maze.query(40)
+    expect ann.type_next("STOP").int_at("check") == 320
+    _ = ann.keep(40)
+    expect maze.correct(40, 326).status() == 204 and maze.count("needs_second") == 1
+    expect maze.readings().json_at("lines.0.doubts") == `["queried"]`
+    _ = bob.type_next("STOP")
+    expect maze.count("settled") == 1
+  })
+}
+
+test "a new check value ends its line's hold and draft, and the same value doesn't" {
+  with_ann_and_bob([(20, "ENE"), (30, "ENE")], (maze, ann, bob) => {
+    for typist in [ann, bob] {
+      expect typist.type_next("END").text_at("status") == "mismatch"
+    }
+
+    expect maze.correct(20, 216).status() == 204 and ann.next().text_at("text") == "END"
+
+    expect maze.correct(20, 215).status() == 204 and ann.keep(20).status() == 409
+    expect maze.readings().json_at("lines.0")
+      == `{"number":20,"check":215,"stage":"untyped","doubts":["not_typed"],"readings":[]}`
+    prompt = ann.next()
+    expect prompt.int_at("number") == 20 and prompt.int_at("check") == 215
+    expect prompt.text_at("status") == "to_type" and not prompt.body.contains(`"text"`)
+    expect bob.next().text_at("text") == "END" and bob.next().int_at("check") == 216
+  })
+}
+
+test "a ruled line's check value is corrected only once the ruling is withdrawn" {
+  with_ann_and_bob([(20, "ENE")], (maze, ann, bob) => {
+    for typist in [ann, bob] { typist.submit_next("END") }
+    _ = maze.rule(20, "END", "torn")
+    before = maze.readings().body
+    refusal = maze.correct(20, each(215, 216))
+    expect refusal.status() == 409 and refusal.text_at("error") == "ruled"
+    expect maze.readings().body == before
+
+    _ = maze.withdraw(20)
+    expect maze.correct(20, 215).status() == 204 and maze.text() == "20 END\n"
+    _ = maze.librarian.put("{maze.path}/lines/20", `{"check":215}`)
+    expect maze.count("untyped") == 1 and maze.readings().json_at("lines.0.readings") == "[]"
+  })
+}
+
+test "a correction that's refused changes no check value, and adds no line" {
+  with_ann_and_bob([(20, "ENE")], (maze, ann, _) => {
+    path = "{maze.path}/lines/20/check"
+    for check in [65_536, -1] { expect maze.correct(20, check).status() == 400 }
+    expect maze.librarian.put(path, `{}`).status() == 400
+    expect maze.correct(21, 215).status() == 404
+    expect ann.client.put(path, `{"check":215}`).status() == 403
+    _ = maze.librarian.post("{maze.path}/release", "")
+    expect maze.correct(20, 215).status() == 409
+
+    listed = maze.readings()
+    expect listed.int_at("lines.size") == 1 and listed.int_at("lines.0.check") == 216
+  })
+}
+
+test "a kept reading is ambiguous just if the corrected value can't vouch for it" {
+  (modulus, text, doubts) = each(
+    (31, "A=0", `["look_alike"]`),  // O and 0 are 31 apart.
+    (32, `?"#"`, `["unchecked_spaces"]`),
+    (256, "X=5", "[]"),   // X=6 matches the wrong value, which is one too high.
+    (256, `?"#"`, "[]"),  // One quoted space more matches the value that's 32 too high.
+  )
+
+  recipe = Recipe { weights: [1], modulus }
+  right = recipe.check_value(10, text)
+  wrong = (right + if modulus == 256 { each(1, 32) } else { 1 }) % modulus
+  club.with_server(() => {
+    maze = club.enter(club.log_in("librarian"), [(10, text)], recipe)
+    _ = maze.correct(10, wrong)
+    maze.typist("ann").submit_next(text)
+    for check in [(right + 2) % modulus, right, wrong, right] { _ = maze.correct(10, check) }
+    expect maze.readings().json_at("lines.0.doubts") == doubts
+    expect maze.count(if doubts == "[]" { "settled" } else { "needs_second" }) == 1
+  })
+}
+
+test "a reading has the doubts that it had when its check value is put back" {
+  (text, doubt) = each(
+    (">", "unsure"),
+    (")>g", "rival_repairs"),
+    ("I=0", "look_alike"),
+    (`" Z"`, "unchecked_spaces"),
+  )
+
+  right = club.weak_recipe.check_value(10, text)
+  club.with_server(() => {
+    maze = club.enter(club.log_in("librarian"), [(10, text)], club.weak_recipe)
+    ann = maze.typist("ann")
+    if doubt == "rival_repairs" { _ = ann.type_next("))g") }
+    _ = ann.type_next(text, unsure: doubt == "unsure")
+    before = maze.text()
+    expect maze.correct(10, (right + 1) % 24).status() == 204 and maze.text() != before
+    expect maze.correct(10, right).status() == 204 and maze.text() == before
+    expect maze.readings("stage=needs_second").json_at("lines.0.doubts") == "[\"{doubt}\"]"
+  })
+}
+
+test "a reading that's typed after its line is entered again isn't judged by the old one's recheck" {
+  club.with_server(() => {
+    maze = club.enter(club.log_in("librarian"), [(10, "I=0")], club.weak_recipe)
+    ann = maze.typist("ann")
+    ann.submit_next(">")
+    _ = maze.correct(10, 0)
+    _ = maze.librarian.put("{maze.path}/lines/10", `{"check":14}`)
+    ann.submit_next("I=0")
+    expect maze.readings().json_at("lines.0.doubts") == `["look_alike"]`
   })
 }
