@@ -3,13 +3,20 @@
 import server/scenarios
 import ./club { Listing, Typist }
 
-// The page has X=6, under a plain sum. `repaired` is typed as X=5, and then confirmed.
-table Attempt | text: Str | matches: Bool {
-  right       | "X=6"     | true
-  repaired    | "X=6"     | true
-  spaced      | "X = 6"   | true
-  swapped     | "6=X"     | true
-  wrong       | "X=9"     | false
+// The check values that the librarian gives, under a plain sum. The line starts with the first.
+table Check  | value: Int {
+  of_six     | 203
+  of_nine    | 206
+  of_neither | 300
+}
+
+// While its text matches, `repaired` is typed as X=5, and then confirmed.
+table Attempt | text: Str | check: Check {
+  right       | "X=6"     | :of_six
+  repaired    | "X=6"     | :of_six
+  spaced      | "X = 6"   | :of_six
+  swapped     | "6=X"     | :of_six
+  wrong       | "X=9"     | :of_nine
 }
 
 type Step =
@@ -18,34 +25,38 @@ type Step =
   | query_all
   | rule(Attempt)
   | withdraw
+  | correct(Check)
   | enter
   | remove_and_enter
 
 type Steps = List<Step> where it.size <= 12
 
 data Model {
+  check: Check = :of_six,
   readings: List<Attempt> = [],
   ruling: Attempt? = none,
   is_queried: Bool = false,
   is_listing_queried: Bool = false,
 }
 
+fn Model.matches(self, attempt: Attempt) -> Bool { attempt.check == @check }
+
 fn Model.agrees(self) -> Bool {
   @readings is [first, second] and first.text.replace(" ", "") == second.text.replace(" ", "")
 }
 
 fn Model.used(self) -> Attempt? {
-  @ruling else @readings.first_where(it => it.matches) else @readings.first()
+  @ruling else @readings.first_where(it => @matches(it)) else @readings.first()
 }
 
 fn Model.doubts(self) -> List<Text> {
   used = @used() else return ["not_typed"]
   if @ruling is not none {
-    return if used.matches { [] } else { ["misprint"] }
+    return if @matches(used) { [] } else { ["misprint"] }
   }
 
   var doubts = List<Text>()
-  if not used.matches { doubts.push("mismatch") }
+  if not @matches(used) { doubts.push("mismatch") }
   if @is_queried and not @agrees() { doubts.push("queried") }
   if @readings.size == 2 and not @agrees() { doubts.push("disagreement") }
   doubts
@@ -68,9 +79,15 @@ fn take_step(edit model: Model, maze: Listing, typists: [Typist], step: Step) {
       typist = typists[model.readings.size]
       expect typist.next().status() == if is_awaited { 200 } else { 204 }
       if not is_awaited { return }
-      if attempt is :repaired { _ = typist.type_next("X=5") }
-      typist.submit_next(attempt.text)
-      model.readings.push(attempt)
+      made: Attempt = if attempt is :repaired and not model.matches(attempt) {
+        :right
+      } else {
+        attempt
+      }
+
+      if made is :repaired { _ = typist.type_next("X=5") }
+      typist.submit_next(made.text)
+      model.readings.push(made)
     }
     :query => {
       expect maze.query(10).status() == 204
@@ -81,13 +98,17 @@ fn take_step(edit model: Model, maze: Listing, typists: [Typist], step: Step) {
       model = Model { ..model, is_queried: true, is_listing_queried: true }
     }
     :rule(attempt) => {
-      reply = maze.rule(10, attempt.text, if attempt.matches { none } else { "torn" })
+      reply = maze.rule(10, attempt.text, if model.matches(attempt) { none } else { "torn" })
       expect reply.status() == if is_awaited { 409 } else { 204 }
       if not is_awaited { model.ruling = attempt }
     }
     :withdraw => {
       expect maze.withdraw(10).status() == if model.ruling is none { 404 } else { 204 }
       model.ruling = none
+    }
+    :correct(check) => {
+      expect maze.correct(10, check.value).status() == if model.ruling is none { 204 } else { 409 }
+      if model.ruling is none { model.check = check }
     }
     :enter | :remove_and_enter => {
       if step is :remove_and_enter {
@@ -96,7 +117,7 @@ fn take_step(edit model: Model, maze: Listing, typists: [Typist], step: Step) {
       }
 
       _ = maze.librarian.put("{maze.path}/lines/10", `{"check":203}`)
-      model = Model { ..model, readings: [], ruling: none }
+      model = Model { ..model, check: :of_six, readings: [], ruling: none }
     }
   }
 }
@@ -105,9 +126,11 @@ fn take_step(edit model: Model, maze: Listing, typists: [Typist], step: Step) {
 fn compare(model: Model, maze: Listing, onlooker: Typist) {
   listed = maze.readings("stage={model.stage()}")
   expect listed.json_at("lines.0.doubts") == "[{model.doubts().map(it => "\"{it}\"").join(",")}]"
+  expect listed.int_at("lines.0.check") == model.check.value and maze.count(model.stage()) == 1
   expect listed.int_at("lines.0.readings.size") == model.readings.size
   for at, attempt in model.readings {
     expect listed.text_at("lines.0.readings.{at}.text") == attempt.text
+    expect listed.json_at("lines.0.readings.{at}.matches") == "{model.matches(attempt)}"
   }
 
   text = maze.text()
@@ -135,7 +158,7 @@ fn play(steps: [Step]) {
   })
 }
 
-test "a line follows the model, whatever is typed, queried and ruled" (steps: Steps)
+test "a line follows the model, whatever is typed, queried, ruled and corrected" (steps: Steps)
     with scenarios {
   set_time_limit(2m)
   play(steps)
@@ -149,5 +172,23 @@ test "a line follows the model as any two readings are ruled on, and the rulings
   rulings = Attempt.all.map(it => Step.rule(it)) + [:withdraw]
   play(
     [Step.submit(first)] + rulings + [:rule(:right), :query, :withdraw, :submit(second)] + rulings
+  )
+}
+
+test "a line follows the model as its check value is corrected, around any two readings"
+    with scenarios {
+  set_time_limit(2m)
+  (first, second) = (each(Attempt.all), each(Attempt.all))
+  corrections =
+    Check.all.map(it => Step.correct(it)) + [:correct(each(Check.of_six, Check.of_nine))]
+  ruling: List<Step> = [:rule(:right), :correct(:of_neither), :withdraw]
+  play(
+    [Step.submit(first)]
+      + corrections
+      + [:submit(second)]
+      + ruling
+      + corrections
+      + [:query]
+      + corrections
   )
 }
