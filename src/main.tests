@@ -90,6 +90,33 @@ test "when a ruling races with a query and a second typist, it never takes the l
   })
 }
 
+test "when a correction races with a keep, the reading is judged by the new value, or is refused" {
+  club.with_ann_and_bob([(20, "ENE")], (maze, ann, _) => {
+    _ = ann.type_next("END")
+    statuses = simulate(only: [], () => tasks.map_index(2, i => {
+      if i == 0 { ann.keep(20).status() } else { maze.correct(20, 215).status() }
+    }))
+
+    is_settled = maze.count("settled") == 1
+    expect statuses == if is_settled { [200, 204] } else { [409, 204] }
+    expect maze.text()
+      == if is_settled { "20 END\n" } else { "?? 20: nobody has typed this line\n" }
+  })
+}
+
+test "when a correction races with a ruling, only one is taken, and the text is true to it" {
+  club.with_ann_and_bob([(20, "ENE")], (maze, ann, bob) => {
+    for typist in [ann, bob] { typist.submit_next("END") }
+    statuses = simulate(only: [], () => tasks.map_index(2, i => {
+      if i == 0 { maze.rule(20, "END", "torn").status() } else { maze.correct(20, 215).status() }
+    }))
+
+    is_ruled = maze.count("ruled") == 1
+    expect statuses == if is_ruled { [204, 409] } else { [400, 204] }
+    expect (maze.text() == "20 END\n") == not is_ruled
+  })
+}
+
 // This runs many times, with a crash, a power loss or a disk fault at each write in turn.
 test "whatever fails, an acknowledged reading is kept and a retry doesn't count twice" {
   set_time_limit(2m)

@@ -6,18 +6,25 @@ import server/private_rows { Private }
 import ./access { Typist }
 import ./listings
 import ./prompts { Prompt }
-import ./reading { Act, Draft, Reading }
+import ./reading { Act, Draft, Reading, Recheck }
 import ./ruling { Ruling }
 import ./state { LineKey, Listing, State }
 import ./typing
 
-pub type Work = reading(Private<Reading>) | draft(Private<Draft>) | ruling(Private<Ruling>)
+pub type Work =
+  | reading(Private<Reading>)
+  | recheck(Private<Recheck>)
+  | draft(Private<Draft>)
+  | ruling(Private<Ruling>)
 
 // Adds this work to a line, in place of any that's there. The typist's own is left alone.
 fn put_others_work(edit state: State, typist: Typist, key: LineKey, work: Work) {
   match work {
     :reading(reading) => if reading.owner != typist.id {
       state.readings.put((key.0, key.1, reading.owner), reading)
+    }
+    :recheck(recheck) => if recheck.owner != typist.id {
+      state.rechecks.put((key.0, key.1, recheck.owner), recheck)
     }
     :draft(draft) => if draft.owner != typist.id and state.drafts.get(key)?.owner != typist.id {
       state.drafts.put(key, draft)

@@ -57,6 +57,24 @@ test "a second typist can't tell which doubt the first reading has" {
   })
 }
 
+// Each is kept while the check value is wrong. Then one has a look-alike, and the other no match.
+test "a second typist can't tell what a corrected check value did for the first reading" {
+  set_time_limit(5m)
+  two_worlds.run(club.with_server, worlds => {
+    maze = club.enter(club.log_in("librarian"), [(10, "B")], club.weak_recipe)
+    (ann, bo) = (maze.typist("ann"), maze.typist("bo"))
+    _ = worlds.secretly_either(
+      owner: maze.librarian,
+      outsiders: [bo.client],
+      () => submit_first(maze, ann, FirstReading { typed: "I=0", doubts: `["mismatch"]` }),
+      () => submit_first(maze, ann, FirstReading { typed: "))g", doubts: `["mismatch"]` }),
+    )
+
+    expect maze.correct(10, club.weak_recipe.check_value(10, ">")).status() == 204
+    probe(bo)
+  })
+}
+
 // A draft is hidden from the librarian too, so here it's only its typist who can tell.
 test "whoever takes a line over learns nothing of the draft that was left behind" {
   set_time_limit(5m)

@@ -47,6 +47,7 @@ data Answer is Json { repair: Text, on_page: Bool }
 data Question { repair: Text }
 data Prompt is Json { number: Int, status: Text, questions: List<Question>, more_questions: Int }
 data Ruling is Json { text: Text, misprint: Text }
+data NewCheck is Json { check: Int }
 data Proofread { number: Int, ruling: Ruling? }
 data Readings is Json { lines: List<Proofread> }
 
@@ -93,6 +94,19 @@ fn proofread(librarian: web.Client, path: Url) {
   _ = librarian.request(ruling_path, web.Request { method: "DELETE" })
 }
 
+// Corrects the first line's check value, which its readings then don't match, and puts it back.
+fn correct_and_put_back(librarian: web.Client, path: Url) {
+  for value in [0, 1] {
+    _ = librarian.request("{path}/lines/{first_number}/check", web.Request {
+      method: "PUT",
+      body: :json(json.encode(NewCheck { check: value })),
+    })
+
+    text = librarian.get("{path}/text").body.utf8_lossy()
+    check(text.starts_with("?? ") == (value == 0), "the marks don't follow the check value")
+  }
+}
+
 fn main() {
   var server = start()
   librarian = log_in("librarian")
@@ -111,6 +125,7 @@ fn main() {
     "the typists were asked differently",
   )
 
+  correct_and_put_back(librarian, "/listings/{id}")
   proofread(librarian, "/listings/{id}")
   received = librarian.get("/listings/{id}/text").body.utf8_lossy()
   check(received.starts_with("{first_number} {text}\n"), "the line isn't settled")
