@@ -7,7 +7,7 @@ import ./line_text { LineNumber, LineText }
 import ./lines { Line, Stage }
 import ./paging { Wanted }
 import ./recipe { CheckValue, Recipe }
-import ./state { database, Listing, State, Title }
+import ./state { database, LineKey, Listing, State, Title }
 
 pub fn add_routes(edit router: http.Router<Text>) {
   router.read("GET /listings", list)
@@ -71,7 +71,16 @@ fn create(librarian: Staff<Text>, request: Request, new: NewListing) -> Response
   database.write(request, librarian, (state, tx) => {
     id = tx.new_id()
     listing = Listing { title: new.title, recipe: new.recipe }
+    spec earlier = state.lines
     for NewLine { number, check } in new.lines {
+      invariant every key: LineKey {
+        identical(state.lines.row(key), earlier.row(key))
+          or (earlier.row(key) is none
+            and key.0 == id
+            and state.lines.row(key) is some(line)
+            and line == Line { check: line.check })
+      }
+
       if state.lines.has((id, number)) {
         fail error.bad_request("line {number} is listed twice", code: "repeated_line")
       }
@@ -85,6 +94,8 @@ fn create(librarian: Staff<Text>, request: Request, new: NewListing) -> Response
 }
 
 fn untyped_line(recipe: Recipe, number: LineNumber, check: CheckValue) -> Line {
+  claim if succeeds { result == Line { check } }
+
   check_possible(recipe, number, check)
   Line { check }
 }

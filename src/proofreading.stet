@@ -9,7 +9,7 @@ import ./line_text { LineNumber, LineText }
 import ./lines { Line, Stage }
 import ./listings { NewCheck }
 import ./paging { Wanted }
-import ./reading { Reading }
+import ./reading { is_recheck_of, Reading }
 import ./recipe { CheckValue, PrintedLine }
 import ./ruling { Reason, Ruling }
 import ./state { database, fits_readings, LineKey, State, upheld }
@@ -255,9 +255,10 @@ fn withdraw(edit state: State, librarian: Staff<Text>, key: LineKey) {
 
 // The line with the stage and corrections that its readings give it.
 fn judged_afresh(line: Line, printed: PrintedLine, readings: [Reading]) -> Line {
+  require readings.size <= 2
   proved require readings.size == line.typists.size
   claim result == Line { ..line, stage: result.stage, corrections: result.corrections }
-  claim if readings.size is 1 | 2 {
+  claim if not readings.is_empty() {
     fits_readings(result, printed, readings.get(0), readings.get(1))
   }
 
@@ -329,8 +330,45 @@ fn put_check(
 }
 
 pub fn correct_check(edit state: State, librarian: Staff<Text>, key: LineKey, check: CheckValue) {
+  // No reading is lost or altered, and no other line is touched.
+  claim only_rechecks(old state, state, key)
+
+  claim succeeds
+    == ((old state).rulings.row(key) is none
+      and (old state).saved_line(key) is some(printed)
+      and check < printed.recipe.modulus)
+
+  claim if fails or (old state).lines.row(key)?.check == check { identical(state, old state) }
+
+  // The line keeps its typists and its query, and loses its hold and its draft.
+  claim if succeeds and (old state).lines.row(key) is some(was) and was.check != check {
+    state.lines.row(key) is some(now)
+      and now == Line { ..was, check, hold: none, stage: now.stage, corrections: now.corrections }
+      and now.stage is not :ruled
+      and state.drafts.row(key) is none
+      and every typist in was.typists { is_rechecked(old state, state, key, typist) }
+  }
+
+  // Its stage and corrections follow from its readings and the new value.
+  claim if succeeds and (old state).lines.row(key)?.check != check {
+    state.lines.row(key) is some(now)
+      and state.saved_line(key) is some(printed)
+      and if now.typists.is_empty() {
+        now.stage is :untyped
+      } else {
+        fits_readings(
+          now,
+          printed,
+          state.nth_reading(key, now.typists, 0),
+          state.nth_reading(key, now.typists, 1),
+        )
+      }
+  }
+
+  claim if succeeds and (old state).is_valid() { state.is_valid() }
+
   line = error.found(state.lines.get(key))
-  if line.stage is :ruled {
+  if state.rulings.has(key) {
     fail error.conflict("withdraw this line's ruling first", code: "ruled")
   }
 
@@ -340,16 +378,101 @@ pub fn correct_check(edit state: State, librarian: Staff<Text>, key: LineKey, ch
 
   proofreader = access.proofreader_for(state, librarian, key.0)
   for nth, reading in access.readings_of(state, proofreader, key.1) {
+    invariant only_rechecks(old state, state, key)
+    invariant every typist in line.typists[..nth] { is_rechecked(old state, state, key, typist) }
+    invariant every typist: Text {
+      line.typists[..nth].has(typist)
+        or identical(
+          state.rechecks.row((key.0, key.1, typist)),
+          (old state).rechecks.row((key.0, key.1, typist)),
+        )
+    }
+
     typist = line.typists[nth]
     if not state.rechecks.has((key.0, key.1, typist)) {
-      state.rechecks.insert((key.0, key.1, typist), Private(typist, reading.recheck(printed)))
+      prove (old state).saved_reading(key, typist) == reading
+      recheck = reading.recheck(printed)
+      prove is_recheck_of(recheck, reading, printed)
+      state.rechecks.insert((key.0, key.1, typist), Private(typist, recheck))
     }
+
+    prove is_rechecked(old state, state, key, typist)
   }
 
   rechecked = access.readings_of(state, proofreader, key.1)
   corrected = Line { ..line, check, hold: none }
   state.lines.put(key, judged_afresh(corrected, PrintedLine { ..printed, check }, rechecked))
   state.drafts.remove(key)
+  prove state.is_valid_at(key)
+  prove every other: LineKey {
+    other == key or state.is_valid_at(other) == (old state).is_valid_at(other)
+  }
+}
+
+// Nothing differs but this line, its draft, and first rechecks of its readings.
+spec fn only_rechecks(before: State, after: State, key: LineKey) -> Bool {
+  after.lines.differs_only_at(before.lines, key)
+    and after.drafts.differs_only_at(before.drafts, key)
+    and identical(after.listings, before.listings)
+    and identical(after.readings, before.readings)
+    and identical(after.rulings, before.rulings)
+    and every other: (Text, LineNumber, Text) {
+      identical(after.rechecks.row(other), before.rechecks.row(other))
+        or ((other.0, other.1) == key
+          and before.rechecks.row(other) is none
+          and before.readings.row(other) is not none
+          and after.rechecks.row(other)?.owner == other.2)
+    }
+}
+
+// The typist's reading has a recheck. If that's new, it's from the check value that the line had.
+spec fn is_rechecked(before: State, after: State, key: LineKey, typist: Text) -> Bool {
+  after.rechecks.row((key.0, key.1, typist)) is not none
+    and if before.rechecks.row((key.0, key.1, typist)) is none {
+      before.saved_reading(key, typist) is some(reading)
+        and before.saved_line(key) is some(typed_for)
+        and after.saved_recheck(key, typist) is some(recheck)
+        and is_recheck_of(recheck, reading, typed_for)
+    }
+}
+
+// Nothing calls this. It proves that a check value that's corrected and put back leaves the same
+// lines, each with the verdict that it had. The club's text is made from nothing else.
+pub fn putting_back_restores_the_text(
+  edit state: State,
+  librarian: Staff<Text>,
+  key: LineKey,
+  check: CheckValue,
+  recipient: Recipient,
+  number: LineNumber,
+) -> Bool {
+  claim if succeeds { result }
+  claim every other: LineKey {
+    (state.lines.row(other) is none) == ((old state).lines.row(other) is none)
+  }
+
+  before = access.verdict_on(state, recipient, number)
+  original = error.found(state.lines.get(key))
+  correct_check(edit state, librarian, key, check)
+  correct_check(edit state, librarian, key, original.check)
+  prove identical(state.saved_line(key), (old state).saved_line(key))
+  prove state.saved_line(key) is some(printed) and every nth in 0..2 {
+    verdict.is_judged_alike(
+      printed,
+      (old state).nth_reading(key, original.typists, nth),
+      state.nth_reading(key, original.typists, nth),
+    )
+  }
+
+  proof verdict.unmatched_flags_are_ignored(
+    state.saved_line(key),
+    (old state).nth_reading(key, original.typists, 0),
+    (old state).nth_reading(key, original.typists, 1),
+    state.nth_reading(key, original.typists, 0),
+    state.nth_reading(key, original.typists, 1),
+    original.is_queried,
+  )
+  access.verdict_on(state, recipient, number) == before
 }
 
 // Nothing differs but this line and its ruling. So no reading or draft is made, altered or removed.
@@ -358,5 +481,6 @@ spec fn touches_only(before: State, after: State, key: LineKey) -> Bool {
     and after.rulings.differs_only_at(before.rulings, key)
     and identical(after.listings, before.listings)
     and identical(after.readings, before.readings)
+    and identical(after.rechecks, before.rechecks)
     and identical(after.drafts, before.drafts)
 }

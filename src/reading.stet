@@ -39,6 +39,22 @@ pub fn Reading.recheck(self, typed_for: PrintedLine) -> Recheck {
   }
 }
 
+// It's what `recheck` makes, which leaves a reading as it was if that matched.
+pub spec fn is_recheck_of(recheck: Recheck, reading: Reading, typed_for: PrintedLine) -> Bool {
+  opaque
+
+  claim if result and typed_for.matches_by_formula(reading.text) {
+    reading.with_recheck(recheck) == reading
+  }
+
+  known_recheck(reading, typed_for) == recheck
+}
+
+// A spec may call code that isn't proved to return, if its result is optional.
+fn known_recheck(reading: Reading, typed_for: PrintedLine) -> Recheck? {
+  reading.recheck(typed_for)
+}
+
 // The reading as it's judged.
 pub fn Reading.with_recheck(self, recheck: Recheck?) -> Reading {
   Recheck { has_look_alike, has_unchecked_space } = recheck else return self

@@ -3,7 +3,15 @@ part of state
 
 // `State.rules` looks only at what a change edits. This is what its rules add up to, for all lines.
 pub spec fn State.is_valid(self) -> Bool {
-  every key: LineKey { @is_valid_at(key) and @is_ruled_just_with_ruling(key) }
+  (every key: LineKey { @is_valid_at(key) and @is_ruled_just_with_ruling(key) })
+    and @has_no_stray_recheck()
+}
+
+// One that was left behind would be taken for that of the typist's next reading.
+spec fn State.has_no_stray_recheck(self) -> Bool {
+  every key: (Text, LineNumber, Text) {
+    @rechecks.row(key) is none or @readings.row(key) is not none
+  }
 }
 
 spec fn State.is_ruled_just_with_ruling(self, key: LineKey) -> Bool {

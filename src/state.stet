@@ -159,6 +159,7 @@ pub fn State.remove_line(edit self, key: LineKey) {
   for done, typist in line.typists {
     invariant every earlier in line.typists[..done] {
       @readings.row((key.0, key.1, earlier)) is none
+        and @rechecks.row((key.0, key.1, earlier)) is none
     }
 
     @readings.remove((key.0, key.1, typist))
@@ -202,21 +203,26 @@ pub fn State.remove_listing(edit self, id: Str) {
 
 spec fn State.only_removes_readings_under(self, before: State, id: Str) -> Bool {
   every key: (Text, LineNumber, Text) {
-    identical(@readings.row(key), before.readings.row(key))
-      or (key.0 == id and @readings.row(key) is none)
+    @has_same_reading(before, key)
+      or (key.0 == id and @readings.row(key) is none and @rechecks.row(key) is none)
   }
 }
 
 spec fn State.has_same_readings_but_for(self, before: State, line_key: LineKey) -> Bool {
   every key: (Text, LineNumber, Text) {
-    (key.0, key.1) == line_key or identical(@readings.row(key), before.readings.row(key))
+    (key.0, key.1) == line_key or @has_same_reading(before, key)
   }
 }
 
+spec fn State.has_same_reading(self, before: State, key: (Text, LineNumber, Text)) -> Bool {
+  identical(@readings.row(key), before.readings.row(key))
+    and identical(@rechecks.row(key), before.rechecks.row(key))
+}
+
 spec fn State.has_nothing_of(self, key: LineKey, line: Line) -> Bool {
-  @drafts.row(key) is none
-    and @rulings.row(key) is none
-    and every typist in line.typists { @readings.row((key.0, key.1, typist)) is none }
+  @drafts.row(key) is none and @rulings.row(key) is none and every typist in line.typists {
+    @readings.row((key.0, key.1, typist)) is none and @rechecks.row((key.0, key.1, typist)) is none
+  }
 }
 
 pub type Lines = store.Table<LineKey, Line, store.InMemory, LineIndexes>

@@ -153,6 +153,14 @@ pub fn apply(edit state: State, typist: Typist, key: LineKey, act: Act, now: Mom
   claim state.drafts.differs_only_at((old state).drafts, key)
   claim state.readings.differs_only_at((old state).readings, (key.0, key.1, typist.id))
 
+  // A new reading is judged just as it was submitted, whatever the line's check values have been.
+  claim identical(state.rechecks, (old state).rechecks)
+  claim if succeeds
+      and (old state).is_valid()
+      and not identical(state.readings, (old state).readings) {
+    state.saved_recheck(key, typist.id) is none
+  }
+
   // So a saved text is the one in the request, or else the draft's as it was.
   claim if succeeds {
     saved = state.saved_draft(key, typist.id)?.text else state.saved_reading(key, typist.id)?.text

@@ -4,8 +4,10 @@ import ./line_text {
   LineText, without_unquoted_spaces,
 }
 import ./reading { Act, advance, Draft, Reading }
-import ./recipe { PrintedLine, Recipe }
-import ./repairs { fitting_repairs, is_one_mistake_from, matches_with_look_alike }
+import ./recipe { CheckValue, PrintedLine, Recipe }
+import ./repairs {
+  fitting_repairs, is_one_mistake_from, matches_with_look_alike, matches_with_miscounted_space,
+}
 import ./ruling { Reason, Ruling }
 
 pub table Doubt    | explanation: Str {
@@ -205,6 +207,57 @@ pub proof fn wrong_repair_settles_nothing(
     if only.correction is not none and only.text != on_page {
       not verdict(line, only, none).doubts.is_empty()
     }
+  }
+}
+
+// Whatever value a reading was typed for, it's flagged just if the corrected one can't vouch for
+// it. So a correction lets one typist settle no line that has another likely reading.
+pub proof fn corrected_check_settles_nothing_ambiguous(
+  typed_for: PrintedLine,
+  check: CheckValue,
+  draft: Draft?,
+  act: Act,
+) {
+  spec line = PrintedLine { ..typed_for, check }
+
+  claim if advance(typed_for, draft, act) returns :finished(only) {
+    judged = only.with_recheck(only.recheck(typed_for))
+    (if line.matches(only.text) {
+      judged.has_look_alike == matches_with_look_alike(line, only.text)
+        and judged.has_unchecked_space == matches_with_miscounted_space(line, only.text)
+    })
+      and if verdict(line, judged, none).doubts.is_empty() {
+        line.matches(only.text)
+          and not only.is_unsure
+          and only.correction?.had_rivals != true
+          and not matches_with_look_alike(line, only.text)
+          and not matches_with_miscounted_space(line, only.text)
+      }
+  }
+}
+
+// The two readings are the same, but for flags that don't count since the text doesn't match.
+pub spec fn is_judged_alike(line: PrintedLine, one: Reading?, other: Reading?) -> Bool {
+  one == other
+    or (one is some(was)
+      and other is some(now)
+      and not line.matches_by_formula(was.text)
+      and was.text == now.text
+      and was.is_unsure == now.is_unsure)
+}
+
+pub proof fn unmatched_flags_are_ignored(
+  printed: PrintedLine?,
+  first: Reading?,
+  second: Reading?,
+  first_now: Reading?,
+  second_now: Reading?,
+  is_queried: Bool,
+) {
+  claim if printed is some(line)
+      and is_judged_alike(line, first, first_now)
+      and is_judged_alike(line, second, second_now) {
+    verdict(line, first, second, is_queried) == verdict(line, first_now, second_now, is_queried)
   }
 }
 
