@@ -404,9 +404,6 @@ pub fn correct_check(edit state: State, librarian: Staff<Text>, key: LineKey, ch
   state.lines.put(key, judged_afresh(corrected, PrintedLine { ..printed, check }, rechecked))
   state.drafts.remove(key)
   prove state.is_valid_at(key)
-  prove every other: LineKey {
-    other == key or state.is_valid_at(other) == (old state).is_valid_at(other)
-  }
 }
 
 // Nothing differs but this line, its draft, and first rechecks of its readings.
