@@ -5,7 +5,7 @@ a listing's line numbers, its printed check values and the recipe for them. Volu
 lines that they're asked for, and a mismatch brings questions about misread, swapped or doubled
 characters, ranked by earlier corrections. Ambiguous lines go to a second typist unseen, and the
 club receives the text with every remaining doubt marked. Before releasing it, the librarian can
-proofread: ask for a second typist on any line, or rule on what the page shows.
+proofread: ask for a second typist on any line, rule on what the page shows, or correct a check value.
 
 ## Running it
 
@@ -51,6 +51,7 @@ with the `next` of the page before.
 | `POST /check-value` | librarian | Tries a `recipe` on a line's `number` and `text` |
 | `POST /listings` | librarian | Takes a `title`, a `recipe` and `lines`, each a `number` and a `check` |
 | `PUT /listings/:id/lines/:number` | librarian | Takes a `check`, and adds the line or **discards its readings and its ruling** to start afresh |
+| `PUT /listings/:id/lines/:number/check` | librarian | Takes a `check`, and corrects the line's check value, **keeping its readings** |
 | `DELETE /listings/:id/lines/:number`, `DELETE /listings/:id` | librarian | Removes a line or a listing |
 | `GET /listings/:id/readings` | librarian | Lists the `lines` with their readings, or just those at one `?stage=` |
 | `POST /listings/:id/lines/:number/query` | librarian | Asks for a second typist on a line |
@@ -91,6 +92,22 @@ that stops short.
 awaits a typist is refused with 409. A text that doesn't match the check value needs `misprint`, a
 reason of 1 to 200 characters, which is marked above the line. One that matches may not have one. A
 query on a ruled line takes effect only if the ruling is withdrawn.
+
+## A wrong check value
+| If | Then |
+|-|-|
+| You copied the number wrongly | **Correct it,** with `PUT …/lines/:number/check`. Nobody retypes the line |
+| You want the line typed from scratch, as when volunteers read the wrong line of the page | **Enter it again,** with `PUT …/lines/:number`. Its readings and its ruling are discarded |
+| The magazine printed the number wrongly | Rule on the line, with a `misprint` |
+
+Correcting keeps the line's readings and any query, and judges the readings by the new value at once.
+One that now matches loses its mark for not matching. It still needs a second typist if the new value
+can't vouch for it, as when a look-alike would match too. A line that one typist had settled no longer
+matches, so it waits for a second. As with a query, its corrections may have hinted at its reading.
+
+Whoever is in the middle of the line loses their hold and their draft, and asks for a line again. A
+ruled line is refused with 409 until you withdraw the ruling. On any other, giving the value that it
+already has changes nothing.
 
 ## Recipes
 A check value is `start`, plus each counted character's code times its weight, modulo `modulus`.
@@ -140,6 +157,14 @@ rightly, is only tested.
   is taken just when the line awaits nobody and it names a misprint if and only if it doesn't match.
 - **Withdrawing a ruling leaves the line as it would be had there been none,** even if it was
   replaced or the line was queried meanwhile, and touches no other line.
+- **Correcting a check value loses no reading, alters none, and touches no other line.** The line
+  keeps its typists and its query, and loses its hold and its draft. The value that it already has
+  changes nothing. In an unreleased listing, any value below the modulus is taken for a line with no
+  ruling.
+- **A corrected check value lets one typist settle nothing ambiguous.** A reading that matches it is
+  flagged for a look-alike or a quoted space just if that would match the new value too.
+- **Correcting a check value and putting it back leaves the club's text as it was,** even for a
+  reading that an earlier version saved.
 - **Only the librarian queries or rules, and a query stays while its line does.** A listing's query
   covers each line that it has, and each that's added.
 - **`differs_at` finds the first difference that matters,** and finds none if there's none. Putting
@@ -158,8 +183,9 @@ rightly, is only tested.
   that the other routes give nothing away, with each kind of doubt, a ruling and a draft left
   behind. Nothing checks how long a reply takes.
 - **No route lets anyone be both typists of a line, or alter a submitted reading.** Nor can one take
-  a typist off a line or change its check value without discarding all of its work, change a
-  listing's recipe, change a released listing's lines, readings or rulings, or undo a release.
+  a typist off a line without discarding all of its work, keep a draft or a ruling under a new check
+  value, change a listing's recipe, change a released listing's lines, readings or rulings, or undo a
+  release.
 
 The last of those, and that a line's stage and corrections follow from its readings and its ruling,
 are also checked on every change, for the rows that it edits. A query doesn't judge a line afresh,
@@ -171,5 +197,6 @@ of them.
 
 Also only tested: the wording of questions, that the lowest open line is handed out first, when a
 hold runs out, accounts, races, and that an accepted reading survives a crash or a disk fault.
-src/model.tests compares generated runs of readings, queries and rulings on a line with a plain model, and
-test/run.stet puts the largest listing, recipe, line and ruling through the built server.
+src/model.tests compares generated runs of readings, queries, rulings and corrected check values on a
+line with a plain model, and test/run.stet puts the largest listing, recipe, line and ruling through
+the built server.
