@@ -96,7 +96,7 @@ query on a ruled line takes effect only if the ruling is withdrawn.
 ## A wrong check value
 | If | Then |
 |-|-|
-| You copied the number wrongly | **Correct it,** with `PUT …/lines/:number/check`. Nobody retypes the line |
+| You copied the number wrongly | **Correct it,** with `PUT …/lines/:number/check`. Nobody who has typed the line is asked for it again |
 | You want the line typed from scratch, as when volunteers read the wrong line of the page | **Enter it again,** with `PUT …/lines/:number`. Its readings and its ruling are discarded |
 | The magazine printed the number wrongly | Rule on the line, with a `misprint` |
 

@@ -322,6 +322,10 @@ fn put_check(
   number: LineNumber,
   new: NewCheck,
 ) -> Response {
+  claim before correct_check(_, _, key, check) {
+    key.0 == id and key.1 == number and check == new.check
+  }
+
   database.write(request, librarian, (state, _) => {
     state.check_unreleased(id)
     correct_check(edit state, librarian, (id, number), new.check)
