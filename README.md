@@ -123,38 +123,44 @@ A check value is `start`, plus each counted character's code times its weight, m
 | `codes` | `[]` | The machine's codes where they aren't Unicode's, as in `[["£", 96]]` |
 
 ## What's proved, and what's only tested
-The proofs are about calls that return, and trust the library's store and sign-in. They start from a
-handler's parsed inputs. That each path reaches its handler, and that JSON is read and written
-rightly, is only tested.
+The proofs are about calls that return, and trust the library's store and sign-in. They take a
+line's check value and recipe as they're stored. These steps around them are only tested:
+- Sending each path to its handler, and reading and writing JSON.
+- Storing the recipe, line numbers and check values that the librarian enters.
+- Passing on the line that a query, a ruling or a withdrawal names, and a ruling's text and reason.
 
-- **Every repair that's offered matches the printed check value,** by the formula above, down to
-  which characters and codes count. Each undoes one mistake, and the search misses none that matches
-  and spares the quoted spaces. Building the table of look-alikes is only tested, and so is that
-  every repair that's found comes up as a question.
-- **No repair is applied unconfirmed.** The draft or reading that's saved has exactly the text that
-  the request typed, or named and said was on the page, or else the draft's text as it was. One that
-  doesn't match is submitted only by `keep`. No other route makes a draft or a reading, and whoever
-  holds a line can type it.
+**Typing**
+- **Every repair that's offered matches the printed check value,** by the formula above. Each undoes
+  one mistake, and the search finds every such repair that leaves the quoted spaces alone. The table
+  of look-alikes is only tested, and so is that every repair that's found comes up as a question.
+- **No repair is applied unconfirmed.** What's saved is exactly what the volunteer typed, or said
+  was on the page. A text that doesn't match is submitted only by `keep`. No other route makes a
+  draft or a reading, and whoever holds a line can type it.
 - **No repair adds, drops or moves a space inside quotation marks.** Readings that differ in such a
-  space are judged to disagree. A line's text is its ruling's, or else one of its readings, written
-  out unchanged.
-- **A line has each doubt that applies, and no other.** A reading records truly whether its typist
-  was unsure, whether it would match with a look-alike or with one quoted space more or fewer, and
-  whether its repair had rivals. So one typist can't settle such a line, or a queried one. A
-  typist who disagrees clears no doubt of the text that's used. A ruled line's only doubt is a
-  misprint, which it has just when its text doesn't match.
-- **Every line in the club's text matches its check value or is marked,** whoever typed it or ruled
-  on it.
-- **Under any recipe, one typist can't settle a line that's one quoted space short or over.** Nor
-  can they settle one by taking the wrong repair for a single mistake. Other mistakes can still
-  match the check value and go unmarked, as Proofreading says.
+  space are judged to disagree.
+
+**Doubts**
+- **A line has each doubt that applies, and no other.** One typist can't settle a line if they were
+  unsure, if it's queried, or if it would also match with a look-alike or with one quoted space more
+  or fewer. A typist who disagrees clears no doubt of the text that's used. A ruled line's only
+  doubt is a misprint, which it has just when its text doesn't match.
+- **One typist can't settle a line that's one quoted space short or over,** under any recipe, if the
+  check value is right. Other mistakes can still match it and go unmarked, as Proofreading says.
+- **One typist can't settle a line by taking the wrong repair for a single mistake.** That's proved
+  only if the check value is right, and they confirm a repair of their latest try or type it out
+  exactly. If they type it with other spacing, or after another try, it can be settled with no mark
+  (see REVIEWS.md).
 - **A line with no ruling is settled just when it has no doubts.** With any, it waits for a typist
   or has had two. No volunteer is told that there's nothing to type while a line that they haven't
-  typed waits and isn't held, and none is offered a ruled line. The only corrections that are counted
-  are a settled line's, and those of a ruled line that gave exactly the ruling's text. They're its
-  typists' own. Counting them, and ranking questions by the counts, are only tested.
-- **A ruling never alters a reading or replaces an awaited typist.** It's saved as it was given, and
-  is taken just when the line awaits nobody and it names a misprint if and only if it doesn't match.
+  typed waits and isn't held, and none is offered a ruled line.
+- **A typist's correction ranks questions only if its line is settled,** or is ruled to be exactly
+  the text that it gave. Counting the corrections, and ranking by the counts, are only tested.
+
+**Proofreading**
+- **Only the librarian queries or rules, and a query stays while its line does.** That a query takes
+  effect is only tested, both for one line and for a listing's present and later lines.
+- **A ruling never alters a reading or replaces an awaited typist.** It's accepted just when the
+  line awaits nobody, and the text either matches or comes with a misprint, but not both.
 - **Withdrawing a ruling leaves the line as it would be had there been none,** even if it was
   replaced or the line was queried meanwhile, and touches no other line.
 - **Correcting a check value loses no reading, alters none, and touches no other line.** The line
@@ -165,35 +171,42 @@ rightly, is only tested.
   flagged for a look-alike or a quoted space just if that would match the new value too.
 - **Correcting a check value and putting it back leaves the club's text as it was,** even for a
   reading that an earlier version saved.
-- **Only the librarian queries or rules, and a query stays while its line does.** A listing's query
-  covers each line that it has, and each that's added.
 - **`differs_at` finds the first difference that matters,** and finds none if there's none. Putting
   it and the readings into the librarian's list, and that list's filter and pages, are only tested.
-- **The club's text has every line once, in order, and nothing else.** Each has a mark for each of
-  its doubts, and the other reading if the typists disagree. A line in the JSON has the same text
-  and doubts, but that the pages miss no line is only tested.
-- **A second typist is shown nothing of the first reading, or of a ruling.** Adding or changing a
-  ruling, or someone else's reading or draft, makes no difference to the line that a volunteer is
-  offered, their questions, a refusal of their text or answer, or a listing's counts. That leaves
-  out the line's stage and corrections. While it waits for a second typist, it records who the first
-  was, and nothing that they typed. While it's settled or ruled, its corrections can hint at its
-  text, as Proofreading says. Only the librarian, who can't type, or anyone after a release, can
-  read the club's text. Once a typist's own reading is in, the counts and the order of questions can
-  show that the line was settled. That only the librarian lists the readings is only tested. So is
-  that the other routes give nothing away, with each kind of doubt, a ruling and a draft left
-  behind. Nothing checks how long a reply takes.
-- **No route lets anyone be both typists of a line, or alter a submitted reading.** Nor can one take
-  a typist off a line without discarding all of its work, keep a draft or a ruling under a new check
-  value, change a listing's recipe, change a released listing's lines, readings or rulings, or undo a
-  release.
 
-The last of those, and that a line's stage and corrections follow from its readings and its ruling,
-are also checked on every change, for the rows that it edits. A query doesn't judge a line afresh,
-so its stage rests on the proof, which takes it to have been right before. Rows that an earlier
-version saved aren't checked again. Such a reading may have missed a look-alike for a quotation mark
-before a space, a quoted space that the check value couldn't count, or a rival repair that wasn't
-offered. Marks aren't saved, so a disputed line that an earlier version released may now have more
-of them.
+**The club's text**
+- **It has every line once, in order, and nothing else.** A line's text is its ruling's, or else one
+  of its readings, unchanged. It has a mark for each of its doubts, and the other reading if the
+  typists disagree. A line in the JSON has the same text and doubts, but that the pages miss no line
+  is only tested.
+- **Every line in it matches its check value or is marked,** whoever typed it or ruled on it.
+- **Until it's released, only the librarian can read it,** and the librarian can't type.
+
+**The second typist**
+- **A second typist is shown nothing of the first reading, or of a ruling.** The line that they're
+  offered, their questions, any refusal of their text or answer, and a listing's counts don't depend
+  on what anyone else typed or ruled, except in two ways. They show what stage a line has reached.
+  And while a line is settled or ruled, its corrections help to order everyone's questions, which
+  can hint at its text, as Proofreading says.
+- It's only tested that the other routes give nothing away, and that only the librarian lists the
+  readings. Nothing checks how long a reply takes.
+
+**What no route can do**
+- **Let one account be both typists of a line, or alter a submitted reading.** Nothing can tell that
+  two accounts are one person.
+- Take a typist off a line without discarding all of its work, keep a draft or a ruling under a new
+  check value, or change a listing's recipe.
+- Change a released listing's lines, readings or rulings, or undo a release.
+
+Those are also checked on every change, for the rows that it edits. So is that a line's stage and
+corrections follow from its readings and its ruling, except that a query trusts the stage that the
+line had.
+
+**Data from an earlier version isn't checked again.** A line that one typist settled then stays
+settled, even if that version missed a look-alike for a quotation mark before a space, a quoted
+space that the check value couldn't count, or a rival repair that wasn't offered. Query the line to
+have it typed again. Marks aren't saved, so a disputed line that an earlier version released may now
+have more of them.
 
 Also only tested: the wording of questions, that the lowest open line is handed out first, when a
 hold runs out, accounts, races, and that an accepted reading survives a crash or a disk fault.
