@@ -1,5 +1,5 @@
-import server/scenarios { anonymous }
-import ./club
+import server/scenarios { anonymous, as_user, kill, start }
+import ./club { reset_password, try_password, Typist }
 
 with scenarios
 
@@ -37,5 +37,78 @@ test "a volunteer replaces the password that the librarian gave them" {
     expect ann.post("/password", change).status() == 200
     expect anonymous().post("/login", "name=ann&password=ann+password", :form).status() == 401
     expect anonymous().post("/login", "name=ann&password=only+ann+knows", :form).status() == 200
+  })
+}
+
+test "a volunteer whose password is reset keeps her work, and isn't her own second typist" {
+  club.with_ann_and_bob([(10, "END"), (20, "X=6")], (maze, ann, bob) => {
+    expect ann.type_next("END", unsure: true).int_at("check") == 215
+    expect ann.type_next("X=5").int_at("check") == 203
+    readings = maze.readings().body
+
+    id = club.member_id(maze.librarian, "ann")
+    expect reset_password(maze.librarian, id, "a new password").status() == 204
+    if each(false, true) {
+      kill()
+      start([])
+    }
+
+    expect ann.next().status() == 401 and try_password("ann", "ann password").status() == 401
+    expect maze.readings().body == readings
+
+    back = Typist {
+      ..ann,
+      client: as_user("ann").with_login(try_password("ann", "a new password")),
+    }
+
+    prompt = back.next()
+    expect prompt.int_at("number") == 20 and prompt.text_at("text") == "X=5"
+    expect back.answer(20, "X=6", true).text_at("status") == "submitted"
+    expect back.next().status() == 204
+    expect maze.readings().text_at("lines.0.stage") == "needs_second"
+
+    _ = bob.type_next("END")
+    expect maze.count("settled") == 2
+  })
+}
+
+test "a reset that's refused changes no password, and ends no session" {
+  club.with_ann_and_bob([(10, "END")], (maze, ann, bob) => {
+    librarian = maze.librarian
+    id = club.member_id(librarian, "ann")
+    expect reset_password(librarian, id, "abc").status() == 400
+    expect librarian.put("/members/{id}/password", `{}`).status() == 400
+    for typist in [ann, bob] {
+      expect reset_password(typist.client, id, "a new password").status() == 403
+    }
+
+    own_id = club.member_id(librarian, "librarian")
+    expect reset_password(librarian, own_id, "a new password").status() == 403
+    expect reset_password(librarian, "nobody", "a new password").status() == 404
+
+    expect ann.next().status() == 200 and try_password("ann", "ann password").status() == 200
+    expect try_password("librarian", "librarian password").status() == 200
+  })
+}
+
+test "a reset doesn't let a dismissed volunteer back in" {
+  club.with_server(() => {
+    librarian = club.log_in("librarian")
+    id = club.add_member(librarian, "bob")
+    _ = librarian.delete("/members/{id}")
+    expect reset_password(librarian, id, "a new password").status() == 409
+    expect try_password("bob", "bob password").status() == 403
+    expect try_password("bob", "a new password").status() == 401
+  })
+}
+
+test "a reset takes just the passwords that a new volunteer may have" {
+  password = each("", "x".repeat(7), "8 letter", "password", "£y".repeat(64), "xy".repeat(2_000))
+  club.with_server(() => {
+    librarian = club.log_in("librarian")
+    new = json.object().put("name", "bob").put("password", password).finish()
+    is_allowed = librarian.post("/members", new).status() == 201
+    expect reset_password(librarian, club.add_member(librarian, "ann"), password).status()
+      == if is_allowed { 204 } else { 400 }
   })
 }

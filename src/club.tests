@@ -9,6 +9,10 @@ pub fn with_server(scene: fn()) {
   scenarios.run(main.main, settings: settings, scene)
 }
 
+pub fn try_password(name: Str, password: Str) -> Reply {
+  anonymous().post("/login", json.object().put("name", name).put("password", password).finish())
+}
+
 pub fn log_in(name: Str) -> TestClient {
   as_user(name)
     .with_login(anonymous().post("/login", "name={name}&password={name}+password", :form))
@@ -23,6 +27,19 @@ pub fn add_member(librarian: TestClient, name: Str) -> Text {
 pub fn volunteer(librarian: TestClient, name: Str) -> TestClient {
   _ = add_member(librarian, name)
   log_in(name)
+}
+
+pub fn member_id(librarian: TestClient, name: Str) -> Text {
+  listed = librarian.get("/members")
+  for at in 0..listed.int_at("members.size") {
+    if listed.text_at("members.{at}.name") == name { return listed.text_at("members.{at}.id") }
+  }
+
+  panic("there's no such member")
+}
+
+pub fn reset_password(caller: TestClient, id: Str, password: Str) -> Reply {
+  caller.put("/members/{id}/password", json.object().put("password", password).finish())
 }
 
 // Each character is weighted by its position.
