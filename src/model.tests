@@ -28,6 +28,7 @@ type Step =
   | correct(Check)
   | enter
   | remove_and_enter
+  | reset_passwords
 
 type Steps = List<Step> where it.size <= 12
 
@@ -72,7 +73,9 @@ fn Model.ranks_repair(self) -> Bool {
   @readings.has(:repaired) and (@stage() == "settled" or @ruling?.text == "X=6")
 }
 
-fn take_step(edit model: Model, maze: Listing, typists: [Typist], step: Step) {
+const names: List<Text> = ["ann", "bob", "cy"]
+
+fn take_step(edit model: Model, maze: Listing, edit typists: [Typist], step: Step) {
   is_awaited = model.stage() is "untyped" | "needs_second"
   match step {
     :submit(attempt) => {
@@ -119,6 +122,11 @@ fn take_step(edit model: Model, maze: Listing, typists: [Typist], step: Step) {
       _ = maze.librarian.put("{maze.path}/lines/10", `{"check":203}`)
       model = Model { ..model, check: :of_six, readings: [], ruling: none }
     }
+    :reset_passwords => for at, name in names {
+      id = club.member_id(maze.librarian, name)
+      expect club.reset_password(maze.librarian, id, "{name} password").status() == 204
+      typists[at].client = club.log_in(name)
+    }
   }
 }
 
@@ -142,18 +150,17 @@ fn compare(model: Model, maze: Listing, onlooker: Typist) {
 
 fn play(steps: [Step]) {
   club.with_ann_and_bob([(10, "X=6")], (maze, ann, bob) => {
-    typists = [ann, bob, maze.typist("cy")]
-    onlooker = Typist {
-      ..ann,
-      path: club.enter(maze.librarian, [(20, "E=6")], club.plain_sum).path,
-    }
-
-    _ = onlooker.type_next("E=5")
+    var typists = [ann, bob, maze.typist("cy")]
+    other_path = club.enter(maze.librarian, [(20, "E=6")], club.plain_sum).path
+    _ = Typist { ..ann, path: other_path }.type_next("E=5")
 
     var model = Model {}
     for step in steps {
-      take_step(edit model, maze, typists, step)
-      compare(model, maze, onlooker)
+      take_step(edit model, maze, edit typists, step)
+      compare(model, maze, onlooker: Typist { ..typists[0], path: other_path })
+
+      // Nobody is asked for a line that they've typed.
+      for typist in typists[..model.readings.size] { expect typist.next().status() == 204 }
     }
   })
 }
@@ -191,4 +198,10 @@ test "a line follows the model as its check value is corrected, around any two r
       + [:query]
       + corrections
   )
+}
+
+test "a line follows the model when passwords are reset at each of its stages" with scenarios {
+  (first, second) = (each(Attempt.all), each(Attempt.right, Attempt.wrong))
+  steps: List<Step> = [:submit(first), :query, :submit(second), :rule(:right), :withdraw]
+  play(steps.flat_map(step => [step, Step.reset_passwords]))
 }
