@@ -23,6 +23,7 @@ None.
     line.
 13. If the librarian corrects a check value and then puts it back, with nothing done in between, the
     club's text is exactly as it was.
+14. Resetting a password never lets a volunteer type a line twice, and changes no reading.
 
 ## Other rules
 - A line is ambiguous if its typist said that they were unsure, or it doesn't match its present check
@@ -49,7 +50,7 @@ None.
 - The text shows first readings, so volunteers get it only when the librarian releases the listing,
   which ends its typing for good. The librarian can read it at any time, and so may not type.
 - A volunteer is whoever the librarian adds, since with open sign-up a first typist could be their own
-  second. The librarian is trusted with their first passwords.
+  second. The librarian is trusted with their first passwords, and with any that are reset.
 - A volunteer holds one line of a listing at a time, and is given the lowest that's open to them.
   After 30 minutes of silence it may go to someone else, and their draft is then dropped.
 - A line that matches is submitted at once, and can't be taken back. Each try says afresh whether
@@ -72,5 +73,5 @@ None.
 - Check values are whole numbers, so the librarian converts any that are printed as hex or letters.
 - A listing has at most 10,000 lines, numbered up to 999,999,999. A line has 1 to 500 characters, and
   no control characters.
-- A dismissed volunteer's readings stay. There's no password reset, so the librarian dismisses the
-  old account and adds a new one. Nothing can tell that two accounts are one person.
+- A dismissed volunteer's readings stay.
+- A librarian can't reset another librarian's password, any more than their own.

@@ -47,6 +47,7 @@ with the `next` of the page before.
 | `POST /logout` | any member | Ends the session |
 | `POST /password` | any member | Takes `password` and `new_password`, and returns a new `token` |
 | `POST /members` | librarian | Adds a volunteer, with a `name` and a `password` |
+| `PUT /members/:id/password` | librarian | Resets a volunteer's `password` |
 | `GET /members`, `DELETE /members/:id` | librarian | Lists members, or dismisses a volunteer |
 | `POST /check-value` | librarian | Tries a `recipe` on a line's `number` and `text` |
 | `POST /listings` | librarian | Takes a `title`, a `recipe` and `lines`, each a `number` and a `check` |
@@ -67,6 +68,14 @@ with the `next` of the page before.
 | `GET /listings/:id/text` | librarian, or any member once released | The listing as text. Each doubt is a line that starts with `??` |
 | `GET /listings/:id/lines` | the same | The same as JSON. A ruled line has `ruled: true`, and any `misprint` |
 | `GET /healthz` | anyone | Says whether the server is ready |
+
+## A forgotten password
+**Reset it, and never give one person a second account.** Nothing can tell that two accounts are one
+person, so they could be their own second typist, and settle their own doubtful lines with no mark.
+
+The new password has the same limits as a new volunteer's. The old one and its sessions stop working,
+and the volunteer keeps their readings, holds and drafts. A reset is refused with 403 for your own
+account, and with 409 for a dismissed one.
 
 ## Proofreading
 **A mistake that the recipe can't notice doesn't make a line ambiguous,** so one typist can settle
@@ -209,7 +218,7 @@ have it typed again. Marks aren't saved, so a disputed line that an earlier vers
 have more of them.
 
 Also only tested: the wording of questions, that the lowest open line is handed out first, when a
-hold runs out, accounts, races, and that an accepted reading survives a crash or a disk fault.
-src/model.tests compares generated runs of readings, queries, rulings and corrected check values on a
-line with a plain model, and test/run.stet puts the largest listing, recipe, line and ruling through
-the built server.
+hold runs out, accounts, that a reset password leaves a volunteer the same typist, races, and that an
+accepted reading survives a crash or a disk fault. src/model.tests compares generated runs of
+readings, queries, rulings, corrected check values and resets on a line with a plain model, and
+test/run.stet puts the largest listing, recipe, line and ruling through the built server.

@@ -1,4 +1,5 @@
 // Accounts. Nobody joins by themselves, or a first typist could come back as their own second.
+import error
 import json { Json }
 import server/account
 import server/http { Anyone, NoLimit, Request, Response, SignedIn, Staff }
@@ -17,6 +18,7 @@ pub fn add_routes(edit router: http.Router<Text>) {
     group.write("POST /login", log_in)
     group.write("POST /password", change_password)
     group.write("POST /members", add_volunteer)
+    group.write("PUT /members/:id/password", reset_password)
   })
 }
 
@@ -48,6 +50,21 @@ fn add_volunteer(librarian: Staff<Text>, request: Request, new: NewVolunteer) ->
   hash = members.hash_password(new.password, database)
   database.write(request, librarian, (_, tx) => {
     members.add_account(edit tx, new.name, hash, database).to_member().to_response(201)
+  })
+}
+
+data NewPassword is Json { password: Text }
+
+// The volunteer keeps their id, so they're still the typist of all that they've typed.
+fn reset_password(librarian: Staff<Text>, request: Request, id: Str, new: NewPassword) -> Response {
+  hash = members.hash_password(new.password, database)
+  database.write(request, librarian, (_, tx) => {
+    if error.found(tx.members.get(id)).disabled {
+      fail error.conflict("this volunteer has been dismissed", code: "dismissed")
+    }
+
+    members.set_password(edit tx, id, hash, members.as_staff(librarian), database)
+    http.empty(204)
   })
 }
 

@@ -1,5 +1,6 @@
+import tasks
 import server/scenarios { anonymous, as_user, kill, start }
-import ./club { reset_password, try_password, Typist }
+import ./club { try_password, Typist }
 
 with scenarios
 
@@ -47,7 +48,7 @@ test "a volunteer whose password is reset keeps her work, and isn't her own seco
     readings = maze.readings().body
 
     id = club.member_id(maze.librarian, "ann")
-    expect reset_password(maze.librarian, id, "a new password").status() == 204
+    expect club.reset_password(maze.librarian, id, "a new password").status() == 204
     if each(false, true) {
       kill()
       start([])
@@ -76,15 +77,15 @@ test "a reset that's refused changes no password, and ends no session" {
   club.with_ann_and_bob([(10, "END")], (maze, ann, bob) => {
     librarian = maze.librarian
     id = club.member_id(librarian, "ann")
-    expect reset_password(librarian, id, "abc").status() == 400
+    expect club.reset_password(librarian, id, "abc").status() == 400
     expect librarian.put("/members/{id}/password", `{}`).status() == 400
     for typist in [ann, bob] {
-      expect reset_password(typist.client, id, "a new password").status() == 403
+      expect club.reset_password(typist.client, id, "a new password").status() == 403
     }
 
     own_id = club.member_id(librarian, "librarian")
-    expect reset_password(librarian, own_id, "a new password").status() == 403
-    expect reset_password(librarian, "nobody", "a new password").status() == 404
+    expect club.reset_password(librarian, own_id, "a new password").status() == 403
+    expect club.reset_password(librarian, "nobody", "a new password").status() == 404
 
     expect ann.next().status() == 200 and try_password("ann", "ann password").status() == 200
     expect try_password("librarian", "librarian password").status() == 200
@@ -96,7 +97,7 @@ test "a reset doesn't let a dismissed volunteer back in" {
     librarian = club.log_in("librarian")
     id = club.add_member(librarian, "bob")
     _ = librarian.delete("/members/{id}")
-    expect reset_password(librarian, id, "a new password").status() == 409
+    expect club.reset_password(librarian, id, "a new password").status() == 409
     expect try_password("bob", "bob password").status() == 403
     expect try_password("bob", "a new password").status() == 401
   })
@@ -108,7 +109,45 @@ test "a reset takes just the passwords that a new volunteer may have" {
     librarian = club.log_in("librarian")
     new = json.object().put("name", "bob").put("password", password).finish()
     is_allowed = librarian.post("/members", new).status() == 201
-    expect reset_password(librarian, club.add_member(librarian, "ann"), password).status()
+    expect club.reset_password(librarian, club.add_member(librarian, "ann"), password).status()
       == if is_allowed { 204 } else { 400 }
+  })
+}
+
+test "when a reset races with a login, no session of the old password outlasts it" {
+  club.with_server(() => {
+    librarian = club.log_in("librarian")
+    id = club.add_member(librarian, "ann")
+    replies = simulate(only: [], () => tasks.map_index(2, i => {
+      if i == 0 {
+        club.reset_password(librarian, id, "a new password")
+      } else {
+        try_password("ann", "ann password")
+      }
+    }))
+
+    expect replies[0].status() == 204 and replies[1].status() is 200 | 401
+    if replies[1].status() == 200 {
+      expect as_user("ann").with_login(replies[1]).get("/listings").status() == 401
+    }
+  })
+}
+
+test "when a reset races with a reading, she's asked for the line again only if it was refused" {
+  club.with_ann_and_bob([(10, "END")], (maze, ann, _) => {
+    id = club.member_id(maze.librarian, "ann")
+    _ = ann.next()
+    statuses = simulate(only: [], () => tasks.map_index(2, i => {
+      if i == 0 {
+        club.reset_password(maze.librarian, id, "ann password").status()
+      } else {
+        ann.type_in(10, "END", unsure: true).status()
+      }
+    }))
+
+    // It's 403 if her session ends while the request is under way.
+    expect statuses[0] == 204 and statuses[1] is 200 | 401 | 403
+    expect Typist { ..ann, client: club.log_in("ann") }.next().status()
+      == if statuses[1] == 200 { 204 } else { 200 }
   })
 }

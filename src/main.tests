@@ -162,6 +162,9 @@ fn set_up(name: Str) -> Customer {
   recipe = `{"weights":[1],"modulus":256,"codes":[["£",96],["↑",94]]}`
   _ = librarian.post("/check-value", `{"number":10,"text":"£","recipe":` + recipe + "}")
 
+  // This is repeated by the tests, so it's for someone whose session they don't need.
+  _ = club.reset_password(librarian, club.add_member(librarian, "{name}4"), "a new password")
+
   spare_id = club.add_member(librarian, "{name}3")
   spare = Typist { client: club.log_in("{name}3"), path: maze.path }
   _ = spare.type_next("A=O")
