@@ -1,5 +1,5 @@
 import tasks
-import server/scenarios { wait }
+import server/scenarios { kill, start, wait }
 import ./club
 
 with scenarios
@@ -106,5 +106,100 @@ test "a correction moves its question up, in any listing, once its line is settl
     _ = bo.answer(10, "A=0", true)
     expect cy.next().text_at("questions.0.repair") == "I=0"
     expect cy.next().text_at("questions.1.repair") == "1=8"
+  })
+}
+
+fn waits_for_rivals(maze: club.Listing) -> Bool {
+  maze.count("needs_second") == 1
+    and maze.readings().json_at("lines.0.doubts") == `["rival_repairs"]`
+}
+
+test "a wrongly retyped space waits for a second typist, if another repair had fitted too" {
+  club.with_ann_and_bob([(10, `PRINT "No way"`)], (maze, ann, _) => {
+    expect ann.type_next(`PRINT "NO way"`).int_at("check") == 1023
+    _ = ann.type_in(10, `PRINT "NO  way"`)
+    expect waits_for_rivals(maze)
+    expect maze.text()
+      == "?? 10: more than one repair matched the check value\n" + `10 PRINT "NO  way"` + "\n"
+  })
+}
+
+test "a quoted space that would fit in two places is two repairs, though neither is offered" {
+  club.with_ann_and_bob([(10, `PRINT "A  B C"`)], (maze, ann, bob) => {
+    prompt = ann.type_next(`PRINT "A B C"`)
+    expect prompt.int_at("check") == 759 and prompt.int_at("questions.size") == 0
+    _ = ann.type_in(10, `PRINT "A  B C"`)
+    expect waits_for_rivals(maze)
+
+    _ = bob.type_next(`PRINT "A  B C"`)
+    expect maze.count("settled") == 1
+  })
+}
+
+test "a wrong repair with other spacing waits for a second typist" {
+  club.with_ann_and_bob([(10, "POKE 53280,0")], (maze, ann, bob) => {
+    expect ann.type_next("POKE 53230,0").int_at("check") == 653
+    _ = ann.type_in(10, "POKE58230,0")
+    expect waits_for_rivals(maze)
+
+    _ = bob.type_next("POKE 53280,0")
+    expect maze.count("in_doubt") == 1
+    expect maze.librarian.get("{maze.path}/lines").json_at("lines.0")
+      == `{"number":10,"check":653,"text":"POKE58230,0","other_text":"POKE 53280,0",`
+        + `"doubts":["rival_repairs","disagreement"]}`
+  })
+}
+
+test "a wrong repair after another try and a restart waits for a second typist" {
+  club.with_ann_and_bob([(10, "POKE 53280,0")], (maze, ann, _) => {
+    for text in ["POKE 53230,0", "POKE 58230"] { _ = ann.type_next(text) }
+    kill()
+    start([])
+    _ = ann.type_in(10, "POKE 58230,0")
+    expect waits_for_rivals(maze)
+  })
+}
+
+test "one typist settles a line if no try of theirs had more than one repair" {
+  (page, tries) = each(("X=6", "X=5|X=|X = 6"), ("POKE 53280,0", "POKE 53280,0"))
+  club.with_ann_and_bob([(10, page)], (maze, ann, _) => {
+    for text in tries.split('|') { _ = ann.type_next(text) }
+    expect maze.count("settled") == 1
+  })
+}
+
+test "a text that's kept has no rival repairs, even once the check value is corrected to match" {
+  club.with_ann_and_bob([(10, "POKE 53280,0")], (maze, ann, _) => {
+    if each(false, true) { _ = ann.type_next("POKE 53230,0") }
+    ann.submit_next("POKE 53230,0")
+    expect maze.correct(10, 648).status() == 204 and maze.count("settled") == 1
+  })
+}
+
+test "a typist's tries count for just as long as their draft lasts" {
+  event = each("silence", "reset", "same check", "new check", "takeover")
+  club.with_ann_and_bob([(10, "POKE 53280,0")], (maze, ann, bob) => {
+    for text in ["POKE 53230,0", "POKE 58230"] { _ = ann.type_next(text) }
+    wait(30m)
+    match event {
+      "reset" => {
+        id = club.member_id(maze.librarian, "ann")
+        expect club.reset_password(maze.librarian, id, "ann password").status() == 204
+      }
+      "same check" => expect maze.correct(10, 653).status() == 204
+      "new check" => for check in [654, 653] { _ = maze.correct(10, check) }
+      "takeover" => {
+        _ = bob.next()
+        wait(30m)
+      }
+      else => {}
+    }
+
+    _ = club.Typist { ..ann, client: club.log_in("ann") }.type_next("POKE 53280,0")
+    expect if event is "new check" | "takeover" {
+      maze.count("settled") == 1
+    } else {
+      waits_for_rivals(maze)
+    }
   })
 }
