@@ -10,10 +10,12 @@ table Check  | value: Int {
   of_neither | 300
 }
 
-// While its text matches, `repaired` is typed as X=5, and then confirmed.
+// While its text matches, `repaired` is typed as X=5, and then confirmed. `rivaled` comes after
+// PE5, which PF5 and PE6 would both repair, and then X=.
 table Attempt | text: Str | check: Check {
   right       | "X=6"     | :of_six
   repaired    | "X=6"     | :of_six
+  rivaled     | "X=6"     | :of_six
   spaced      | "X = 6"   | :of_six
   swapped     | "6=X"     | :of_six
   wrong       | "X=9"     | :of_nine
@@ -58,6 +60,7 @@ fn Model.doubts(self) -> List<Text> {
 
   var doubts = List<Text>()
   if not @matches(used) { doubts.push("mismatch") }
+  if used is :rivaled and @matches(used) and not @agrees() { doubts.push("rival_repairs") }
   if @is_queried and not @agrees() { doubts.push("queried") }
   if @readings.size == 2 and not @agrees() { doubts.push("disagreement") }
   doubts
@@ -82,13 +85,17 @@ fn take_step(edit model: Model, maze: Listing, edit typists: [Typist], step: Ste
       typist = typists[model.readings.size]
       expect typist.next().status() == if is_awaited { 200 } else { 204 }
       if not is_awaited { return }
-      made: Attempt = if attempt is :repaired and not model.matches(attempt) {
+      made: Attempt = if attempt is :repaired | :rivaled and not model.matches(attempt) {
         :right
       } else {
         attempt
       }
 
       if made is :repaired { _ = typist.type_next("X=5") }
+      if made is :rivaled {
+        for text in ["PE5", "X="] { _ = typist.type_next(text) }
+      }
+
       typist.submit_next(made.text)
       model.readings.push(made)
     }

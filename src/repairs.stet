@@ -251,6 +251,11 @@ spec fn is_allowed_repair(chars: [Char], repair: Repair) -> Bool {
   undoes_one_mistake(chars, repair) and spares_quoted_spaces(chars, repair)
 }
 
+// Undoing one mistake or one miscounted quoted space in `typed` gives `other`.
+pub spec fn is_one_slip_from(typed: [Char], other: [Char]) -> Bool {
+  is_one_mistake_from(typed, other) or differ_by_a_quoted_space(typed, other)
+}
+
 // Undoing one mistake in `typed` gives `other`, even if no repair may do that.
 pub spec fn is_one_mistake_from(typed: [Char], other: [Char]) -> Bool {
   any at in 0..typed.size {

@@ -1,4 +1,6 @@
-import ./recipe { Recipe }
+import ./reading { advance, Draft }
+import ./recipe { Recipe, Spaces }
+import ./verdict { verdict }
 
 // The line as it's printed, under a recipe that's strong enough to leave few coincidences.
 fn page(text: Str) -> PrintedLine {
@@ -114,4 +116,46 @@ test "repairs are ranked by precedent, then by kind, and then from left to right
   })
 
   expect order.map(it => Int(it.at)) == [4, 3, 1, 2, 0]
+}
+
+// Every line that has one space more or fewer inside quotation marks.
+fn miscounts(text: Str) -> Set<Text> {
+  var lines = Set<Text>()
+  for at in 0..=text.size {
+    (head, tail) = (text[..at], text[at..])
+    if head.count(`"`) % 2 == 0 { continue }
+    lines.add("{head} {tail}")
+    if tail.starts_with(" ") { lines.add(head + tail[1..]) }
+  }
+
+  lines
+}
+
+type Tries = List<Short> where it.size <= 3
+type WeakModulus = Int where 2 <= it <= 40
+
+test "a line has rival repairs just if several texts fitted one of the tries before it" (
+  tries: Tries,
+  printed: Short,
+  modulus: WeakModulus,
+  step: u8,
+  spaces: Spaces,
+) {
+  recipe = Recipe { weights: [1], step, modulus, spaces }
+  on_page = Text.from_chars(spell(printed))
+  line = PrintedLine { recipe, number: 10, check: recipe.check_value(10, on_page) }
+
+  var draft: Draft? = none, had_several = false
+  for typed in tries.map(it => Text.from_chars(spell(it))) + [on_page] {
+    match advance(line, draft, :type_in(typed, false)) {
+      :asking(later) => draft = later
+      :finished(only) => {
+        expect verdict(line, only, none).doubts.has(:rival_repairs) == had_several
+        return
+      }
+    }
+
+    fitting = neighbors(typed.char_list()).union(miscounts(typed)).count(it => line.matches(it))
+    if fitting > 1 { had_several = true }
+  }
 }

@@ -6,7 +6,8 @@ import ./line_text {
 import ./reading { Act, advance, Draft, Reading }
 import ./recipe { CheckValue, PrintedLine, Recipe }
 import ./repairs {
-  fitting_repairs, is_one_mistake_from, matches_with_look_alike, matches_with_miscounted_space,
+  fitting_repairs, is_one_mistake_from, is_one_slip_from, matches_with_look_alike,
+  matches_with_miscounted_space,
 }
 import ./ruling { Reason, Ruling }
 
@@ -208,6 +209,33 @@ pub proof fn wrong_repair_settles_nothing(
       not verdict(line, only, none).doubts.is_empty()
     }
   }
+}
+
+// Nothing calls this. It proves that once two repairs have fitted a try, whatever its typist
+// does next and however often, any text that they submit but by `keep` has that doubt.
+pub fn rivals_outlast_later_tries(
+  line: PrintedLine,
+  tried: Draft,
+  one: Text,
+  other: Text,
+  acts: [Act],
+) -> Bool {
+  spec typed = tried.text.char_list()
+
+  proved require one != other and line.matches(one) and line.matches(other)
+  proved require is_one_slip_from(typed, one.char_list())
+    and is_one_slip_from(typed, other.char_list())
+  claim if succeeds { result }
+
+  var draft = copy tried
+  for act in acts {
+    match advance(line, draft, act) {
+      :asking(later) => draft = later
+      :finished(only) => return act is :keep or verdict(line, only, none).doubts.has(:rival_repairs)
+    }
+  }
+
+  true
 }
 
 // Whatever value a reading was typed for, it's flagged just if the corrected one can't vouch for
