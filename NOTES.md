@@ -24,13 +24,15 @@ None.
 13. If the librarian corrects a check value and then puts it back, with nothing done in between, the
     club's text is exactly as it was.
 14. Resetting a password never lets a volunteer type a line twice, and changes no reading.
+15. One typist can't settle a line with a matching text after several repairs have fitted one of their
+    tries, while their draft lasts.
 
 ## Other rules
 - A line is ambiguous if its typist said that they were unsure, or it doesn't match its present check
-  value, or they repaired it when several repairs fitted. So is one that the check value can't vouch
-  for: it would match with a look-alike too, or with one space more or fewer inside quotation marks.
-  If the recipe skips those spaces, that's every line with a string. Other mistakes that the recipe
-  can't notice don't make a line ambiguous.
+  value, or several repairs fitted one of their tries and they didn't keep the text. So is one that
+  the check value can't vouch for: it would match with a look-alike too, or with one space more or
+  fewer inside quotation marks. If the recipe skips those spaces, that's every line with a string.
+  Other mistakes that the recipe can't notice don't make a line ambiguous.
 - A queried line has the doubt `queried` from its first reading until a second typist agrees, even if
   they agree on a text that doesn't match. Querying a listing queries the lines entered later too.
   A removed line's own query goes with it.
@@ -58,8 +60,9 @@ None.
 - A repair undoes one mistake: a look-alike, two neighbors swapped, or a character typed once too
   often or too seldom. The look-alikes are a fixed list, in src/repairs.stet. A line with two
   mistakes, or a miscounted space in quotation marks, has to be typed again.
-- Typing out a repair of the latest try counts as confirming it. Its rivals send the line to a second
-  typist even if the first ruled them out.
+- Typing out a repair of the latest try counts as confirming it, when questions are ranked.
+- Repairs are counted for each try by itself, so two tries with one repair each aren't rivals. One
+  that the typist ruled out still counts.
 - A look-alike or a rival repair makes a line ambiguous even where it could never be offered, as with
   `'` for a `"` that has a space after it, or a miscounted space in quotation marks.
 - Five questions come at once. They're ranked by how many lines had the same correction, then by how

@@ -77,6 +77,18 @@ The new password has the same limits as a new volunteer's. The old one and its s
 and the volunteer keeps their readings, holds and drafts. A reset is refused with 403 for your own
 account, and with 409 for a dismissed one.
 
+## Rival repairs
+Once more than one repair has fitted any of a typist's tries at a line, whatever matching text they
+then submit has the doubt `rival_repairs`, typed or confirmed, right or wrong. A second typist who
+agrees clears it, and so does a ruling. Repairs that are never offered count too. Each different text
+is one repair, so a miscounted quoted space that would fit in two places is two. The rule has limits:
+- **It forgets their tries when their draft is dropped,** as when someone else takes the line over,
+  or you correct its check value or enter it again.
+- **It doesn't apply to a text that they `keep`,** even if you then correct the check value to match.
+- **A character that's left out altogether isn't a repair,** unless it's one of a run, or a quoted
+  space. If the page has `DATA 10,21` and they type `DATA 10,2`, the only repair under a plain sum is
+  `DATA 110,2`, and confirming it settles the line with no mark.
+
 ## Proofreading
 **A mistake that the recipe can't notice doesn't make a line ambiguous,** so one typist can settle
 each of these with no mark. Queries and rulings are the remedy.
@@ -155,10 +167,9 @@ line's check value and recipe as they're stored. These steps around them are onl
   doubt is a misprint, which it has just when its text doesn't match.
 - **One typist can't settle a line that's one quoted space short or over,** under any recipe, if the
   check value is right. Other mistakes can still match it and go unmarked, as Proofreading says.
-- **One typist can't settle a line by taking the wrong repair for a single mistake.** That's proved
-  only if the check value is right, and they confirm a repair of their latest try or type it out
-  exactly. If they type it with other spacing, or after another try, it can be settled with no mark
-  (see REVIEWS.md).
+- **One typist can't settle a line with a matching text once several repairs have fitted one of their
+  tries,** whatever they type or answer in between, within the limits under Rival repairs. No other
+  new reading gets that doubt. It's only tested that asking for the line again keeps their draft.
 - **A line with no ruling is settled just when it has no doubts.** With any, it waits for a typist
   or has had two. No volunteer is told that there's nothing to type while a line that they haven't
   typed waits and isn't held, and none is offered a ruled line.
@@ -213,8 +224,8 @@ line had.
 
 **Data from an earlier version isn't checked again.** A line that one typist settled then stays
 settled, even if that version missed a look-alike for a quotation mark before a space, a quoted
-space that the check value couldn't count, or a rival repair that wasn't offered. Query the line to
-have it typed again. Marks aren't saved, so a disputed line that an earlier version released may now
+space that the check value couldn't count, or rival repairs. Query the line to have it typed again. Of
+a draft that it saved, only the latest try is known. Marks aren't saved, so a disputed line that an earlier version released may now
 have more of them.
 
 Also only tested: the wording of questions, that the lowest open line is handed out first, when a

@@ -2,15 +2,21 @@
 import ./line_text { LineText }
 import ./recipe { PrintedLine }
 import ./repairs {
-  fitting_repairs, has_rival, matches_with_look_alike, matches_with_miscounted_space, Mistake,
-  Repair, spares_quoted_spaces,
+  fits_several_repairs, fitting_repairs, matches_with_look_alike, matches_with_miscounted_space,
+  Mistake, Repair, spares_quoted_spaces,
 }
 
 // A try that doesn't match the check value. `ruled_out` has the repairs that aren't on the page.
-pub data Draft { text: LineText, is_unsure: Bool, ruled_out: List<(Size, Mistake)> = [] }
+pub data Draft {
+  text: LineText,
+  is_unsure: Bool,
+  ruled_out: List<(Size, Mistake)> = [],
+  follows_rivals: Bool = false,  // Whether several repairs fitted one of the tries before this.
+}
 
-// A repair that was confirmed. It had rivals if others matched the check value too.
-pub data Correction { mistake: Mistake, had_rivals: Bool }
+// A repair that was confirmed. Earlier versions set `had_rivals`, in place of the reading's
+// `follows_rivals`.
+pub data Correction { mistake: Mistake, had_rivals: Bool = false }
 
 pub data Reading {
   text: LineText,
@@ -18,10 +24,13 @@ pub data Reading {
   correction: Correction? = none,
   has_look_alike: Bool = false,       // Whether it would match with a look-alike for one character.
   has_unchecked_space: Bool = false,  // Whether it would with one quoted space more or fewer.
+  follows_rivals: Bool = false,       // Whether several repairs fitted a try, unless it was kept.
 }
 
-// A reading's last two fields are about the check value that it was typed for, which the librarian
-// may correct. They only count while its text matches, so these are the same two for the one value
+pub fn Reading.has_rivals(self) -> Bool { @follows_rivals or @correction?.had_rivals == true }
+
+// These two fields of a reading are about the check value that it was typed for, which the
+// librarian may correct. They only count while its text matches, so here they're for the one value
 // that it can match.
 pub data Recheck { has_look_alike: Bool, has_unchecked_space: Bool }
 
@@ -81,6 +90,11 @@ pub fn Draft.open_repairs(self, line: PrintedLine) -> List<Repair> {
   fitting_repairs(line, @text).filter(it => not @ruled_out.has((it.at, it.mistake)))
 }
 
+// Whether several repairs have fitted this try or an earlier one, even if they were ruled out.
+pub fn Draft.has_met_rivals(self, line: PrintedLine) -> Bool {
+  @follows_rivals or fits_several_repairs(line, @text)
+}
+
 pub fn advance(line: PrintedLine, draft: Draft?, act: Act) -> Progress {
   // The text is only ever what the typist typed or confirmed, character for character.
   claim if succeeds {
@@ -116,14 +130,12 @@ pub fn advance(line: PrintedLine, draft: Draft?, act: Act) -> Progress {
   }
 
   // It has a correction just when it's a repair of the draft, however the typist got to it. That
-  // says truly what was corrected, and whether it had a rival, even one that was ruled out or never
-  // offered.
+  // says truly what was corrected.
   claim if succeeds and result is :finished(reading) and draft is some(earlier) {
     repairs = fitting_repairs(line, earlier.text)
     match reading.correction {
-      some(Correction { mistake, had_rivals }) => {
+      some(Correction { mistake, .. }) => {
         repairs.any(it => it.text == reading.text and it.mistake == mistake)
-          and had_rivals == has_rival(line, earlier.text, reading.text)
       }
       none => act is :keep or repairs.all(it => it.text != reading.text)
     }
@@ -133,6 +145,17 @@ pub fn advance(line: PrintedLine, draft: Draft?, act: Act) -> Progress {
     reading.correction is none
   }
 
+  // Rivals are remembered from try to try, and stay with any reading but one that's kept.
+  claim if succeeds {
+    had_rivals = draft is some(earlier)
+      and (earlier.follows_rivals or fits_several_repairs(line, earlier.text))
+    match result {
+      :asking(later) => later.follows_rivals
+        == if act is :rule_out(_) { draft?.follows_rivals } else { had_rivals }
+      :finished(reading) => reading.has_rivals() == (had_rivals and act is not :keep)
+    }
+  }
+
   // A typist is as unsure as they said at their latest try.
   claim if succeeds {
     is_unsure_in(result) == if act is :type_in(_, said) { said } else { draft?.is_unsure }
@@ -140,26 +163,41 @@ pub fn advance(line: PrintedLine, draft: Draft?, act: Act) -> Progress {
 
   match (act, draft) {
     (:type_in(text, is_unsure), _) => {
-      if not line.matches(text) { return :asking(Draft { text, is_unsure }) }
+      follows_rivals = draft?.has_met_rivals(line) == true
+      if not line.matches(text) { return :asking(Draft { text, is_unsure, follows_rivals }) }
 
-      // Typing a repair out is the same as confirming it, so it doesn't get around its rivals.
+      // Typing a repair out is the same as confirming it.
       correction = draft?.correction_to(line, text)
-      finish(line, text, is_unsure, correction)
+      finish(line, text, is_unsure, correction, follows_rivals)
     }
     (_, none) => fail Refusal.nothing_typed
     (:confirm(text), some(earlier)) => {
       correction = earlier.correction_to(line, text) else fail Refusal.not_offered
-      finish(line, text, earlier.is_unsure, correction)
+      finish(line, text, earlier.is_unsure, correction, earlier.has_met_rivals(line))
     }
     (:rule_out(text), some(earlier)) => :asking(earlier.ruling_out(line, text))
-    (:keep, some(earlier)) => finish(line, earlier.text, earlier.is_unsure, none)
+    (:keep, some(earlier)) =>
+      finish(line, earlier.text, earlier.is_unsure, none, follows_rivals: false)
   }
 }
 
-fn finish(line: PrintedLine, text: LineText, is_unsure: Bool, correction: Correction?) -> Progress {
+fn finish(
+  line: PrintedLine,
+  text: LineText,
+  is_unsure: Bool,
+  correction: Correction?,
+  follows_rivals: Bool,
+) -> Progress {
   has_look_alike = matches_with_look_alike(line, text)
   has_unchecked_space = matches_with_miscounted_space(line, text)
-  :finished(Reading { text, is_unsure, correction, has_look_alike, has_unchecked_space })
+  :finished(Reading {
+    text,
+    is_unsure,
+    correction,
+    has_look_alike,
+    has_unchecked_space,
+    follows_rivals,
+  })
 }
 
 spec fn text_of(progress: Progress) -> Str {
@@ -181,7 +219,7 @@ spec fn is_unsure_in(progress: Progress) -> Bool {
 fn Draft.correction_to(self, line: PrintedLine, text: Str) -> Correction? {
   repairs = fitting_repairs(line, @text)
   repair = try repairs.first_where(it => it.text == text)
-  Correction { mistake: repair.mistake, had_rivals: has_rival(line, @text, text) }
+  Correction { mistake: repair.mistake }
 }
 
 fn Draft.ruling_out(self, line: PrintedLine, text: Str) -> Draft {

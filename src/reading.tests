@@ -26,11 +26,11 @@ test "even the only repair waits to be confirmed" {
 }
 
 test "confirming a repair and typing it out both record the correction and its rivals" {
-  (typed, printed, had_rivals) = each(("A=O+1", "A=0+1", false), ("A=O+O", "A=0+O", true))
+  (typed, printed, follows_rivals) = each(("A=O+1", "A=0+1", false), ("A=O+O", "A=0+O", true))
   act: Act = each(:confirm(printed), :type_in(printed, false))
-  correction = Correction { mistake: o_for_zero, had_rivals }
+  correction = Correction { mistake: o_for_zero }
   expect advance(page(printed), draft_of(typed), act)
-    == :finished(Reading { text: printed, correction })
+    == :finished(Reading { text: printed, correction, follows_rivals })
 }
 
 test "a repair that's ruled out isn't asked about again, and the other still waits" {
@@ -90,14 +90,10 @@ test "a reading notes a space that the check value can't count, only inside quot
 }
 
 fn submitted(line: PrintedLine, text: LineText) -> Reading {
-  match advance(
-    line,
-    draft_of(text),
-    if line.matches(text) { :type_in(text, false) } else { :keep },
-  ) {
-    :finished(reading) => reading
-    :asking(_) => panic("it wasn't submitted")
-  }
+  var progress = advance(line, none, :type_in(text, false))
+  if progress is :asking(draft) { progress = advance(line, draft, :keep) }
+  :finished(reading) = progress else panic("it wasn't submitted")
+  reading
 }
 
 test "a rechecked reading is as if it were typed for the value that it matches, whatever it was for" {

@@ -79,10 +79,18 @@ fn matches_with_miscount_at(line: PrintedLine, chars: [Char], at: Size) -> Bool 
     differ_by_quoted_space_at(chars, other.char_list(), at) and line.matches(other)
   }
 
+  miscounts_at(chars, at).any(other => spells_a_match(line, other))
+}
+
+fn miscounts_at(chars: [Char], at: Size) -> List<List<Char>> {
+  claim every other: List<Char> {
+    result.has(other) == differ_by_quoted_space_at(chars, other, at)
+  }
+
   (head, tail) = (chars[..at], chars[at..])
-  if not has_odd_quotes(head) { return false }
-  spells_a_match(line, head + [' '] + tail)
-    or (tail.first() == ' ' and spells_a_match(line, head + tail[1..]))
+  if not has_odd_quotes(head) { return [] }
+  longer = head + [' '] + tail
+  if tail.first() == ' ' { [longer, head + tail[1..]] } else { [longer] }
 }
 
 fn spells_a_match(line: PrintedLine, chars: [Char]) -> Bool {
@@ -98,31 +106,84 @@ fn spells_a_match(line: PrintedLine, chars: [Char]) -> Bool {
   line.matches(whole)
 }
 
-// Whether something other than `repair` explains why `typed` doesn't match. That covers mistakes
-// that nobody is asked about, since undoing them would disturb a space in quotation marks.
-pub fn has_rival(line: PrintedLine, typed: Str, repair: Str) -> Bool {
-  matches_with_miscounted_space(line, typed) or matches_with_other_mistake(line, typed, repair)
+// Whether more than one text explains why `typed` doesn't match. That covers repairs that nobody is
+// asked about, since they would disturb a space in quotation marks.
+pub fn fits_several_repairs(line: PrintedLine, typed: Str) -> Bool {
+  claim result == any one: Text {
+    is_one_slip_from(typed.char_list(), one.char_list()) and line.matches(one) and any other: Text {
+      is_one_slip_from(typed.char_list(), other.char_list())
+        and line.matches(other)
+        and other != one
+    }
+  }
+
+  prove every one: Text {
+    every other: Text { (one.char_list() == other.char_list()) == (one == other) }
+  } by {
+    utf8_back(one, other)
+  }
+
+  chars = typed.char_list()
+  first = repair_besides(line, chars, none) else return false
+  repair_besides(line, chars, first) is not none
 }
 
-fn matches_with_other_mistake(line: PrintedLine, typed: Str, repair: Str) -> Bool {
-  claim result == any rival: Text {
-    is_one_mistake_from(typed.char_list(), rival.char_list())
-      and rival != repair
-      and line.matches(rival)
+fn repair_besides(line: PrintedLine, chars: [Char], known: Text?) -> Text? {
+  claim if result is some(text) {
+    is_one_slip_from(chars, text.char_list()) and line.matches(text) and text != known
   }
 
-  prove every rival: Text {
-    (rival.char_list() == repair.char_list()) == (rival == repair)
-  } by {
-    utf8_back(rival, repair)
+  claim if result is none {
+    every text: Text {
+      if is_one_slip_from(chars, text.char_list()) and line.matches(text) { text == known }
+    }
   }
 
-  (chars, chosen) = (typed.char_list(), repair.char_list())
-  any at in 0..chars.size {
-    mistakes_at(chars, at).any(mistake => {
-      rival = chars[..at] + mistake.printed + chars[at + mistake.typed.size..]
-      rival != chosen and spells_a_match(line, rival)
-    })
+  for at in 0..=chars.size {
+    if repair_at(line, chars, at, known) is some(text) { return text }
+  }
+
+  none
+}
+
+fn repair_at(line: PrintedLine, chars: [Char], at: Size, known: Text?) -> Text? {
+  claim if result is some(text) {
+    is_one_slip_from(chars, text.char_list()) and line.matches(text) and text != known
+  }
+
+  claim if result is none {
+    every text: Text {
+      if is_slip_at(chars, text.char_list(), at) and line.matches(text) { text == known }
+    }
+  }
+
+  for other in slips_at(chars, at) {
+    text = Text.from_chars(other)
+    prove every same: Text {
+      if same.char_list() == other { same == text }
+    } by {
+      utf8_back(same, text)
+    }
+
+    if text != known and line.matches(text) { return text }
+  }
+
+  none
+}
+
+// The lines that undo a mistake or a miscounted quoted space here.
+fn slips_at(chars: [Char], at: Size) -> List<List<Char>> {
+  claim every other: List<Char> { result.has(other) == is_slip_at(chars, other, at) }
+
+  if at == chars.size { return miscounts_at(chars, at) }
+  miscounts_at(chars, at)
+    + mistakes_at(chars, at).map(it => chars[..at] + it.printed + chars[at + it.typed.size..])
+}
+
+spec fn is_slip_at(typed: [Char], other: [Char], at: Int) -> Bool {
+  differ_by_quoted_space_at(typed, other, at) or any mistake: Mistake {
+    is_mistake_at(typed, at, mistake)
+      and other == typed[..at] + mistake.printed + typed[at + mistake.typed.size..]
   }
 }
 
@@ -257,7 +318,7 @@ pub spec fn is_one_slip_from(typed: [Char], other: [Char]) -> Bool {
 }
 
 // Undoing one mistake in `typed` gives `other`, even if no repair may do that.
-pub spec fn is_one_mistake_from(typed: [Char], other: [Char]) -> Bool {
+spec fn is_one_mistake_from(typed: [Char], other: [Char]) -> Bool {
   any at in 0..typed.size {
     any mistake: Mistake {
       is_mistake_at(typed, at, mistake)

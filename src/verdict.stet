@@ -6,8 +6,7 @@ import ./line_text {
 import ./reading { Act, advance, Draft, Reading }
 import ./recipe { CheckValue, PrintedLine, Recipe }
 import ./repairs {
-  fitting_repairs, is_one_mistake_from, is_one_slip_from, matches_with_look_alike,
-  matches_with_miscounted_space,
+  fitting_repairs, is_one_slip_from, matches_with_look_alike, matches_with_miscounted_space,
 }
 import ./ruling { Reason, Ruling }
 
@@ -62,7 +61,7 @@ pub fn verdict(
 
   // One typist can't settle a line that the check value leaves open.
   claim if result.doubts.is_empty() and first is some(only) and second is none {
-    not only.has_look_alike and only.correction?.had_rivals != true
+    not only.has_look_alike and not only.has_rivals()
   }
 
   // Two can't settle one if they differ in anything but spaces outside quotation marks.
@@ -143,7 +142,7 @@ spec fn applies(
     :not_typed | :misprint => false
     :mismatch => not line.matches_by_formula(used.text)
     :unsure => if is_backed { one.is_unsure and other.is_unsure } else { used.is_unsure }
-    :rival_repairs => is_lone_match and used.correction?.had_rivals == true
+    :rival_repairs => is_lone_match and (used.follows_rivals or used.correction?.had_rivals == true)
     :look_alike => is_lone_match and used.has_look_alike
     :unchecked_spaces => is_lone_match
       and (used.has_unchecked_space
@@ -201,13 +200,12 @@ pub proof fn wrong_repair_settles_nothing(
   spec typed = draft.text.char_list()
 
   require line.matches(on_page)
-  require is_one_mistake_from(typed, on_page.char_list())
-    or differ_by_a_quoted_space(typed, on_page.char_list())
+  require is_one_slip_from(typed, on_page.char_list())
 
   claim if advance(line, draft, act) returns :finished(only) {
-    if only.correction is not none and only.text != on_page {
-      not verdict(line, only, none).doubts.is_empty()
-    }
+    is_repair = only.correction is not none
+      or (act is not :keep and is_one_slip_from(typed, only.text.char_list()))
+    if is_repair and only.text != on_page { not verdict(line, only, none).doubts.is_empty() }
   }
 }
 
@@ -229,6 +227,8 @@ pub fn rivals_outlast_later_tries(
 
   var draft = copy tried
   for act in acts {
+    invariant draft.follows_rivals or draft.text == tried.text
+
     match advance(line, draft, act) {
       :asking(later) => draft = later
       :finished(only) => return act is :keep or verdict(line, only, none).doubts.has(:rival_repairs)
@@ -248,8 +248,9 @@ pub proof fn corrected_check_settles_nothing_ambiguous(
 ) {
   spec line = PrintedLine { ..typed_for, check }
 
-  claim if advance(typed_for, draft, act) returns :finished(only) {
-    judged = only.with_recheck(only.recheck(typed_for))
+  claim if advance(typed_for, draft, act) returns :finished(only)
+      and only.recheck(typed_for) returns recheck {
+    judged = only.with_recheck(recheck)
     (if line.matches(only.text) {
       judged.has_look_alike == matches_with_look_alike(line, only.text)
         and judged.has_unchecked_space == matches_with_miscounted_space(line, only.text)
@@ -257,7 +258,7 @@ pub proof fn corrected_check_settles_nothing_ambiguous(
       and if verdict(line, judged, none).doubts.is_empty() {
         line.matches(only.text)
           and not only.is_unsure
-          and only.correction?.had_rivals != true
+          and not only.has_rivals()
           and not matches_with_look_alike(line, only.text)
           and not matches_with_miscounted_space(line, only.text)
       }
@@ -314,7 +315,7 @@ fn doubts_of_one(line: PrintedLine, reading: Reading) -> List<Doubt> {
   var doubts = List<Doubt>()
   if reading.is_unsure { doubts.push(:unsure) }
   if not line.matches(reading.text) { return doubts + [:mismatch] }
-  if reading.correction?.had_rivals == true { doubts.push(:rival_repairs) }
+  if reading.has_rivals() { doubts.push(:rival_repairs) }
   if reading.has_look_alike { doubts.push(:look_alike) }
 
   // A reading that was saved before there was `has_unchecked_space` keeps the doubt that it had.

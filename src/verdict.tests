@@ -29,7 +29,8 @@ test "one typist settles a line that matches, with at most the only repair" {
 test "a line is in doubt after one typist, and clear if a second is sure of the same" {
   (spaces, first, doubt) = each(
     (Spaces.quoted, unsure(printed), Doubt.unsure),
-    (Spaces.quoted, repaired(true), Doubt.rival_repairs),
+    (Spaces.quoted, Reading { text: printed, follows_rivals: true }, Doubt.rival_repairs),
+    (Spaces.quoted, repaired(true), Doubt.rival_repairs),  // As earlier versions saved it.
     (Spaces.quoted, Reading { text: printed, has_look_alike: true }, Doubt.look_alike),
     (Spaces.quoted, Reading { text: printed, has_unchecked_space: true }, Doubt.unchecked_spaces),
     (Spaces.skipped, sure(printed), Doubt.unchecked_spaces),
