@@ -1,4 +1,4 @@
-import server/scenarios
+import server/scenarios { kill, start }
 import ./club
 import ./recipe { Recipe }
 
@@ -166,5 +166,36 @@ test "the pages have each of a listing's lines once, in order, and no other's" w
     }
 
     expect numbers == [0, 256, 999_999_999]
+  })
+}
+
+test "where two typists agree and only the second was sure, the club gets the second's spacing"
+    with scenarios {
+  club.with_ann_and_bob([(10, "DATA NEW YORK")], (maze, ann, bob) => {
+    expect ann.type_next("DATA NEWYORK", unsure: true).int_at("check") == 841
+    _ = bob.type_next("DATA NEW YORK")
+    expect maze.count("settled") == 1 and maze.text() == "10 DATA NEW YORK\n"
+    expect maze.readings().json_at("lines.0")
+      == `{"number":10,"check":841,"stage":"settled","doubts":[],"readings":[`
+        + `{"text":"DATA NEWYORK","unsure":true,"matches":true},`
+        + `{"text":"DATA NEW YORK","unsure":false,"matches":true}]}`
+
+    _ = maze.librarian.post("{maze.path}/release", "")
+    expect maze.text() == "10 DATA NEW YORK\n"
+    kill()
+    start([])
+    expect ann.client.get("{maze.path}/text").body == "10 DATA NEW YORK\n"
+    expect ann.client.get("{maze.path}/lines").text_at("lines.0.text") == "DATA NEW YORK"
+  })
+}
+
+test "of two readings that agree, the club gets the first in every other case" with scenarios {
+  (ann_is_unsure, bob_is_unsure) = each((false, false), (false, true), (true, true))
+  club.with_ann_and_bob([(10, "DATA NEW YORK")], (maze, ann, bob) => {
+    _ = maze.query(10)
+    _ = ann.type_next("DATA NEWYORK", ann_is_unsure)
+    _ = bob.type_next("DATA NEW YORK", bob_is_unsure)
+    mark = if ann_is_unsure { "?? 10: no typist was sure of it\n" } else { "" }
+    expect maze.text() == "{mark}10 DATA NEWYORK\n"
   })
 }
