@@ -11,12 +11,13 @@ table Check  | value: Int {
 }
 
 // While its text matches, `repaired` is typed as X=5, and then confirmed. `rivaled` comes after
-// PE5, which PF5 and PE6 would both repair, and then X=.
+// PE5, which PF5 and PE6 would both repair, and then X=. Only `unsure` is unsure.
 table Attempt | text: Str | check: Check {
   right       | "X=6"     | :of_six
   repaired    | "X=6"     | :of_six
   rivaled     | "X=6"     | :of_six
   spaced      | "X = 6"   | :of_six
+  unsure      | "X =6"    | :of_six
   swapped     | "6=X"     | :of_six
   wrong       | "X=9"     | :of_nine
 }
@@ -49,7 +50,8 @@ fn Model.agrees(self) -> Bool {
 }
 
 fn Model.used(self) -> Attempt? {
-  @ruling else @readings.first_where(it => @matches(it)) else @readings.first()
+  sure = if @agrees() { @readings.first_where(it => it is not :unsure) } else { none }
+  @ruling else sure else @readings.first_where(it => @matches(it)) else @readings.first()
 }
 
 fn Model.doubts(self) -> List<Text> {
@@ -59,6 +61,7 @@ fn Model.doubts(self) -> List<Text> {
   }
 
   var doubts = List<Text>()
+  if used is :unsure { doubts.push("unsure") }
   if not @matches(used) { doubts.push("mismatch") }
   if used is :rivaled and @matches(used) and not @agrees() { doubts.push("rival_repairs") }
   if @is_queried and not @agrees() { doubts.push("queried") }
@@ -96,7 +99,7 @@ fn take_step(edit model: Model, maze: Listing, edit typists: [Typist], step: Ste
         for text in ["PE5", "X="] { _ = typist.type_next(text) }
       }
 
-      typist.submit_next(made.text)
+      typist.submit_next(made.text, unsure: made is :unsure)
       model.readings.push(made)
     }
     :query => {

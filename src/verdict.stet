@@ -59,6 +59,12 @@ pub fn verdict(
       and (first?.is_unsure == false or second?.is_unsure == false)
   }
 
+  // Unless it's marked as unsure, the text is one that its own typist was sure of.
+  claim if result.text is not none and not result.doubts.has(:unsure) {
+    (first?.text == result.text and first?.is_unsure == false)
+      or (second?.text == result.text and second?.is_unsure == false)
+  }
+
   // One typist can't settle a line that the check value leaves open.
   claim if result.doubts.is_empty() and first is some(only) and second is none {
     not only.has_look_alike and not only.has_rivals()
