@@ -13,8 +13,8 @@ None.
 6. Every doubt that remains is marked in the text that the club receives.
 7. Every ambiguous line waits for a second typist. Only a line with no doubts is settled. A
    correction ranks questions only if its line is settled, or is ruled to be just the text that it gave.
-8. Once a listing is released, its text never changes. The owner has accepted the marks that an
-   earlier fix added to disputed lines.
+8. Once a listing is released, its text never changes, even if an earlier version released it. The
+   owner has accepted the marks that an earlier fix added to disputed lines.
 9. A ruling never alters a reading or replaces an awaited second typist. Withdrawing it leaves the
    line exactly as it would be had the librarian never ruled.
 10. Every line in the club's text matches its check value or is marked.
@@ -71,8 +71,10 @@ None.
 - Each `"` opens or closes a string, even in a REM, and the line's end closes the last.
 - Spaces outside quotation marks are kept as typed too, but two readings may differ in them unless
   the recipe counts all spaces.
-- Of two readings with no ruling, the club gets the first, unless only the second matches. A draft
-  that was never submitted isn't in the text.
+- Of two readings with no ruling, the club gets the first, unless only the second matches, or they
+  agree and only the second typist was sure. Being sure doesn't count in a listing that an earlier
+  version released, even if it's released again.
+- A draft that was never submitted isn't in the text.
 - Check values are whole numbers, so the librarian converts any that are printed as hex or letters.
 - A listing has at most 10,000 lines, numbered up to 999,999,999. A line has 1 to 500 characters, and
   no control characters.

@@ -96,7 +96,8 @@ each of these with no mark. Queries and rulings are the remedy.
 - A character typed too often or too seldom, where the sum happens to come out the same.
 - A count of quoted spaces that's out by more than one, such as by 8 under a plain sum modulo 256.
 - A space outside quotation marks that the recipe skips, as in `DATA NEWYORK` for `DATA NEW YORK`.
-  Two typists who differ only in that are taken to agree, so only a ruling mends it.
+  Two typists who differ only in that are taken to agree. The club gets the first one's spacing,
+  unless only the second was sure, and only a ruling changes that.
 
 **A query** gives a line the doubt `queried`, from its first reading until a second typist agrees.
 It can't be taken back. A line that one typist had settled waits again, and its corrections stop
@@ -199,6 +200,9 @@ line's check value and recipe as they're stored. These steps around them are onl
   of its readings, unchanged. It has a mark for each of its doubts, and the other reading if the
   typists disagree. A line in the JSON has the same text and doubts, but that the pages miss no line
   is only tested.
+- **Of two readings that agree, it has the first, unless only the second typist was sure.** That
+  changes none of the line's doubts. So a reading with no mark for being unsure is one that its own
+  typist was sure of, except in a listing that an earlier version released.
 - **Every line in it matches its check value or is marked,** whoever typed it or ruled on it.
 - **Until it's released, only the librarian can read it,** and the librarian can't type.
 
@@ -217,6 +221,7 @@ line's check value and recipe as they're stored. These steps around them are onl
 - Take a typist off a line without discarding all of its work, keep a draft or a ruling under a new
   check value, or change a listing's recipe.
 - Change a released listing's lines, readings or rulings, or undo a release.
+- Change whose spacing a listing uses, by releasing it or in any other way.
 
 Those are also checked on every change, for the rows that it edits. So is that a line's stage and
 corrections follow from its readings and its ruling, except that a query trusts the stage that the
@@ -224,9 +229,11 @@ line had.
 
 **Data from an earlier version isn't checked again.** A line that one typist settled then stays
 settled, even if that version missed a look-alike for a quotation mark before a space, a quoted
-space that the check value couldn't count, or rival repairs. Query the line to have it typed again. Of
-a draft that it saved, only the latest try is known. Marks aren't saved, so a disputed line that an earlier version released may now
-have more of them.
+space that the check value couldn't count, or rival repairs. Query the line to have it typed again.
+Of a draft that it saved, only the latest try is known. Marks aren't saved, so a disputed line that
+an earlier version released may now have more of them. A listing that an earlier version released
+keeps the first typist's spacing, whoever was sure. That such data opens as this says is only
+tested, by src/upgrade.tests.
 
 Also only tested: the wording of questions, that the lowest open line is handed out first, when a
 hold runs out, accounts, that a reset password leaves a volunteer the same typist, races, and that an

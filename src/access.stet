@@ -11,7 +11,7 @@ import ./recipe { PrintedLine }
 import ./repairs { Mistake }
 import ./ruling { Ruling }
 import ./state { corrections_in, librarian_role, LineKey, State }
-import ./verdict { Verdict }
+import ./verdict { Tiebreak, Verdict }
 
 // The volunteer that a change is made for, who may type in the listing that it's about.
 pub check Typist { pub readonly id: Text }
@@ -128,7 +128,15 @@ pub spec fn saved_verdict(state: State, key: LineKey) -> Verdict? {
   if key.0.size > Size.max_items() { return none }
   Line { typists, is_queried, .. } = try state.lines.row(key)
   (first, second) = (state.nth_reading(key, typists, 0), state.nth_reading(key, typists, 1))
-  known_verdict(try state.saved_line(key), first, second, is_queried, state.saved_ruling(key))
+  tiebreak = (try state.listings.row(key.0)).tiebreak()
+  known_verdict(
+    try state.saved_line(key),
+    first,
+    second,
+    is_queried,
+    tiebreak,
+    state.saved_ruling(key),
+  )
 }
 
 // A spec may call code that isn't proved to return, if its result is optional.
@@ -137,15 +145,17 @@ fn known_verdict(
   first: Reading?,
   second: Reading?,
   is_queried: Bool,
+  tiebreak: Tiebreak,
   ruling: Ruling?,
 ) -> Verdict? {
   if ruling is some(given) { return verdict.ruled_verdict(line, given) }
-  verdict.verdict(line, first, second, is_queried)
+  verdict.verdict(line, first, second, is_queried, tiebreak)
 }
 
 fn judge(state: State, key: LineKey, readings: [Reading]) -> Verdict {
   is_queried = error.found(state.lines.get(key)).is_queried
-  verdict.verdict(state.printed_line(key), readings.get(0), readings.get(1), is_queried)
+  tiebreak = error.found(state.listings.get(key.0)).tiebreak()
+  verdict.verdict(state.printed_line(key), readings.get(0), readings.get(1), is_queried, tiebreak)
 }
 
 fn any_reading(state: State, key: LineKey, typist: Str) -> Reading {

@@ -79,3 +79,16 @@ pub proof fn essence_grows(chars: [Char], end: Int) {
 
   if end < chars.size { essence_grows(chars[..chars.size - 1], end) }
 }
+
+pub proof fn essence_after(head: [Char], tail: [Char]) {
+  require not ends_in_string(head)
+  claim essence(head + tail) == essence(head) + essence(tail)
+
+  if tail.size > 0 { essence_after(head, tail[..tail.size - 1]) }
+}
+
+pub proof fn essence_drops_only_spaces(chars: [Char]) {
+  claim essence(chars).filter(c => c != ' ') == chars.filter(c => c != ' ')
+
+  if chars.size > 0 { essence_drops_only_spaces(chars[..chars.size - 1]) }
+}

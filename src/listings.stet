@@ -156,7 +156,7 @@ fn remove(librarian: Staff<Text>, request: Request, id: Str) -> Response {
 // The listing needn't be finished, since whatever is missing or doubtful is marked.
 fn release(librarian: Staff<Text>, request: Request, id: Str) -> Response {
   database.write(request, librarian, (state, _) => {
-    listing = Listing { ..error.found(state.listings.get(id)), is_released: true }
+    listing = error.found(state.listings.get(id)).released()
     state.listings.put(id, listing)
     http.json_of(200, describe(state, id, listing))
   })

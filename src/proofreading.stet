@@ -472,6 +472,7 @@ pub fn putting_back_restores_the_text(
     state.nth_reading(key, original.typists, 0),
     state.nth_reading(key, original.typists, 1),
     original.is_queried,
+    state.listings.row(key.0)?.tiebreak() else :sure_typist,
   )
   access.verdict_on(state, recipient, number) == before
 }

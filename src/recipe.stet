@@ -1,6 +1,10 @@
 // A magazine's recipe for the check value that it prints beside each line.
+part proofs/recipe
+
 import json { Json }
-import ./line_text { essence, LineNumber, without_unquoted_spaces }
+import ./line_text {
+  essence, essence_after, essence_drops_only_spaces, LineNumber, LineText, without_unquoted_spaces,
+}
 
 pub type CheckValue = Int where 0 <= it < 1 << 32
 pub type Modulus = Int where 2 <= it <= 1 << 32

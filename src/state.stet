@@ -11,7 +11,7 @@ import ./reading { Draft, Reading, Recheck }
 import ./recipe { PrintedLine, Recipe }
 import ./repairs { Mistake, Precedent }
 import ./ruling { Ruling }
-import ./verdict
+import ./verdict { Tiebreak }
 
 // Volunteers have role 0.
 pub const librarian_role = 1
@@ -25,6 +25,17 @@ pub data Listing {
   recipe: Recipe,
   is_released: Bool = false,
   is_queried: Bool = false,
+
+  // The default is for a listing that an earlier version released, whose text mustn't change.
+  tiebreak_at_release: Tiebreak = :first_typist,
+}
+
+pub fn Listing.tiebreak(self) -> Tiebreak {
+  if @is_released { @tiebreak_at_release } else { :sure_typist }
+}
+
+pub fn Listing.released(self) -> Listing {
+  Listing { ..self, is_released: true, tiebreak_at_release: @tiebreak() }
 }
 
 // A listing's id and a line's number.
@@ -294,6 +305,16 @@ pub State is saved_state.Stored {
 
     kept_stays_released = tx.keeps_rule("a release is final", stays_released)
     proved require kept_stays_released
+
+    same_tiebreak = listings.all_changes(before.listings, (_, was, now) => match (was, now) {
+      (some(earlier), some(later)) => earlier.tiebreak() == later.tiebreak()
+      (none, some(added)) => added.tiebreak() is :sure_typist
+      (_, none) => true
+    })
+
+    kept_same_tiebreak =
+      tx.keeps_rule("a release never changes whose spacing is used", same_tiebreak)
+    proved require kept_same_tiebreak
 
     two_typists = lines.all_new_values(
       before.lines,

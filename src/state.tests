@@ -119,7 +119,9 @@ test "a line has two typists at most, who are different people" {
 }
 
 fn set_released(edit state: State, is_released: Bool) {
-  _ = state.listings.update("maze", listing => { listing.is_released = is_released })
+  _ = state.listings.update("maze", listing => {
+    listing = Listing { ..listing.released(), is_released }
+  })
 }
 
 test "the readings of a released listing never change, and a release is final" {
@@ -134,6 +136,25 @@ test "the readings of a released listing never change, and a release is final" {
 
   submit(edit before, "ann", "ann")
   expect broken_rule(before, "lib", state => state.remove_line(("maze", 10))) == rule
+}
+
+test "a release never changes whose spacing is used, even if an earlier version made the first" {
+  rule = "a release never changes whose spacing is used"
+  (was, now) = (each(none, some(each(Tiebreak.all))), each(Tiebreak.all))
+  var before = with_listing()
+  if was is some(tiebreak) { release_with(edit before, tiebreak) }
+  expect broken_rule(before, "lib", state => release_with(edit state, now))
+    == unless(now == (was else :sure_typist), rule)
+  expect broken_rule(State {}, "lib", state => {
+    add_listing(edit state)
+    release_with(edit state, now)
+  }) == unless(now is :sure_typist, rule)
+}
+
+fn release_with(edit state: State, tiebreak_at_release: Tiebreak) {
+  _ = state.listings.update("maze", listing => {
+    listing = Listing { ..listing, is_released: true, tiebreak_at_release }
+  })
 }
 
 test "the lines of a released listing never change" {

@@ -42,12 +42,17 @@ pub fn ruled_verdict(line: PrintedLine, ruling: Ruling) -> Verdict {
   Verdict { text: ruling.text, doubts, is_ruled: true, misprint: ruling.misprint }
 }
 
+// Whose spacing is used, of two readings that agree. `sure_typist` is the first typist too, unless
+// only the second was sure.
+pub type Tiebreak = first_typist | sure_typist
+
 // A line has two typists at most, and `second` is none if `first` is.
 pub fn verdict(
   line: PrintedLine,
   first: Reading?,
   second: Reading?,
   is_queried: Bool = false,
+  tiebreak: Tiebreak = :sure_typist,
 ) -> Verdict {
   // The text is a typist's own, character for character.
   claim result.text == first?.text or (second is some(other) and result.text == other.text)
@@ -60,7 +65,7 @@ pub fn verdict(
   }
 
   // Unless it's marked as unsure, the text is one that its own typist was sure of.
-  claim if result.text is not none and not result.doubts.has(:unsure) {
+  claim if tiebreak is :sure_typist and result.text is not none and not result.doubts.has(:unsure) {
     (first?.text == result.text and first?.is_unsure == false)
       or (second?.text == result.text and second?.is_unsure == false)
   }
@@ -89,10 +94,13 @@ pub fn verdict(
     result.doubts.has(doubt) == applies(doubt, line, first, second, is_queried)
   }
 
-  // The first reading is used unless only the second matches. If they disagree, the other is kept.
+  // The first reading is used unless only the second matches, or they agree and the tiebreak is for
+  // a second who alone was sure. If they disagree, the other is kept.
   claim match (first, second) {
     (some(one), some(other)) => {
-      uses_second = line.matches(other.text) and not line.matches(one.text)
+      wins_tie = tiebreak is :sure_typist and one.is_unsure and not other.is_unsure
+      uses_second = (line.matches(other.text) and not line.matches(one.text))
+        or (wins_tie and not differ(line.recipe, one.text, other.text))
       (used, unused) = if uses_second { (other, one) } else { (one, other) }
       result.text == used.text
         and if result.doubts.has(:disagreement) {
@@ -107,7 +115,7 @@ pub fn verdict(
   match (first, second) {
     (none, _) => Verdict { text: none, doubts: [:not_typed] }
     (some(only), none) => Verdict { text: only.text, doubts: doubts_alone(line, only, is_queried) }
-    (some(one), some(other)) => compare(line, one, other, is_queried)
+    (some(one), some(other)) => compare(line, one, other, is_queried, tiebreak)
   }
 }
 
@@ -288,11 +296,13 @@ pub proof fn unmatched_flags_are_ignored(
   first_now: Reading?,
   second_now: Reading?,
   is_queried: Bool,
+  tiebreak: Tiebreak,
 ) {
   claim if printed is some(line)
       and is_judged_alike(line, first, first_now)
       and is_judged_alike(line, second, second_now) {
-    verdict(line, first, second, is_queried) == verdict(line, first_now, second_now, is_queried)
+    verdict(line, first, second, is_queried, tiebreak)
+      == verdict(line, first_now, second_now, is_queried, tiebreak)
   }
 }
 
@@ -341,7 +351,13 @@ fn has_quoted_space(text: Str) -> Bool {
   false
 }
 
-fn compare(line: PrintedLine, first: Reading, second: Reading, is_queried: Bool) -> Verdict {
+fn compare(
+  line: PrintedLine,
+  first: Reading,
+  second: Reading,
+  is_queried: Bool,
+  tiebreak: Tiebreak,
+) -> Verdict {
   prefers_second = line.matches(second.text) and not line.matches(first.text)
   (used, unused) = if prefers_second { (second, first) } else { (first, second) }
   if not agree(line.recipe, used.text, unused.text) {
@@ -352,7 +368,10 @@ fn compare(line: PrintedLine, first: Reading, second: Reading, is_queried: Bool)
   var doubts = List<Doubt>()
   if first.is_unsure and second.is_unsure { doubts.push(:unsure) }
   if not line.matches(used.text) { doubts.push(:mismatch) }
-  Verdict { text: used.text, doubts }
+
+  proof recipe.agreeing_texts_match_alike(line, first.text, second.text)
+  second_wins = tiebreak is :sure_typist and first.is_unsure and not second.is_unsure
+  Verdict { text: if second_wins { second.text } else { first.text }, doubts }
 }
 
 // Spaces outside quotation marks matter only if the recipe counts them.

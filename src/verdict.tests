@@ -58,10 +58,24 @@ test "of two readings that differ, the one that matches is used, or else the fir
 }
 
 test "spaces always matter inside quotation marks, and outside only if the recipe counts them" {
-  expect verdict(page(each(:quoted, :skipped)), unsure(printed), sure(`?"A B" `)) == clear
+  expect verdict(page(each(:quoted, :skipped)), unsure(printed), sure(`?"A B" `))
+    == Verdict { ..clear, text: `?"A B" ` }
   expect verdict(page(:all), unsure(printed), sure(`?"A B" `)).doubts == [:unsure, :disagreement]
   expect verdict(page(:skipped), sure(printed), sure(`? "A  B"`)).doubts
     == [:unchecked_spaces, :disagreement]
+}
+
+test "of two readings that agree, the second is used just if its typist wins the tiebreak" {
+  (first, second) = (each(sure(printed), unsure(printed)), each(sure(`?"A B"`), unsure(`?"A B"`)))
+  tiebreak = each(Tiebreak.all)
+  uses_second = tiebreak is :sure_typist and first.is_unsure and not second.is_unsure
+  expect verdict(page(), first, second, tiebreak: tiebreak).text
+    == if uses_second { second.text } else { first.text }
+}
+
+test "the sure typist's spacing is used even if neither matches, but not if they disagree" {
+  expect verdict(page(), unsure("AB"), sure("A B")) == Verdict { text: "A B", doubts: [:mismatch] }
+  expect verdict(page(:all), unsure("AB"), sure("A B")).text == "AB"
 }
 
 test "a query is a doubt from the first reading until a second typist agrees" {
