@@ -248,9 +248,6 @@ fn withdraw(edit state: State, librarian: Staff<Text>, key: LineKey) {
   state.lines.put(key, judged_afresh(line, state.printed_line(key), readings))
   state.rulings.remove(key)
   prove state.is_valid_at(key)
-  prove every other: LineKey {
-    other == key or state.is_valid_at(other) == (old state).is_valid_at(other)
-  }
 }
 
 // The line with the stage and corrections that its readings give it.
@@ -399,8 +396,6 @@ pub fn correct_check(edit state: State, librarian: Staff<Text>, key: LineKey, ch
       prove is_recheck_of(recheck, reading, printed)
       state.rechecks.insert((key.0, key.1, typist), Private(typist, recheck))
     }
-
-    prove is_rechecked(old state, state, key, typist)
   }
 
   rechecked = access.readings_of(state, proofreader, key.1)

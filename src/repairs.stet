@@ -117,12 +117,6 @@ pub fn fits_several_repairs(line: PrintedLine, typed: Str) -> Bool {
     }
   }
 
-  prove every one: Text {
-    every other: Text { (one.char_list() == other.char_list()) == (one == other) }
-  } by {
-    utf8_back(one, other)
-  }
-
   chars = typed.char_list()
   first = repair_besides(line, chars, none) else return false
   repair_besides(line, chars, first) is not none

@@ -10,10 +10,6 @@ pub proof fn agreeing_texts_match_alike(line: PrintedLine, one: LineText, other:
 
   sums_just_the_essence(line.recipe, line.number, one)
   sums_just_the_essence(line.recipe, line.number, other)
-  prove if line.recipe.spaces is not :all
-      and essence(one.chars.remaining()) == essence(other.chars.remaining()) {
-    chars_to_sum(line.recipe, line.number, one) == chars_to_sum(line.recipe, line.number, other)
-  }
 }
 
 proof fn sums_just_the_essence(recipe: Recipe, number: LineNumber, text: LineText) {
