@@ -151,3 +151,14 @@ test "when a reset races with a reading, she's asked for the line again only if 
       == if statuses[1] == 200 { 204 } else { 200 }
   })
 }
+
+test "a librarian can't reset another's password" {
+  club.with_server(() => {
+    kill()
+    start(["LIBRARIAN_NAME=deputy", "LIBRARIAN_PASSWORD=deputy password"])
+    deputy = club.log_in("deputy")
+    id = club.member_id(deputy, "librarian")
+    expect club.reset_password(deputy, id, "a new password").status() == 403
+    expect try_password("librarian", "librarian password").status() == 200
+  })
+}
