@@ -232,8 +232,8 @@ settled, even if that version missed a look-alike for a quotation mark before a 
 space that the check value couldn't count, or rival repairs. Query the line to have it typed again.
 Of a draft that it saved, only the latest try is known. Marks aren't saved, so a disputed line that
 an earlier version released may now have more of them. A listing that an earlier version released
-keeps the first typist's spacing, whoever was sure. That such data opens as this says is only
-tested, by src/upgrade.tests.
+keeps the first typist's spacing, whoever was sure. That's only tested, by src/upgrade.tests, on
+data from one such version.
 
 Also only tested: the wording of questions, that the lowest open line is handed out first, when a
 hold runs out, accounts, that a reset password leaves a volunteer the same typist, races, and that an
