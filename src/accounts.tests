@@ -8,14 +8,14 @@ test "only the librarian adds, lists and dismisses volunteers" {
   club.with_server(() => {
     librarian = club.log_in("librarian")
     ann = club.volunteer(librarian, "ann")
-    bo_id = club.add_member(librarian, "bo")
+    bob_id = club.add_member(librarian, "bob")
     expect librarian.get("/members").int_at("members.size") == 3
 
     twin = `{"name":"twin","password":"twin password"}`
     expect anonymous().post("/members", twin).status() == 401
     expect ann.post("/members", twin).status() == 403
     expect ann.get("/members").status() == 403
-    expect ann.delete("/members/{bo_id}").status() == 403
+    expect ann.delete("/members/{bob_id}").status() == 403
   })
 }
 

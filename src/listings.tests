@@ -3,7 +3,7 @@ import ./club { log_in, volunteer, with_listing, with_server }
 
 with scenarios
 
-fn enter(client: TestClient, lines: Str) -> Reply {
+fn post_listing(client: TestClient, lines: Str) -> Reply {
   client.post(
     "/listings",
     `{"title":"Maze","recipe":{"weights":[1],"modulus":256},"lines":` + lines + "}",
@@ -15,9 +15,9 @@ test "the librarian enters a listing, and members can browse it" {
     librarian = log_in("librarian")
     ann = volunteer(librarian, "ann")
     lines = `[{"number":20,"check":255},{"number":10,"check":0}]`
-    expect enter(ann, lines).status() == 403
+    expect post_listing(ann, lines).status() == 403
 
-    id = enter(librarian, lines).text_at("id")
+    id = post_listing(librarian, lines).text_at("id")
     expect ann.get("/listings/{id}").int_at("lines.untyped") == 2
     expect ann.get("/listings").text_at("listings.0.title") == "Maze"
     expect ann.get("/listings/nothing").status() == 404
@@ -28,10 +28,11 @@ test "the librarian enters a listing, and members can browse it" {
 test "a listing that couldn't be typed is refused whole" {
   with_server(() => {
     librarian = log_in("librarian")
-    twice = enter(librarian, `[{"number":10,"check":1},{"number":10,"check":2}]`)
+    twice = post_listing(librarian, `[{"number":10,"check":1},{"number":10,"check":2}]`)
     expect twice.text_at("message") == "line 10 is listed twice"
-    expect enter(librarian, `[{"number":10,"check":256}]`).text_at("error") == "impossible_check"
-    expect enter(librarian, "[]").text_at("field") == "lines"
+    expect post_listing(librarian, `[{"number":10,"check":256}]`).text_at("error")
+      == "impossible_check"
+    expect post_listing(librarian, "[]").text_at("field") == "lines"
     expect librarian.get("/listings").int_at("listings.size") == 0
   })
 }
@@ -52,15 +53,15 @@ test "the librarian tries a recipe on a line" {
 
 test "entering a line again starts it afresh" {
   with_listing([(10, "B")], maze => {
-    (ann, bo) = (maze.typist("ann"), maze.typist("bo"))
+    (ann, bob) = (maze.typist("ann"), maze.typist("bob"))
     _ = ann.type_next("A")
     _ = ann.keep(10)
-    _ = bo.type_next("A")
+    _ = bob.type_next("A")
     expect ann.client.put("{maze.path}/lines/10", `{"check":65}`).status() == 403
     expect maze.librarian.put("{maze.path}/lines/10", `{"check":65536}`).status() == 400
 
     expect maze.librarian.put("{maze.path}/lines/10", `{"check":65}`).status() == 204
-    expect bo.keep(10).text_at("error") == "not_your_line"
+    expect bob.keep(10).text_at("error") == "not_your_line"
     expect ann.type_next("A").text_at("status") == "submitted"
     expect maze.librarian.get("{maze.path}/text").body == "10 A\n"
   })

@@ -15,22 +15,22 @@ fn submit_repaired(typist: Typist, typed: Str, repair: Str) -> Reply {
   typist.answer(10, repair, true)
 }
 
-// Ann's correction differs too, so this fails if it changes the order of Bo's questions.
+// Ann's correction differs too, so this fails if it changes the order of Bob's questions.
 test "nothing that a second typist can ask for depends on the first reading" {
   set_time_limit(5m)
   two_worlds.run(club.with_server, worlds => {
     maze = club.enter(club.log_in("librarian"), [(10, "I=0")])
-    (ann, bo) = (maze.typist("ann"), maze.typist("bo"))
+    (ann, bob) = (maze.typist("ann"), maze.typist("bob"))
     _ = worlds.secretly_either(
       owner: maze.librarian,
-      outsiders: [bo.client],
+      outsiders: [bob.client],
       () => submit_repaired(ann, "I=8", "I=0"),
       () => submit_repaired(ann, "I=8", "1=8"),
     )
 
-    expect bo.type_next("I=8").int_at("questions.size") == 2
-    _ = bo.answer(10, "1=8", false)
-    bo.try_to_proofread(10)
+    expect bob.type_next("I=8").int_at("questions.size") == 2
+    _ = bob.answer(10, "1=8", false)
+    bob.try_to_proofread(10)
   })
 }
 
@@ -77,12 +77,12 @@ test "when a query races with a first reading, the line waits for a second typis
 
 test "when a ruling races with a query and a second typist, it never takes the line from them" {
   club.with_listing([(10, "CLS")], maze => {
-    (ann, bo) = (maze.typist("ann"), maze.typist("bo"))
+    (ann, bob) = (maze.typist("ann"), maze.typist("bob"))
     ann.submit_next("CLS")
     statuses = simulate(only: [], () => tasks.map_index(2, i => {
       if i == 0 { return maze.rule(10, "CLS").status() }
       expect maze.query(10).status() == 204
-      bo.next().status()
+      bob.next().status()
     }))
 
     is_ruled = maze.count("ruled") == 1
@@ -121,7 +121,7 @@ test "when a correction races with a ruling, only one is taken, and the text is 
 test "whatever fails, an acknowledged reading is kept and a retry doesn't count twice" {
   set_time_limit(2m)
   club.with_listing([(10, "A=0"), (20, "A=0")], maze => {
-    typists = ["ann", "bo"].map(name => {
+    typists = ["ann", "bob"].map(name => {
       typist = maze.typist(name)
       _ = typist.type_next("A=O")
       Typist { ..typist, client: typist.client.with_header("idempotency-key", "confirm") }

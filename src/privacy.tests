@@ -1,5 +1,5 @@
 // These try on the whole server what privacy.stet proves of its parts. Each plays a scene twice,
-// with different work by Ann, and fails if Bo is sent anything different.
+// with different work by Ann, and fails if Bob is sent anything different.
 import server/scenarios { Reply, wait }
 import server/two_worlds
 import ./club
@@ -21,16 +21,16 @@ fn submit_first(maze: club.Listing, ann: club.Typist, reading: FirstReading) -> 
   reply
 }
 
-// Bo tries all that he can without submitting. His draft has repairs that are Ann's readings.
-fn probe(bo: club.Typist) {
-  expect bo.next().text_at("status") == "to_type"
-  expect bo.keep(10).text_at("error") == "nothing_typed"
-  expect bo.answer(10, ">", true).text_at("error") == "nothing_typed"
-  expect bo.type_in(10, "))g").int_at("questions.size") > 1
-  expect bo.answer(10, ">)g", false).text_at("status") == "mismatch"
-  expect bo.answer(10, ">", true).text_at("error") == "not_offered"
-  expect bo.next().text_at("text") == "))g"
-  bo.try_to_proofread(10)
+// Bob tries all that he can without submitting. His draft has repairs that are Ann's readings.
+fn probe(bob: club.Typist) {
+  expect bob.next().text_at("status") == "to_type"
+  expect bob.keep(10).text_at("error") == "nothing_typed"
+  expect bob.answer(10, ">", true).text_at("error") == "nothing_typed"
+  expect bob.type_in(10, "))g").int_at("questions.size") > 1
+  expect bob.answer(10, ">)g", false).text_at("status") == "mismatch"
+  expect bob.answer(10, ">", true).text_at("error") == "not_offered"
+  expect bob.next().text_at("text") == "))g"
+  bob.try_to_proofread(10)
 }
 
 test "a second typist can't tell which doubt the first reading has" {
@@ -45,15 +45,15 @@ test "a second typist can't tell which doubt the first reading has" {
 
   two_worlds.run(club.with_server, worlds => {
     maze = club.enter(club.log_in("librarian"), [(10, ">")], club.weak_recipe)
-    (ann, bo) = (maze.typist("ann"), maze.typist("bo"))
+    (ann, bob) = (maze.typist("ann"), maze.typist("bob"))
     _ = worlds.secretly_either(
       owner: maze.librarian,
-      outsiders: [bo.client],
+      outsiders: [bob.client],
       () => submit_first(maze, ann, plainly_unsure),
       () => submit_first(maze, ann, other),
     )
 
-    probe(bo)
+    probe(bob)
   })
 }
 
@@ -62,16 +62,16 @@ test "a second typist can't tell what a corrected check value did for the first 
   set_time_limit(5m)
   two_worlds.run(club.with_server, worlds => {
     maze = club.enter(club.log_in("librarian"), [(10, "B")], club.weak_recipe)
-    (ann, bo) = (maze.typist("ann"), maze.typist("bo"))
+    (ann, bob) = (maze.typist("ann"), maze.typist("bob"))
     _ = worlds.secretly_either(
       owner: maze.librarian,
-      outsiders: [bo.client],
+      outsiders: [bob.client],
       () => submit_first(maze, ann, FirstReading { typed: "I=0", doubts: `["mismatch"]` }),
       () => submit_first(maze, ann, FirstReading { typed: "))g", doubts: `["mismatch"]` }),
     )
 
     expect maze.correct(10, club.weak_recipe.check_value(10, ">")).status() == 204
-    probe(bo)
+    probe(bob)
   })
 }
 
@@ -81,11 +81,11 @@ test "whoever takes a line over learns nothing of the draft that was left behind
   has_first_reading = each(false, true)
   two_worlds.run(club.with_server, worlds => {
     maze = club.enter(club.log_in("librarian"), [(10, ">")], club.weak_recipe)
-    (ann, bo) = (maze.typist("ann"), maze.typist("bo"))
+    (ann, bob) = (maze.typist("ann"), maze.typist("bob"))
     if has_first_reading { _ = submit_first(maze, maze.typist("cy"), plainly_unsure) }
     _ = worlds.secretly_either(
       owner: ann.client,
-      outsiders: [bo.client],
+      outsiders: [bob.client],
       () => ann.next(),
       () => {
         _ = ann.type_next("))g", unsure: true)
@@ -95,31 +95,31 @@ test "whoever takes a line over learns nothing of the draft that was left behind
 
     _ = ann.next()
     wait(30m)
-    probe(bo)
+    probe(bob)
   })
 }
 
-// two_worlds has Bo submit Ann's text as a guess, and the counts may then show whether he agreed.
+// two_worlds has Bob submit Ann's text as a guess, and the counts may then show whether he agreed.
 // So her two readings differ only in spaces that don't count.
 test "a second typist learns nothing of a ruling, or of the reading that it stood for" {
   set_time_limit(5m)
   is_withdrawn = each(false, true)
   two_worlds.run(club.with_server, worlds => {
     maze = club.enter(club.log_in("librarian"), [(10, "END")], club.plain_sum)
-    (ann, bo) = (maze.typist("ann"), maze.typist("bo"))
+    (ann, bob) = (maze.typist("ann"), maze.typist("bob"))
     _ = worlds.secretly_either(
       owner: maze.librarian,
-      outsiders: [bo.client],
+      outsiders: [bob.client],
       () => type_and_rule(maze, ann, "END", none),
       () => type_and_rule(maze, ann, "E N D", "torn"),
     )
 
     _ = maze.query(10)
     if is_withdrawn { _ = maze.withdraw(10) }
-    expect bo.next().status() == if is_withdrawn { 200 } else { 204 }
-    expect bo.keep(10).status() == 409 and bo.answer(10, "END", true).status() == 409
-    expect bo.type_in(10, "EMD").status() == if is_withdrawn { 200 } else { 409 }
-    bo.try_to_proofread(10)
+    expect bob.next().status() == if is_withdrawn { 200 } else { 204 }
+    expect bob.keep(10).status() == 409 and bob.answer(10, "END", true).status() == 409
+    expect bob.type_in(10, "EMD").status() == if is_withdrawn { 200 } else { 409 }
+    bob.try_to_proofread(10)
   })
 }
 

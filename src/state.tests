@@ -84,7 +84,7 @@ fn put_draft(edit state: State, owner: Str) {
 }
 
 test "a draft belongs to the volunteer who typed it" {
-  owner = each("ann", "bo")
+  owner = each("ann", "bob")
   expect broken_rule(held_by("ann"), "ann", state => put_draft(edit state, owner))
     == unless(owner == "ann", "a draft belongs to the volunteer who typed it")
 }
@@ -92,7 +92,7 @@ test "a draft belongs to the volunteer who typed it" {
 test "a reading comes from the volunteer who holds its line" {
   rule = "a reading comes from the volunteer who holds its line"
   (holder, who, typist, owner) =
-    (each("ann", "bo"), each("ann", "bo"), each("ann", "bo"), each("ann", "bo"))
+    (each("ann", "bob"), each("ann", "bob"), each("ann", "bob"), each("ann", "bob"))
   expect broken_rule(held_by(holder), who, state => submit(edit state, typist, owner))
     == unless(holder == who and typist == who and owner == who, rule)
   expect broken_rule(held_by("lib"), "lib", state => submit(edit state, "lib", "lib")) == rule
@@ -109,13 +109,13 @@ test "a reading is never altered, and only the librarian discards one" {
 }
 
 test "a line has two typists at most, who are different people" {
-  names = each("ann bo", "ann ann", "ann bo cy")
+  names = each("ann bob", "ann ann", "ann bob cy")
   var before = typed_by(["ann"])
-  hold(edit before, "bo")
-  expect broken_rule(before, "bo", state => {
-    submit(edit state, "bo", "bo")
+  hold(edit before, "bob")
+  expect broken_rule(before, "bob", state => {
+    submit(edit state, "bob", "bob")
     edit_line(edit state, line => { line.typists = names.words().map(it => Text(it)) })
-  }) == unless(names == "ann bo", "a line has two typists at most, who are different people")
+  }) == unless(names == "ann bob", "a line has two typists at most, who are different people")
 }
 
 fn set_released(edit state: State, is_released: Bool) {
@@ -175,9 +175,9 @@ test "a line lists just those who typed it" {
 
 test "a line's work is kept, or else discarded whole" {
   rule = "a line's work is kept, or else discarded whole"
-  before = typed_by(["ann", "bo"])
-  typists = each("", "ann", "bo ann").words().map(it => Text(it))
-  expect broken_rule(before, "bo", state => edit_line(edit state, line => {
+  before = typed_by(["ann", "bob"])
+  typists = each("", "ann", "bob ann").words().map(it => Text(it))
+  expect broken_rule(before, "bob", state => edit_line(edit state, line => {
     line.typists = typists
   })) == rule
 
@@ -185,7 +185,7 @@ test "a line's work is kept, or else discarded whole" {
     == rule
   expect broken_rule(before, "lib", state => state.lines.remove(("maze", 10))) == rule
   expect broken_rule(before, "lib", state => {
-    state.readings.remove(("maze", 10, "bo"))
+    state.readings.remove(("maze", 10, "bob"))
     state.lines.put(("maze", 10), Line { check: 65, stage: :needs_second, typists: ["ann"] })
   }) == rule
 
@@ -234,14 +234,14 @@ test "a listing's query is never taken back, and covers a line that's added" {
 
 const stage_rule = "a line's stage follows from its readings"
 
-// Returns the rule that's broken if Bo's reading leaves the line at this stage.
+// Returns the rule that's broken if Bob's reading leaves the line at this stage.
 fn judging(earlier: [Str], reading: Reading, stage: Stage, corrections: [Mistake] = []) -> Text? {
   var before = typed_by(earlier)
-  hold(edit before, "bo")
-  broken_rule(before, "bo", state => {
-    state.readings.put(("maze", 10, "bo"), Private("bo", reading))
+  hold(edit before, "bob")
+  broken_rule(before, "bob", state => {
+    state.readings.put(("maze", 10, "bob"), Private("bob", reading))
     edit_line(edit state, line => {
-      line = Line { ..line.left_in_doubt_by("bo"), stage, corrections: copy corrections }
+      line = Line { ..line.left_in_doubt_by("bob"), stage, corrections: copy corrections }
     })
   })
 }
@@ -264,16 +264,16 @@ test "a line's stage and typists don't change without a reading" {
   stage = each(Stage.all)
   if stage is not :ruled {  // The type Line doesn't allow a ruled line with no typist.
     restaged = Line { check: 65, stage }
-    expect broken_rule(with_listing(), "bo", state => state.lines.put(("maze", 10), restaged))
+    expect broken_rule(with_listing(), "bob", state => state.lines.put(("maze", 10), restaged))
       == unless(stage is :untyped, stage_rule)
   }
 
-  expect broken_rule(typed_by(["ann"]), "bo", state => {
+  expect broken_rule(typed_by(["ann"]), "bob", state => {
     edit_line(edit state, line => { line.stage = stage })
   }) == unless(stage is :needs_second, stage_rule)
 
-  expect broken_rule(typed_by(["ann"]), "bo", state => {
-    edit_line(edit state, line => { line = Line { ..line.left_in_doubt_by("bo"), stage } })
+  expect broken_rule(typed_by(["ann"]), "bob", state => {
+    edit_line(edit state, line => { line = Line { ..line.left_in_doubt_by("bob"), stage } })
   }) == stage_rule
 }
 
@@ -301,7 +301,7 @@ test "removing a line leaves nothing of it" {
   state.lines.put(("maze", 10), Line { check: 65, typists: ["ann"] })
   put_reading(edit state, "ann", "ann")
   put_recheck(edit state)
-  state.drafts.put(("maze", 10), Private("bo", Draft { text: "B", is_unsure: false }))
+  state.drafts.put(("maze", 10), Private("bob", Draft { text: "B", is_unsure: false }))
   state.remove_line(("maze", 10))
   expect state.lines.size() + state.readings.size() + state.drafts.size() == 0
   expect state.rechecks.size() == 0
@@ -319,7 +319,7 @@ fn rule_on_line(edit state: State, ruling: Ruling = Ruling { text: "A" }) {
 test "only the librarian changes a ruling, and only before the release" {
   rule = "only the librarian changes a ruling, and only before the release"
   (who, is_released) = (each("lib", "ann"), each(false, true))
-  var before = typed_by(["ann", "bo"])
+  var before = typed_by(["ann", "bob"])
   rule_on_line(edit before)
   set_released(edit before, is_released)
   expect broken_rule(before, who, state => put_ruling(edit state, Ruling {
@@ -329,14 +329,14 @@ test "only the librarian changes a ruling, and only before the release" {
 }
 
 test "a ruling never replaces an awaited typist" {
-  expect is_allowed(typed_by(["ann", "bo"]), "lib", state => rule_on_line(edit state))
+  expect is_allowed(typed_by(["ann", "bob"]), "lib", state => rule_on_line(edit state))
   expect broken_rule(typed_by(["ann"]), "lib", state => rule_on_line(edit state))
     == "a ruling never replaces an awaited typist"
 }
 
 test "a line is ruled just when it has a ruling that fits it" {
   rule = "a line is ruled just when it has a ruling that fits it"
-  var before = typed_by(["ann", "bo"])
+  var before = typed_by(["ann", "bob"])
   expect broken_rule(before, "lib", state => put_ruling(edit state, Ruling { text: "A" })) == rule
 
   rule_on_line(edit before)
@@ -352,7 +352,7 @@ test "a line is ruled just when it has a ruling that fits it" {
 
 test "a ruled line has no correction but those that gave its text" {
   mistake = Mistake { kind: :misread, typed: ['4'], printed: ['A'] }
-  expect broken_rule(typed_by(["ann", "bo"]), "lib", state => {
+  expect broken_rule(typed_by(["ann", "bob"]), "lib", state => {
     rule_on_line(edit state)
     edit_line(edit state, line => { line.corrections = [mistake] })
   }) == stage_rule
@@ -371,21 +371,21 @@ fn change_check(edit state: State) {
 test "a check value changes only with every reading rechecked, and no hold, draft or ruling left" {
   rule = "a line's work is kept, or else discarded whole"
   var drafted = typed_by(["ann"])
-  hold(edit drafted, "bo")
-  put_draft(edit drafted, "bo")
+  hold(edit drafted, "bob")
+  put_draft(edit drafted, "bob")
   left = each("nothing", "reading", "hold", "draft")
   expect broken_rule(drafted, "lib", state => {
     change_check(edit state)
     if left != "reading" { put_recheck(edit state) }
     if left != "draft" { state.drafts.remove(("maze", 10)) }
-    if left == "hold" { hold(edit state, "bo") }
+    if left == "hold" { hold(edit state, "bob") }
   }) == unless(left == "nothing", rule)
 
-  var ruled = typed_by(["ann", "bo"])
+  var ruled = typed_by(["ann", "bob"])
   rule_on_line(edit ruled, Ruling { text: "B", misprint: "torn" })
   expect broken_rule(ruled, "lib", state => {
     change_check(edit state)
-    for typist in ["ann", "bo"] { put_recheck(edit state, typist, typist) }
+    for typist in ["ann", "bob"] { put_recheck(edit state, typist, typist) }
   }) == rule
 }
 
@@ -400,7 +400,7 @@ test "a recheck comes with a corrected check value, and lasts as long as its rea
 
   put_recheck(edit before)
   expect broken_rule(before, "lib", state => state.rechecks.remove(("maze", 10, "ann"))) == rule
-  typist = each("ann", "bo")
+  typist = each("ann", "bob")
   expect broken_rule(before, "lib", state => {
     change_check(edit state)
     put_recheck(edit state, typist, typist, is_open: true)

@@ -13,13 +13,13 @@ test "the text has every line in order, exactly as typed, under a mark for each 
     (50, "STOP"),
   ]
   club.with_listing(page, maze => {
-    (ann, bo) = (maze.typist("ann"), maze.typist("bo"))
+    (ann, bob) = (maze.typist("ann"), maze.typist("bob"))
     _ = ann.type_next(`PRINT  " A  B `)
     _ = ann.type_next("GOTO 1O0")
     _ = ann.answer(20, "GOTO 100", true)
     _ = ann.type_next("CL5")
     _ = ann.keep(30)
-    _ = bo.type_next("CLS")
+    _ = bob.type_next("CLS")
     _ = ann.type_next("RUM", unsure: true)
     _ = ann.keep(40)
     _ = ann.type_next("5TOP")  // Its only repair is never confirmed.
@@ -48,16 +48,16 @@ test "the text has every line in order, exactly as typed, under a mark for each 
 
 test "volunteers get the text only once it's released, and then nobody can type" with scenarios {
   club.with_listing([(10, "CLS")], maze => {
-    (ann, bo) = (maze.typist("ann"), maze.typist("bo"))
+    (ann, bob) = (maze.typist("ann"), maze.typist("bob"))
     _ = ann.type_next("CLS", unsure: true)
-    _ = bo.type_next("CL5")
+    _ = bob.type_next("CL5")
     path = "{maze.path}/{each("text", "lines")}"
-    expect bo.client.get(path).text_at("error") == "not_released"
-    expect bo.client.post("{maze.path}/release", "").status() == 403
+    expect bob.client.get(path).text_at("error") == "not_released"
+    expect bob.client.post("{maze.path}/release", "").status() == 403
 
     expect maze.librarian.post("{maze.path}/release", "").json_at("released") == "true"
-    expect bo.client.get(path).contains("CLS")
-    for reply in [bo.next(), bo.type_in(10, "CLS"), bo.answer(10, "CLS", true), bo.keep(10)] {
+    expect bob.client.get(path).contains("CLS")
+    for reply in [bob.next(), bob.type_in(10, "CLS"), bob.answer(10, "CLS", true), bob.keep(10)] {
       expect reply.text_at("error") == "released"
     }
   })
@@ -76,14 +76,14 @@ test "each doubt of a first reading is marked, and is cleared by a second who ag
 
   club.with_server(() => {
     maze = club.enter(club.log_in("librarian"), [(10, text)], club.weak_recipe)
-    (ann, bo) = (maze.typist("ann"), maze.typist("bo"))
+    (ann, bob) = (maze.typist("ann"), maze.typist("bob"))
     if doubt == "rival_repairs" { _ = ann.type_next("))g") }
     _ = ann.type_next(text, unsure: doubt == "unsure")
     expect maze.librarian.get("{maze.path}/text").body == "?? 10: {explanation}\n10 {text}\n"
     expect maze.librarian.get("{maze.path}/lines").json_at("lines.0.doubts") == "[\"{doubt}\"]"
     expect maze.count("needs_second") == 1
 
-    expect bo.type_next(text).text_at("status") == "submitted"
+    expect bob.type_next(text).text_at("status") == "submitted"
     expect maze.librarian.get("{maze.path}/text").body == "10 {text}\n"
     expect maze.count("settled") == 1
   })
@@ -93,10 +93,10 @@ test "a reading's doubts stay marked when the other typist disagrees" with scena
   is_first = each(true, false)
   club.with_server(() => {
     maze = club.enter(club.log_in("librarian"), [(10, "I=0")], club.weak_recipe)
-    (ann, bo) = (maze.typist("ann"), maze.typist("bo"))
+    (ann, bob) = (maze.typist("ann"), maze.typist("bob"))
     if is_first { _ = ann.type_next("I=0", unsure: true) }
-    _ = bo.type_next("X")
-    _ = bo.keep(10)
+    _ = bob.type_next("X")
+    _ = bob.keep(10)
     if not is_first { _ = ann.type_next("I=0", unsure: true) }
 
     expected = [

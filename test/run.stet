@@ -110,7 +110,7 @@ fn correct_and_put_back(librarian: web.Client, path: Url) {
 fn main() {
   var server = start()
   librarian = log_in("librarian")
-  for name in ["ann", "bo"] {
+  for name in ["ann", "bob"] {
     _ = librarian.post("/members", :json(json.encode(Login { name, password: "{name} password" })))
   }
 
@@ -121,7 +121,7 @@ fn main() {
   _ = exec.stop(server, :kill, 0s)
   server = start()
   check(
-    type_longest_line(log_in("bo"), "/listings/{id}") == text,
+    type_longest_line(log_in("bob"), "/listings/{id}") == text,
     "the typists were asked differently",
   )
 
