@@ -99,6 +99,11 @@ pub fn Typist.submit_next(self, text: Str, unsure: Bool = false) {
   if prompt.text_at("status") == "mismatch" { _ = @keep(prompt.int_at("number")) }
 }
 
+// These two are the club's text as a volunteer gets it.
+pub fn Typist.text(self) -> Text { @client.get("{@path}/text").body }
+
+pub fn Typist.lines(self) -> Reply { @client.get("{@path}/lines") }
+
 // Tries the routes that are the librarian's alone, with arguments that would work for the
 // librarian.
 pub fn Typist.try_to_proofread(self, number: Int) {
@@ -113,9 +118,32 @@ pub fn Listing.count(self, stage: Str) -> Int { @librarian.get(@path).int_at("li
 
 pub fn Listing.text(self) -> Text { @librarian.get("{@path}/text").body }
 
+pub fn Listing.lines(self, query: Str = "") -> Reply { @librarian.get("{@path}/lines?{query}") }
+
 pub fn Listing.readings(self, query: Str = "") -> Reply {
   @librarian.get("{@path}/readings?{query}")
 }
+
+// Follows a list of lines to its end. `get_page` is given each page's `from`.
+pub fn line_numbers_in_pages(get_page: fn(Str) -> Reply) -> List<Int> {
+  var numbers = List<Int>(), from = ""
+  loop {
+    page = get_page(from)
+    for at in 0..page.int_at("lines.size") { numbers.push(page.int_at("lines.{at}.number")) }
+    if not page.body.contains(`"next"`) { return numbers }
+    from = page.text_at("next")
+  }
+}
+
+pub fn Listing.enter_line(self, number: Int, check: Int) -> Reply {
+  @librarian.put("{@path}/lines/{number}", json.object().put("check", check).finish())
+}
+
+pub fn Listing.remove_line(self, number: Int) -> Reply {
+  @librarian.delete("{@path}/lines/{number}")
+}
+
+pub fn Listing.release(self) -> Reply { @librarian.post("{@path}/release", "") }
 
 pub fn Listing.query(self, number: Int) -> Reply {
   @librarian.post("{@path}/lines/{number}/query", "")

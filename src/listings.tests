@@ -54,27 +54,26 @@ test "the librarian tries a recipe on a line" {
 test "entering a line again starts it afresh" {
   with_listing([(10, "B")], maze => {
     (ann, bob) = (maze.typist("ann"), maze.typist("bob"))
-    _ = ann.type_next("A")
-    _ = ann.keep(10)
+    ann.submit_next("A")
     _ = bob.type_next("A")
     expect ann.client.put("{maze.path}/lines/10", `{"check":65}`).status() == 403
-    expect maze.librarian.put("{maze.path}/lines/10", `{"check":65536}`).status() == 400
+    expect maze.enter_line(10, 65536).status() == 400
 
-    expect maze.librarian.put("{maze.path}/lines/10", `{"check":65}`).status() == 204
+    expect maze.enter_line(10, 65).status() == 204
     expect bob.keep(10).text_at("error") == "not_your_line"
     expect ann.type_next("A").text_at("status") == "submitted"
-    expect maze.librarian.get("{maze.path}/text").body == "10 A\n"
+    expect maze.text() == "10 A\n"
   })
 }
 
 test "the librarian adds and removes lines, and removes a listing" {
   with_listing([(10, "A")], maze => {
     _ = maze.typist("ann").type_next("A")
-    expect maze.librarian.put("{maze.path}/lines/5", `{"check":1}`).status() == 204
-    expect maze.librarian.get("{maze.path}/text").body == "?? 5: nobody has typed this line\n10 A\n"
-    expect maze.librarian.delete("{maze.path}/lines/5").status() == 204
-    expect maze.librarian.delete("{maze.path}/lines/5").status() == 404
-    expect maze.librarian.get("{maze.path}/text").body == "10 A\n"
+    expect maze.enter_line(5, 1).status() == 204
+    expect maze.text() == "?? 5: nobody has typed this line\n10 A\n"
+    expect maze.remove_line(5).status() == 204
+    expect maze.remove_line(5).status() == 404
+    expect maze.text() == "10 A\n"
 
     expect maze.librarian.delete(maze.path).status() == 204
     expect maze.librarian.get("{maze.path}/text").status() == 404
@@ -83,8 +82,8 @@ test "the librarian adds and removes lines, and removes a listing" {
 
 test "a released listing can't be changed" {
   with_listing([(10, "A")], maze => {
-    _ = maze.librarian.post("{maze.path}/release", "")
-    expect maze.librarian.put("{maze.path}/lines/10", `{"check":1}`).text_at("error") == "released"
+    _ = maze.release()
+    expect maze.enter_line(10, 1).text_at("error") == "released"
     expect maze.librarian.delete(maze.path + each("", "/lines/10")).text_at("error") == "released"
   })
 }

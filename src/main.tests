@@ -51,15 +51,11 @@ test "when a release races with a reading, the text has it only if it was accept
     ann = maze.typist("ann")
     _ = ann.next()
     statuses = simulate(only: [], () => tasks.map_index(2, i => {
-      if i == 0 {
-        ann.type_in(10, "CLS").status()
-      } else {
-        maze.librarian.post("{maze.path}/release", "").status()
-      }
+      if i == 0 { ann.type_in(10, "CLS").status() } else { maze.release().status() }
     }))
 
     expect statuses[1] == 200 and statuses[0] is 200 | 409
-    expect (ann.client.get("{maze.path}/text").body == "10 CLS\n") == (statuses[0] == 200)
+    expect (ann.text() == "10 CLS\n") == (statuses[0] == 200)
   })
 }
 
@@ -128,7 +124,7 @@ test "whatever fails, an acknowledged reading is kept and a retry doesn't count 
     })
 
     replies = simulate(() => tasks.map_index(2, i => typists[i].answer(10 + 10 * i, "A=0", true)))
-    saved = maze.librarian.get("{maze.path}/text").body
+    saved = maze.text()
     for i, reply in replies {
       if reply.end is :status(200) { expect saved.contains("{10 + 10 * i} A=0\n") }
     }
@@ -137,7 +133,7 @@ test "whatever fails, an acknowledged reading is kept and a retry doesn't count 
       expect typist.answer(10 + 10 * i, "A=0", true).status() == 200
     }
 
-    expect maze.librarian.get("{maze.path}/text").body == "10 A=0\n20 A=0\n"
+    expect maze.text() == "10 A=0\n20 A=0\n"
   })
 }
 
@@ -155,7 +151,7 @@ fn set_up(name: Str) -> Customer {
 
   codes = Map.of_pairs([('£', u16(96)), ('↑', u16(94))])
   released = club.enter(librarian, [(10, "END")], Recipe { ..club.usual_recipe, codes })
-  _ = librarian.post("{released.path}/release", "")
+  _ = released.release()
   _ = first.client.get("{released.path}/text")
   _ = first.client.get("{released.path}/lines")
 

@@ -125,11 +125,11 @@ fn take_step(edit model: Model, maze: Listing, edit typists: [Typist], step: Ste
     }
     :enter | :remove_and_enter => {
       if step is :remove_and_enter {
-        _ = maze.librarian.delete("{maze.path}/lines/10")
+        _ = maze.remove_line(10)
         model.is_queried = model.is_listing_queried
       }
 
-      _ = maze.librarian.put("{maze.path}/lines/10", `{"check":203}`)
+      _ = maze.enter_line(10, 203)
       model = Model { ..model, check: :of_six, readings: [], ruling: none }
     }
     :reset_passwords => for at, name in names {

@@ -17,7 +17,7 @@ fn submit_first(maze: club.Listing, ann: club.Typist, reading: FirstReading) -> 
     reply = if reading.repair is some(repair) { ann.answer(10, repair, true) } else { ann.keep(10) }
   }
 
-  expect maze.librarian.get("{maze.path}/lines").json_at("lines.0.doubts") == reading.doubts
+  expect maze.lines().json_at("lines.0.doubts") == reading.doubts
   reply
 }
 

@@ -40,8 +40,8 @@ test "a query outlasts entering its line again, but not removing it" {
   is_removed = each(false, true)
   with_ann_and_bob([(10, "B")], (maze, ann, _) => {
     _ = maze.query(10)
-    if is_removed { _ = maze.librarian.delete("{maze.path}/lines/10") }
-    _ = maze.librarian.put("{maze.path}/lines/10", `{"check":65}`)
+    if is_removed { _ = maze.remove_line(10) }
+    _ = maze.enter_line(10, 65)
     _ = ann.type_next("A")
     expect maze.count(if is_removed { "settled" } else { "needs_second" }) == 1
   })
@@ -50,7 +50,7 @@ test "a query outlasts entering its line again, but not removing it" {
 test "a listing's query covers its lines, and those that are entered later" {
   with_ann_and_bob([(10, "STOP")], (maze, ann, bob) => {
     expect maze.query_all().status() == 204
-    _ = maze.librarian.put("{maze.path}/lines/40", `{"check":215}`)
+    _ = maze.enter_line(40, 215)
     for text in ["STOP", "END"] { _ = ann.type_next(text) }
     expect maze.count("needs_second") == 2
 
@@ -58,7 +58,7 @@ test "a listing's query covers its lines, and those that are entered later" {
     expect maze.query(40).status() == 204 and maze.query_all().status() == 204
     expect maze.count("settled") == 2 and maze.text() == "10 STOP\n40 END\n"
 
-    _ = maze.librarian.put("{maze.path}/lines/40", `{"check":215}`)
+    _ = maze.enter_line(40, 215)
     _ = ann.type_next("END")
     expect maze.count("needs_second") == 1
   })
@@ -118,7 +118,7 @@ test "only the librarian proofreads, and only a listing that's there and isn't r
         == 404
     }
 
-    _ = maze.librarian.post("{maze.path}/release", "")
+    _ = maze.release()
     expect ann.client.call(method, "{maze.path}/{path}", body).status() == 403
     refusal = maze.librarian.call(method, "{maze.path}/{path}", body)
     expect refusal.status() == 409 and refusal.text_at("error") == "released"
@@ -150,7 +150,7 @@ test "the readings are listed in the order submitted, with where they differ, an
 test "only the librarian lists the readings, even once they're released" {
   with_ann_and_bob([(10, "END")], (maze, ann, _) => {
     ann.submit_next("END")
-    if each(false, true) { _ = maze.librarian.post("{maze.path}/release", "") }
+    if each(false, true) { _ = maze.release() }
     expect ann.client.get("{maze.path}/readings").status() == 403
     expect maze.readings().text_at("lines.0.readings.0.text") == "END"
     expect maze.readings("stage=finished").status() == 400
@@ -167,15 +167,9 @@ test "the pages of readings have each line at their stage once, in order" {
     _ = club.enter(maze.librarian, [(7, "A")])
     for unsure in [false, true, false] { ann.submit_next("A", unsure) }
 
-    var numbers = List<Text>(), from = ""
-    loop {
-      page = maze.readings("stage={stage}&limit={limit}&from={from}")
-      for at in 0..page.int_at("lines.size") { numbers.push(page.json_at("lines.{at}.number")) }
-      if not page.body.contains(`"next"`) { break }
-      from = page.text_at("next")
-    }
-
-    expect numbers.join(" ") == expected
+    numbers =
+      club.line_numbers_in_pages(from => maze.readings("stage={stage}&limit={limit}&from={from}"))
+    expect numbers.map(it => "{it}").join(" ") == expected
   })
 }
 
@@ -215,7 +209,7 @@ test "a ruling names a misprint just when it doesn't match, and that's marked" {
 
     expect maze.rule(20, "END", reason).status() == 204
     expect maze.text() == "?? 20: the printed check value is wrong: {reason}\n20 END\n"
-    expect maze.librarian.get("{maze.path}/lines").json_at("lines.0")
+    expect maze.lines().json_at("lines.0")
       == `{"number":20,"check":216,"text":"END","doubts":["misprint"],"ruled":true,`
         + `"misprint":"see the May erratum"}`
 
@@ -246,9 +240,9 @@ test "the club receives a ruling's quoted spaces exactly" {
     bob.submit_next(`PRINT "A  B`)
     expect maze.readings().int_at("lines.0.differs_at") == 10
     _ = maze.rule(60, `PRINT "A  B"`)
-    _ = maze.librarian.post("{maze.path}/release", "")
-    expect ann.client.get("{maze.path}/text").body == `60 PRINT "A  B"` + "\n"
-    expect ann.client.get("{maze.path}/lines").json_at("lines.0")
+    _ = maze.release()
+    expect ann.text() == `60 PRINT "A  B"` + "\n"
+    expect ann.lines().json_at("lines.0")
       == `{"number":60,"check":660,"text":"PRINT \"A  B\"","doubts":[],"ruled":true}`
   })
 }
@@ -257,8 +251,8 @@ test "entering or removing a line discards its ruling" {
   with_ann_and_bob([(10, "END")], (maze, ann, _) => {
     ann.submit_next("END")
     _ = maze.rule(10, "DEN")
-    if each(false, true) { _ = maze.librarian.delete("{maze.path}/lines/10") }
-    expect maze.librarian.put("{maze.path}/lines/10", `{"check":215}`).status() == 204
+    if each(false, true) { _ = maze.remove_line(10) }
+    expect maze.enter_line(10, 215).status() == 204
     expect maze.text() == "?? 10: nobody has typed this line\n"
     expect maze.withdraw(10).status() == 404
     ann.submit_next("END")
@@ -322,7 +316,7 @@ test "a settled line that no longer matches waits for a second typist" {
     expect prompt.int_at("number") == 30 and prompt.int_at("check") == 202
     _ = bob.type_in(30, "X=5")
     expect maze.count("in_doubt") == 1
-    expect maze.librarian.get("{maze.path}/lines").json_at("lines.0")
+    expect maze.lines().json_at("lines.0")
       == `{"number":30,"check":202,"text":"X=5","other_text":"X=6","doubts":["disagreement"]}`
   })
 }
@@ -368,7 +362,7 @@ test "a ruled line's check value is corrected only once the ruling is withdrawn"
 
     _ = maze.withdraw(20)
     expect maze.correct(20, 215).status() == 204 and maze.text() == "20 END\n"
-    _ = maze.librarian.put("{maze.path}/lines/20", `{"check":215}`)
+    _ = maze.enter_line(20, 215)
     expect maze.count("untyped") == 1 and maze.readings().json_at("lines.0.readings") == "[]"
   })
 }
@@ -380,7 +374,7 @@ test "a correction that's refused changes no check value, and adds no line" {
     expect maze.librarian.put(path, `{}`).status() == 400
     expect maze.correct(21, 215).status() == 404
     expect ann.client.put(path, `{"check":215}`).status() == 403
-    _ = maze.librarian.post("{maze.path}/release", "")
+    _ = maze.release()
     expect maze.correct(20, 215).status() == 409
 
     listed = maze.readings()
@@ -436,7 +430,7 @@ test "a reading that's typed after its line is entered again isn't judged by the
     ann = maze.typist("ann")
     ann.submit_next(">")
     _ = maze.correct(10, 0)
-    _ = maze.librarian.put("{maze.path}/lines/10", `{"check":14}`)
+    _ = maze.enter_line(10, 14)
     ann.submit_next("I=0")
     expect maze.readings().json_at("lines.0.doubts") == `["look_alike"]`
   })

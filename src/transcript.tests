@@ -17,11 +17,9 @@ test "the text has every line in order, exactly as typed, under a mark for each 
     _ = ann.type_next(`PRINT  " A  B `)
     _ = ann.type_next("GOTO 1O0")
     _ = ann.answer(20, "GOTO 100", true)
-    _ = ann.type_next("CL5")
-    _ = ann.keep(30)
+    ann.submit_next("CL5")
     _ = bob.type_next("CLS")
-    _ = ann.type_next("RUM", unsure: true)
-    _ = ann.keep(40)
+    ann.submit_next("RUM", unsure: true)
     _ = ann.type_next("5TOP")  // Its only repair is never confirmed.
 
     expected = [
@@ -36,12 +34,12 @@ test "the text has every line in order, exactly as typed, under a mark for each 
       "?? 50: nobody has typed this line",
       "?? 100: nobody has typed this line",
     ]
-    expect maze.librarian.get("{maze.path}/text").body == expected.join("\n") + "\n"
+    expect maze.text() == expected.join("\n") + "\n"
 
-    first = maze.librarian.get("{maze.path}/lines?limit=2")
+    first = maze.lines("limit=2")
     expect first.text_at("lines.0.text") == `PRINT  " A  B `
       and first.json_at("lines.0.doubts") == "[]"
-    expect maze.librarian.get("{maze.path}/lines?from={first.text_at("next")}").json_at("lines.0")
+    expect maze.lines("from={first.text_at("next")}").json_at("lines.0")
       == `{"number":30,"check":468,"text":"CLS","other_text":"CL5","doubts":["disagreement"]}`
   })
 }
@@ -55,7 +53,7 @@ test "volunteers get the text only once it's released, and then nobody can type"
     expect bob.client.get(path).text_at("error") == "not_released"
     expect bob.client.post("{maze.path}/release", "").status() == 403
 
-    expect maze.librarian.post("{maze.path}/release", "").json_at("released") == "true"
+    expect maze.release().json_at("released") == "true"
     expect bob.client.get(path).contains("CLS")
     for reply in [bob.next(), bob.type_in(10, "CLS"), bob.answer(10, "CLS", true), bob.keep(10)] {
       expect reply.text_at("error") == "released"
@@ -79,12 +77,12 @@ test "each doubt of a first reading is marked, and is cleared by a second who ag
     (ann, bob) = (maze.typist("ann"), maze.typist("bob"))
     if doubt == "rival_repairs" { _ = ann.type_next("))g") }
     _ = ann.type_next(text, unsure: doubt == "unsure")
-    expect maze.librarian.get("{maze.path}/text").body == "?? 10: {explanation}\n10 {text}\n"
-    expect maze.librarian.get("{maze.path}/lines").json_at("lines.0.doubts") == "[\"{doubt}\"]"
+    expect maze.text() == "?? 10: {explanation}\n10 {text}\n"
+    expect maze.lines().json_at("lines.0.doubts") == "[\"{doubt}\"]"
     expect maze.count("needs_second") == 1
 
     expect bob.type_next(text).text_at("status") == "submitted"
-    expect maze.librarian.get("{maze.path}/text").body == "10 {text}\n"
+    expect maze.text() == "10 {text}\n"
     expect maze.count("settled") == 1
   })
 }
@@ -95,8 +93,7 @@ test "a reading's doubts stay marked when the other typist disagrees" with scena
     maze = club.enter(club.log_in("librarian"), [(10, "I=0")], club.weak_recipe)
     (ann, bob) = (maze.typist("ann"), maze.typist("bob"))
     if is_first { _ = ann.type_next("I=0", unsure: true) }
-    _ = bob.type_next("X")
-    _ = bob.keep(10)
+    bob.submit_next("X")
     if not is_first { _ = ann.type_next("I=0", unsure: true) }
 
     expected = [
@@ -106,7 +103,7 @@ test "a reading's doubts stay marked when the other typist disagrees" with scena
       "?? 10: the other reading is: X",
       "10 I=0",
     ]
-    expect maze.librarian.get("{maze.path}/text").body == expected.join("\n") + "\n"
+    expect maze.text() == expected.join("\n") + "\n"
   })
 }
 
@@ -123,8 +120,7 @@ test "a space in quotation marks that the check value can't count waits for a se
   club.with_server(() => {
     maze = club.enter(club.log_in("librarian"), [(10, printed)], recipe)
     expect maze.typist("ann").type_next(typed).text_at("status") == "submitted"
-    expect maze.librarian.get("{maze.path}/lines").json_at("lines.0.doubts")
-      == `["unchecked_spaces"]`
+    expect maze.lines().json_at("lines.0.doubts") == `["unchecked_spaces"]`
     expect maze.count("needs_second") == 1
   })
 }
@@ -144,7 +140,7 @@ test "a repair has a rival even if that's never offered, for touching a space in
     ann = maze.typist("ann")
     expect ann.type_next(typed).int_at("questions.size") == 1
     expect ann.answer(10, repair, true).text_at("status") == "submitted"
-    expect maze.librarian.get("{maze.path}/lines").json_at("lines.0.doubts") == `["rival_repairs"]`
+    expect maze.lines().json_at("lines.0.doubts") == `["rival_repairs"]`
     expect maze.count("needs_second") == 1
   })
 }
@@ -157,15 +153,8 @@ test "the pages have each of a listing's lines once, in order, and no other's" w
     maze = club.enter(librarian, [(256, "A"), (0, "A"), (999_999_999, "A")])
     _ = club.enter(librarian, [(7, "A")])
 
-    var numbers = List<Int>(), from = ""
-    loop {
-      page = librarian.get("{maze.path}/lines?limit={limit}&from={from}")
-      for at in 0..page.int_at("lines.size") { numbers.push(page.int_at("lines.{at}.number")) }
-      if not page.body.contains(`"next"`) { break }
-      from = page.text_at("next")
-    }
-
-    expect numbers == [0, 256, 999_999_999]
+    expect club.line_numbers_in_pages(from => maze.lines("limit={limit}&from={from}"))
+      == [0, 256, 999_999_999]
   })
 }
 
@@ -180,12 +169,12 @@ test "where two typists agree and only the second was sure, the club gets the se
         + `{"text":"DATA NEWYORK","unsure":true,"matches":true},`
         + `{"text":"DATA NEW YORK","unsure":false,"matches":true}]}`
 
-    _ = maze.librarian.post("{maze.path}/release", "")
+    _ = maze.release()
     expect maze.text() == "10 DATA NEW YORK\n"
     kill()
     start([])
-    expect ann.client.get("{maze.path}/text").body == "10 DATA NEW YORK\n"
-    expect ann.client.get("{maze.path}/lines").text_at("lines.0.text") == "DATA NEW YORK"
+    expect ann.text() == "10 DATA NEW YORK\n"
+    expect ann.lines().text_at("lines.0.text") == "DATA NEW YORK"
   })
 }
 

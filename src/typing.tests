@@ -73,7 +73,7 @@ test "a doubtful line goes to one other typist, and no further" {
     expect ann.type_in(10, "CLS").text_at("error") == "not_your_line"
 
     expect not bob.next().contains("CLS")
-    if bob.type_in(10, second).text_at("status") == "mismatch" { _ = bob.keep(10) }
+    bob.submit_next(second)
     expect maze.count(stage) == 1 and cy.next().status() == 204
   })
 }
@@ -144,7 +144,7 @@ test "a wrong repair with other spacing waits for a second typist" {
 
     _ = bob.type_next("POKE 53280,0")
     expect maze.count("in_doubt") == 1
-    expect maze.librarian.get("{maze.path}/lines").json_at("lines.0")
+    expect maze.lines().json_at("lines.0")
       == `{"number":10,"check":653,"text":"POKE58230,0","other_text":"POKE 53280,0",`
         + `"doubts":["rival_repairs","disagreement"]}`
   })

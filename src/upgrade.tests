@@ -28,15 +28,14 @@ fn with_earlier_listing(path: Str, scene: fn(Listing)) {
 }
 
 fn gives(listing: Listing, text: Str) -> Bool {
-  listing.text() == "10 {text}\n"
-    and listing.librarian.get("{listing.path}/lines").text_at("lines.0.text") == text
+  listing.text() == "10 {text}\n" and listing.lines().text_at("lines.0.text") == text
 }
 
 test "only a listing that an earlier version released keeps the unsure typist's spacing" {
   (path, text) = each((released_path, "DATA NEWYORK"), (unreleased_path, "DATA NEW YORK"))
   with_earlier_listing(path, listing => {
     expect gives(listing, text)
-    expect listing.librarian.post("{path}/release", "").status() == 200 and gives(listing, text)
+    expect listing.release().status() == 200 and gives(listing, text)
     kill()
     start([])
     expect gives(listing, text)
