@@ -53,14 +53,23 @@ pub const weak_recipe = Recipe { weights: [1], modulus: 24, spaces: :skipped }
 
 pub data Listing { librarian: TestClient, path: Text }
 
-// Enters the listing whose page has these numbers and texts.
-pub fn enter(librarian: TestClient, page: [(Int, Str)], recipe: Recipe = usual_recipe) -> Listing {
-  lines = page.map(((number, text)) => {
-    json.object().put("number", number).put("check", recipe.check_value(number, text)).finish()
+// Enters a listing with these line numbers and check values.
+pub fn enter_checks(librarian: TestClient, checks: [(Int, Int)], recipe: Recipe) -> Listing {
+  lines = checks.map(((number, check)) => {
+    json.object().put("number", number).put("check", check).finish()
   })
 
   body = `{"title":"Maze","recipe":` + json.encode(recipe) + `,"lines":[` + lines.join(",") + "]}"
   Listing { librarian, path: "/listings/{librarian.post("/listings", body).text_at("id")}" }
+}
+
+// Enters the listing whose page has these numbers and texts, with their right check values.
+pub fn enter(librarian: TestClient, page: [(Int, Str)], recipe: Recipe = usual_recipe) -> Listing {
+  enter_checks(librarian, checks_of(page, recipe), recipe)
+}
+
+fn checks_of(page: [(Int, Str)], recipe: Recipe) -> List<(Int, Int)> {
+  page.map(((number, text)) => (number, Int(recipe.check_value(number, text))))
 }
 
 pub fn with_listing(page: [(Int, Str)], scene: fn(Listing)) {
@@ -167,8 +176,13 @@ pub fn Listing.correct(self, number: Int, check: Int) -> Reply {
 
 // Runs a scene about a listing under a plain sum, with the volunteers Ann and Bob.
 pub fn with_ann_and_bob(page: [(Int, Str)], scene: fn(Listing, Typist, Typist)) {
+  with_checks(checks_of(page, plain_sum), scene)
+}
+
+// The same, given the check values that the librarian enters, which may be wrong.
+pub fn with_checks(checks: [(Int, Int)], scene: fn(Listing, Typist, Typist)) {
   with_server(() => {
-    listing = enter(log_in("librarian"), page, plain_sum)
+    listing = enter_checks(log_in("librarian"), checks, plain_sum)
     scene(listing, listing.typist("ann"), listing.typist("bob"))
   })
 }

@@ -52,8 +52,7 @@ test "the librarian tries a recipe on a line" {
 }
 
 test "entering a line again starts it afresh" {
-  with_listing([(10, "B")], maze => {
-    (ann, bob) = (maze.typist("ann"), maze.typist("bob"))
+  club.with_checks([(10, 66)], (maze, ann, bob) => {
     ann.submit_next("A")
     _ = bob.type_next("A")
     expect ann.client.put("{maze.path}/lines/10", `{"check":65}`).status() == 403

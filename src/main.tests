@@ -86,8 +86,9 @@ test "when a ruling races with a query and a second typist, it never takes the l
   })
 }
 
+// In the next two, the check value is one too high for END.
 test "when a correction races with a keep, the reading is judged by the new value, or is refused" {
-  club.with_ann_and_bob([(20, "ENE")], (maze, ann, _) => {
+  club.with_checks([(20, 216)], (maze, ann, _) => {
     _ = ann.type_next("END")
     statuses = simulate(only: [], () => tasks.map_index(2, i => {
       if i == 0 { ann.keep(20).status() } else { maze.correct(20, 215).status() }
@@ -101,7 +102,7 @@ test "when a correction races with a keep, the reading is judged by the new valu
 }
 
 test "when a correction races with a ruling, only one is taken, and the text is true to it" {
-  club.with_ann_and_bob([(20, "ENE")], (maze, ann, bob) => {
+  club.with_checks([(20, 216)], (maze, ann, bob) => {
     for typist in [ann, bob] { typist.submit_next("END") }
     statuses = simulate(only: [], () => tasks.map_index(2, i => {
       if i == 0 { maze.rule(20, "END", "torn").status() } else { maze.correct(20, 215).status() }

@@ -61,7 +61,7 @@ test "a second typist can't tell which doubt the first reading has" {
 test "a second typist can't tell what a corrected check value did for the first reading" {
   set_time_limit(5m)
   two_worlds.run(club.with_server, worlds => {
-    maze = club.enter(club.log_in("librarian"), [(10, "B")], club.weak_recipe)
+    maze = club.enter_checks(club.log_in("librarian"), [(10, 18)], club.weak_recipe)
     (ann, bob) = (maze.typist("ann"), maze.typist("bob"))
     _ = worlds.secretly_either(
       owner: maze.librarian,

@@ -1,10 +1,13 @@
 import server/scenarios { kill, start }
-import ./club { Typist, with_ann_and_bob }
+import ./club { Typist, with_ann_and_bob, with_checks }
 import ./recipe { Recipe }
 
 with scenarios
 
 const queried_mark = "the librarian asked for a second typist"
+
+// Where a scene gives the check values, it helps to know that under a plain sum A is 65, END is
+// 215, STOP is 326 and GOTO 20 is 411.
 
 test "a queried line that one typist had settled waits for a second, who is told nothing of it" {
   with_ann_and_bob([(30, "POKE 53280,0")], (maze, ann, bob) => {
@@ -38,7 +41,7 @@ test "a query leaves a line's holder at work, and is marked only from the first 
 
 test "a query outlasts entering its line again, but not removing it" {
   is_removed = each(false, true)
-  with_ann_and_bob([(10, "B")], (maze, ann, _) => {
+  with_checks([(10, 66)], (maze, ann, _) => {
     _ = maze.query(10)
     if is_removed { _ = maze.remove_line(10) }
     _ = maze.enter_line(10, 65)
@@ -202,7 +205,7 @@ test "a ruling takes the place of a disagreement until it's withdrawn, and leave
 
 test "a ruling names a misprint just when it doesn't match, and that's marked" {
   reason = "see the May erratum"
-  with_ann_and_bob([(20, "ENE")], (maze, ann, bob) => {
+  with_checks([(20, 216)], (maze, ann, bob) => {
     for typist in [ann, bob] { typist.submit_next("END") }
     before = maze.readings().body
     expect maze.rule(20, "END").status() == 400 and maze.readings().body == before
@@ -213,6 +216,7 @@ test "a ruling names a misprint just when it doesn't match, and that's marked" {
       == `{"number":20,"check":216,"text":"END","doubts":["misprint"],"ruled":true,`
         + `"misprint":"see the May erratum"}`
 
+    // This text does add up to 216.
     expect maze.rule(20, "ENE", reason).status() == 400
     expect maze.rule(20, "ENE").status() == 204 and maze.text() == "20 ENE\n"
   })
@@ -273,9 +277,8 @@ test "a query on a ruled line takes effect only when the ruling is withdrawn" {
   })
 }
 
-// In the next tests, the page that's entered only stands for its wrong check value: ENE is 216.
 test "correcting a check value settles a kept reading that now matches" {
-  with_ann_and_bob([(20, "ENE")], (maze, ann, bob) => {
+  with_checks([(20, 216)], (maze, ann, bob) => {
     ann.submit_next("END")
     expect maze.count("needs_second") == 1 and maze.readings().int_at("lines.0.check") == 216
     expect maze.correct(20, 215).status() == 204
@@ -292,7 +295,7 @@ test "correcting a check value settles a kept reading that now matches" {
 }
 
 test "correcting a check value keeps both readings, and putting it back restores the text" {
-  with_ann_and_bob([(10, "GOTO 26")], (maze, ann, bob) => {
+  with_checks([(10, 417)], (maze, ann, bob) => {
     for typist in [ann, bob] { typist.submit_next("GOTO 20") }
     expect maze.count("in_doubt") == 1
     before = maze.text()
@@ -322,7 +325,7 @@ test "a settled line that no longer matches waits for a second typist" {
 }
 
 test "a query outlasts a corrected check value" {
-  with_ann_and_bob([(40, "STOJ")], (maze, ann, bob) => {
+  with_checks([(40, 320)], (maze, ann, bob) => {
     _ = maze.query(40)
     expect ann.type_next("STOP").int_at("check") == 320
     _ = ann.keep(40)
@@ -334,7 +337,7 @@ test "a query outlasts a corrected check value" {
 }
 
 test "a new check value ends its line's hold and draft, and the same value doesn't" {
-  with_ann_and_bob([(20, "ENE"), (30, "ENE")], (maze, ann, bob) => {
+  with_checks([(20, 216), (30, 216)], (maze, ann, bob) => {
     for typist in [ann, bob] {
       expect typist.type_next("END").text_at("status") == "mismatch"
     }
@@ -352,7 +355,7 @@ test "a new check value ends its line's hold and draft, and the same value doesn
 }
 
 test "a ruled line's check value is corrected only once the ruling is withdrawn" {
-  with_ann_and_bob([(20, "ENE")], (maze, ann, bob) => {
+  with_checks([(20, 216)], (maze, ann, bob) => {
     for typist in [ann, bob] { typist.submit_next("END") }
     _ = maze.rule(20, "END", "torn")
     before = maze.readings().body
@@ -368,7 +371,7 @@ test "a ruled line's check value is corrected only once the ruling is withdrawn"
 }
 
 test "a correction that's refused changes no check value, and adds no line" {
-  with_ann_and_bob([(20, "ENE")], (maze, ann, _) => {
+  with_checks([(20, 216)], (maze, ann, _) => {
     path = "{maze.path}/lines/20/check"
     for check in [65_536, -1] { expect maze.correct(20, check).status() == 400 }
     expect maze.librarian.put(path, `{}`).status() == 400
