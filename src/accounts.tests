@@ -31,6 +31,28 @@ test "a dismissed volunteer is signed out and stays out" {
   })
 }
 
+test "a dismissed volunteer's reading stays, and another typist can settle its line" {
+  club.with_checks([(10, 215)], (maze, ann, bob) => {
+    _ = ann.type_next("END", unsure: true)
+    id = club.member_id(maze.librarian, "ann")
+    expect maze.librarian.delete("/members/{id}").status() == 204
+    expect maze.count("needs_second") == 1
+    expect maze.text() == "?? 10: no typist was sure of it\n10 END\n"
+
+    _ = bob.type_next("END")
+    expect maze.count("settled") == 1
+  })
+}
+
+test "logging out ends just that session" {
+  club.with_server(() => {
+    first = club.volunteer(club.log_in("librarian"), "ann")
+    second = club.log_in("ann")
+    expect second.post("/logout", "").status() == 204
+    expect second.get("/listings").status() == 401 and first.get("/listings").status() == 200
+  })
+}
+
 test "a volunteer replaces the password that the librarian gave them" {
   club.with_server(() => {
     ann = club.volunteer(club.log_in("librarian"), "ann")

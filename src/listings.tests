@@ -79,6 +79,18 @@ test "the librarian adds and removes lines, and removes a listing" {
   })
 }
 
+test "a full listing takes a new line only once another is removed" {
+  set_time_limit(2m)
+  club.with_checks(List.filled_by(10_000, at => (at + 1, 215)), (maze, _, _) => {
+    refusal = maze.enter_line(10_001, 215)
+    expect refusal.status() == 409 and refusal.text_at("error") == "too_many_lines"
+    expect maze.enter_line(10, 215).status() == 204
+
+    expect maze.remove_line(10).status() == 204
+    expect maze.enter_line(10_001, 215).status() == 204 and maze.count("untyped") == 10_000
+  })
+}
+
 test "a released listing can't be changed" {
   with_listing([(10, "A")], maze => {
     _ = maze.release()

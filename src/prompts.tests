@@ -1,8 +1,8 @@
+import ./pages { printed_line }
 import ./recipe { Recipe }
 
 fn prompt_for(printed: Str, typed: LineText, step: u16 = 1) -> Prompt {
-  recipe = Recipe { weights: [1], step, modulus: 65_536 }
-  line = PrintedLine { recipe, number: 10, check: recipe.check_value(10, printed) }
+  line = printed_line(printed, Recipe { weights: [1], step, modulus: 65_536 })
   mismatch(line, Draft { text: typed, is_unsure: false }, _ => Precedent {})
 }
 

@@ -1,10 +1,8 @@
+import ./pages { printed_line }
 import ./recipe { Recipe }
 
 // Under a plain sum, either O of "A=O+O" could be the zero.
-fn page(text: Str) -> PrintedLine {
-  recipe = Recipe { weights: [1], modulus: 10_000 }
-  PrintedLine { recipe, number: 10, check: recipe.check_value(10, text) }
-}
+fn page(text: Str) -> PrintedLine { printed_line(text, Recipe { weights: [1], modulus: 10_000 }) }
 
 fn draft_of(text: LineText) -> Draft { Draft { text, is_unsure: false } }
 
@@ -65,26 +63,23 @@ test "an answer has to be to a question" {
 
 test "a reading notes a look-alike that the check value can't tell from it" {
   // O and 0 are 31 apart.
-  recipe = Recipe { weights: [1], modulus: 31 }
   (text, has_look_alike) = each(("A=0", true), ("A=2", false))
-  line = PrintedLine { recipe, number: 10, check: recipe.check_value(10, text) }
+  line = printed_line(text, Recipe { weights: [1], modulus: 31 })
   expect advance(line, none, :type_in(text, false)) == :finished(Reading { text, has_look_alike })
 }
 
 // No repair may make that change, since the space would go into a string or out of one.
 test "a reading notes a look-alike for a quotation mark that comes before a space" {
   // The two marks are 5 apart.
-  recipe = Recipe { weights: [1], modulus: 5 }
   text: LineText = each(`?'# #`, `?"# #`)
-  line = PrintedLine { recipe, number: 10, check: recipe.check_value(10, `?"# #`) }
+  line = printed_line(`?"# #`, Recipe { weights: [1], modulus: 5 })
   expect advance(line, none, :type_in(text, false))
     == :finished(Reading { text, has_look_alike: true })
 }
 
 test "a reading notes a space that the check value can't count, only inside quotation marks" {
-  recipe = Recipe { weights: [1], modulus: 32 }
   (text, has_unchecked_space) = each((`?""`, true), (`?"`, true), (`?" "`, true), ("? 2", false))
-  line = PrintedLine { recipe, number: 10, check: recipe.check_value(10, text) }
+  line = printed_line(text, Recipe { weights: [1], modulus: 32 })
   expect advance(line, none, :type_in(text, false))
     == :finished(Reading { text, has_unchecked_space })
 }
@@ -99,7 +94,7 @@ fn submitted(line: PrintedLine, text: LineText) -> Reading {
 test "a rechecked reading is as if it were typed for the value that it matches, whatever it was for" {
   recipe = Recipe { weights: [1], modulus: each(31, 32) }
   text: LineText = each("A=0", "A=2", `?"A"`, `?"0 `)
-  right = PrintedLine { recipe, number: 10, check: recipe.check_value(10, text) }
+  right = printed_line(text, recipe)
   for check in 0..recipe.modulus {
     typed_for = PrintedLine { ..right, check }
     reading = submitted(typed_for, text)
@@ -108,8 +103,7 @@ test "a rechecked reading is as if it were typed for the value that it matches, 
 }
 
 test "a reading that matched is rechecked as it was saved, even if that missed a look-alike" {
-  recipe = Recipe { weights: [1], modulus: 31 }
-  line = PrintedLine { recipe, number: 10, check: recipe.check_value(10, "A=0") }
+  line = printed_line("A=0", Recipe { weights: [1], modulus: 31 })
   saved = Reading { text: "A=0" }
   expect submitted(line, "A=0").has_look_alike
   expect saved.with_recheck(saved.recheck(line)) == saved

@@ -1,11 +1,11 @@
+import ./pages { printed_line }
 import ./reading { advance, Draft }
 import ./recipe { Recipe, Spaces }
 import ./verdict { verdict }
 
 // The line as it's printed, under a recipe that's strong enough to leave few coincidences.
 fn page(text: Str) -> PrintedLine {
-  recipe = Recipe { weights: [251, 7919, 104], step: 3571, modulus: 1 << 32 }
-  PrintedLine { recipe, number: 10, check: recipe.check_value(10, text) }
+  printed_line(text, Recipe { weights: [251, 7919, 104], step: 3571, modulus: 1 << 32 })
 }
 
 fn found(printed: Str, typed: Str) -> List<(Kind, Int)> {
@@ -141,9 +141,8 @@ test "a line has rival repairs just if several texts fitted one of the tries bef
   step: u8,
   spaces: Spaces,
 ) {
-  recipe = Recipe { weights: [1], step, modulus, spaces }
   on_page = Text.from_chars(spell(printed))
-  line = PrintedLine { recipe, number: 10, check: recipe.check_value(10, on_page) }
+  line = printed_line(on_page, Recipe { weights: [1], step, modulus, spaces })
 
   var draft: Draft? = none, had_several = false
   for typed in tries.map(it => Text.from_chars(spell(it))) + [on_page] {

@@ -1,6 +1,7 @@
 import tasks
-import server/scenarios { kill, start, wait }
+import server/scenarios { Reply, kill, start, wait }
 import ./club
+import ./recipe { Recipe }
 
 with scenarios
 
@@ -23,6 +24,26 @@ test "a line goes to someone else after half an hour of silence" {
     wait(1m)
     expect bob.next().int_at("number") == 10
     expect ann.next().status() == 204
+  })
+}
+
+test "asking again, another try and an answer each start the half hour again" {
+  act = each("ask", "type", "answer")
+  club.with_checks([(10, 203)], (_, ann, bob) => {
+    _ = ann.type_next("X=5")
+    wait(20m)
+    reply = match act {
+      "ask" => ann.next()
+      "type" => ann.type_in(10, "X=")
+      else => ann.answer(10, "X=6", false)
+    }
+
+    expect reply.status() == 200
+    wait(29m)
+    expect bob.next().status() == 204
+    wait(1m)
+    prompt = bob.next()
+    expect prompt.int_at("number") == 10 and prompt.text_at("status") == "to_type"
   })
 }
 
@@ -61,6 +82,64 @@ test "a typist who rules out every repair can keep what they typed" {
     _ = ann.type_in(10, "GOTO 1O0")
     expect ann.answer(10, "GOTO 100", false).int_at("questions.size") == 0
     expect ann.keep(10).text_at("text") == "GOTO 1O0" and maze.count("needs_second") == 1
+  })
+}
+
+// The columns that are asked about, and how many questions are still to come.
+fn asked(prompt: Reply) -> (List<Int>, Int) {
+  columns =
+    List.filled_by(prompt.int_at("questions.size"), at => prompt.int_at("questions.{at}.column"))
+  (columns, prompt.int_at("more_questions"))
+}
+
+test "later questions come up as others are ruled out, and a new try starts them over" {
+  club.with_checks([(10, 522)], (_, ann, _) => {
+    expect asked(ann.type_next("OOOOOOO")) == ([1, 2, 3, 4, 5], 2)
+    expect asked(ann.answer(10, "0OOOOOO", false)) == ([2, 3, 4, 5, 6], 1)
+    expect asked(ann.answer(10, "O0OOOOO", false)) == ([3, 4, 5, 6, 7], 0)
+    expect asked(ann.type_in(10, "OOOOOOO")) == ([1, 2, 3, 4, 5], 2)
+  })
+}
+
+test "a typist may confirm a repair that they had ruled out" {
+  club.with_checks([(10, 203)], (maze, ann, _) => {
+    _ = ann.type_next("X=5")
+    expect asked(ann.answer(10, "X=6", false)) == ([], 0)
+    _ = ann.answer(10, "X=6", true)
+    expect maze.count("settled") == 1 and maze.text() == "10 X=6\n"
+  })
+}
+
+test "a typist is unsure only if they say so with their latest try" {
+  club.with_checks([(10, 203)], (maze, ann, _) => {
+    _ = ann.type_next("X=5", unsure: true)
+    _ = ann.client.post("{maze.path}/lines/10/text", `{"text":"X=6"}`)
+    expect maze.count("settled") == 1
+
+    other = club.enter_checks(maze.librarian, [(10, 203)], club.plain_sum)
+    ann_in_other = club.Typist { ..ann, path: other.path }
+    _ = ann_in_other.type_next("X=5")
+    _ = ann_in_other.type_next("X=6", unsure: true)
+    expect other.count("needs_second") == 1
+    expect other.lines().json_at("lines.0.doubts") == `["unsure"]`
+  })
+}
+
+test "keeping a text ignores the request's body" {
+  club.with_checks([(10, 216)], (maze, ann, _) => {
+    _ = ann.type_next("END")
+    expect ann.client.post("{maze.path}/lines/10/keep", `{"unsure":true}`).status() == 200
+    expect maze.lines().json_at("lines.0.doubts") == `["mismatch"]`
+  })
+}
+
+test "curly quotation marks don't make a string, even with the code of a straight one" {
+  codes = Map.of_pairs([('“', u16(34)), ('”', u16(34))])
+  recipe = Recipe { ..club.plain_sum, spaces: :skipped, codes }
+  club.with_server(() => {
+    maze = club.enter_checks(club.log_in("librarian"), [(10, 596)], recipe)
+    _ = maze.typist("ann").type_next("PRINT “A B”")
+    expect maze.count("settled") == 1 and maze.text() == "10 PRINT “A B”\n"
   })
 }
 

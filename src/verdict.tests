@@ -1,3 +1,4 @@
+import ./pages { printed_line }
 import ./reading { Correction }
 import ./recipe { Spaces }
 import ./repairs { Mistake }
@@ -5,8 +6,7 @@ import ./repairs { Mistake }
 const printed = `? "A B"`
 
 fn page(spaces: Spaces = :quoted) -> PrintedLine {
-  recipe = Recipe { weights: [1], modulus: 10_000, spaces }
-  PrintedLine { recipe, number: 10, check: recipe.check_value(10, printed) }
+  printed_line(printed, Recipe { weights: [1], modulus: 10_000, spaces })
 }
 
 fn sure(text: LineText) -> Reading { Reading { text } }
