@@ -4,13 +4,13 @@ import error
 import server/http { SignedIn, Staff }
 import server/private_rows
 import server/saved_state { Tx }
+import ./judging
 import ./line_text { LineNumber }
 import ./lines { Line }
 import ./reading { Draft, Reading }
 import ./recipe { PrintedLine }
-import ./repairs { Mistake }
 import ./ruling { Ruling }
-import ./state { corrections_in, librarian_role, LineKey, State }
+import ./state { fits_readings, librarian_role, LineKey, State }
 import ./verdict { Tiebreak, Verdict }
 
 // The volunteer that a change is made for, who may type in the listing that it's about.
@@ -37,26 +37,27 @@ pub fn own_draft(state: State, typist: Typist, key: LineKey) -> Draft? {
   stored.read(private_rows.read_as(typist.id))
 }
 
-// Returns the corrections that these typists made, if their readings settle the line, and none if
-// it's still in doubt. That's all that a typist's request learns of another's reading, and only
-// once their own is in.
-pub fn settlement(state: State, typist: Typist, key: LineKey, typists: [Text]) -> List<Mistake>? {
+// Returns the line with the stage and corrections that its typists' readings give it. That's all
+// that a typist's request learns of another's reading, and only once their own is in.
+pub fn judged_line(state: State, typist: Typist, key: LineKey, line: Line) -> Line {
   proved require state.readings.row((key.0, key.1, typist.id)) is not none
-  claim if succeeds and typists.size <= 2 {
-    (first, second) = (state.nth_reading(key, typists, 0), state.nth_reading(key, typists, 1))
-    (every id in typists { state.saved_reading(key, id) is not none })
-      and state.saved_line(key) is some(printed)
-      and state.lines.row(key) is some(line)
-      and if verdict.verdict(printed, first, second, line.is_queried).doubts.is_empty() {
-        result == corrections_in(first) + corrections_in(second)
-      } else {
-        result is none
-      }
+  claim if succeeds {
+    result == Line { ..line, stage: result.stage, corrections: result.corrections }
   }
 
-  readings = typists.map(it => any_reading(state, key, it))
-  if not judge(state, key, readings).doubts.is_empty() { return none }
-  readings.filter_map(it => it.correction?.mistake)
+  claim if succeeds and not line.typists.is_empty() {
+    (every id in line.typists { state.saved_reading(key, id) is not none })
+      and state.saved_line(key) is some(printed)
+      and fits_readings(
+        result,
+        printed,
+        state.nth_reading(key, line.typists, 0),
+        state.nth_reading(key, line.typists, 1),
+      )
+  }
+
+  readings = line.typists.map(it => any_reading(state, key, it))
+  judging.by_readings(line, state.printed_line(key), readings)
 }
 
 // Someone who may see all of a listing's readings, because they can't type in it.
@@ -119,7 +120,7 @@ pub fn verdict_on(state: State, recipient: Recipient, number: LineNumber) -> Ver
   key: LineKey = (recipient.listing, number)
   match ruling_on(state, recipient, number) {
     some(ruling) => verdict.ruled_verdict(state.printed_line(key), ruling)
-    none => judge(state, key, readings_of(state, recipient, number))
+    none => verdict_on_readings(state, key, readings_of(state, recipient, number))
   }
 }
 
@@ -152,7 +153,7 @@ fn known_verdict(
   verdict.verdict(line, first, second, is_queried, tiebreak)
 }
 
-fn judge(state: State, key: LineKey, readings: [Reading]) -> Verdict {
+fn verdict_on_readings(state: State, key: LineKey, readings: [Reading]) -> Verdict {
   is_queried = error.found(state.lines.get(key)).is_queried
   tiebreak = error.found(state.listings.get(key.0)).tiebreak()
   verdict.verdict(state.printed_line(key), readings.get(0), readings.get(1), is_queried, tiebreak)

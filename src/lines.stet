@@ -44,23 +44,13 @@ pub fn Line.is_open_to(self, typist: Str, now: Moment) -> Bool {
   is_free and @wants_typist() and not @typists.has(typist)
 }
 
-// The line once its holder's reading has left it clear of doubts.
-pub fn Line.settled_by(self, typist: Str, corrections: [Mistake]) -> Line {
-  Line {
-    ..self,
-    stage: :settled,
-    typists: @typists + [Text(typist)],
-    hold: none,
-    corrections: copy corrections,
-  }
+// The line once its holder has submitted a reading. It has yet to be judged.
+pub fn Line.submitted_by(self, typist: Str) -> Line {
+  Line { ..self, typists: @typists + [Text(typist)], hold: none }
 }
 
-pub fn Line.left_in_doubt_by(self, typist: Str) -> Line {
-  stage: Stage = if @typists.is_empty() { :needs_second } else { :in_doubt }
-  Line { ..self, stage, typists: @typists + [Text(typist)], hold: none }
-}
-
-// A line that one typist had settled waits again. Any other stays at its stage.
+// A line that one typist had settled waits again. Any other stays at its stage. That's what judging
+// it would give, but a whole listing is queried in one change, which hasn't the time for that.
 pub fn Line.queried(self) -> Line {
   if @stage is :settled and @typists.size == 1 {
     Line { ..self, is_queried: true, stage: :needs_second, corrections: [] }

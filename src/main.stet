@@ -24,10 +24,10 @@ import ./typing
 // These are the only ways to what a volunteer has typed, or the librarian has ruled.
 // src/access.stet says whom each lets in, and the rules only pass or refuse a change.
 claim never uses private_rows.read_as except [
+  access.judged_line,
   access.own_draft,
   access.readings_of,
   access.ruling_on,
-  access.settlement,
   access.verdict_on,
   state.State.rules,
 ]

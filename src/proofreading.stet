@@ -5,6 +5,7 @@ import server/http { Request, Response, Staff }
 import server/private_rows { Private }
 import server/verbs { Verbs }
 import ./access { Recipient }
+import ./judging
 import ./line_text { LineNumber, LineText }
 import ./lines { Line, Stage }
 import ./listings { NewCheck }
@@ -195,11 +196,7 @@ pub fn rule(edit state: State, librarian: Staff<Text>, key: LineKey, ruling: Rul
   }
 
   readings = access.readings_of(state, access.proofreader_for(state, librarian, key.0), key.1)
-  corrections =
-    readings.filter(it => it.text == ruling.text).filter_map(it => it.correction?.mistake)
-
-  // allow(slow-guard): a line has two typists at most.
-  state.lines.put(key, Line { ..line, stage: :ruled, hold: none, corrections })
+  state.lines.put(key, judging.by_ruling(line, ruling, readings))
   state.rulings.put(key, Private(librarian.id, ruling))
 }
 
@@ -245,30 +242,9 @@ fn withdraw(edit state: State, librarian: Staff<Text>, key: LineKey) {
   readings = access.readings_of(state, access.proofreader_for(state, librarian, key.0), key.1)
 
   // The line isn't just put back as it was, since it may have been queried meanwhile.
-  state.lines.put(key, judged_afresh(line, state.printed_line(key), readings))
+  state.lines.put(key, judging.by_readings(line, state.printed_line(key), readings))
   state.rulings.remove(key)
   prove state.is_valid_at(key)
-}
-
-// The line with the stage and corrections that its readings give it.
-fn judged_afresh(line: Line, printed: PrintedLine, readings: [Reading]) -> Line {
-  require readings.size <= 2
-  proved require readings.size == line.typists.size
-  claim result == Line { ..line, stage: result.stage, corrections: result.corrections }
-  claim if not readings.is_empty() {
-    fits_readings(result, printed, readings.get(0), readings.get(1))
-  }
-
-  first = readings.first() else return Line { ..line, stage: :untyped, corrections: [] }
-  if verdict.verdict(printed, first, readings.get(1), line.is_queried).doubts.is_empty() {
-    Line { ..line, stage: :settled, corrections: readings.filter_map(it => it.correction?.mistake) }
-  } else {
-    Line {
-      ..line,
-      stage: if readings.size == 1 { :needs_second } else { :in_doubt },
-      corrections: [],
-    }
-  }
 }
 
 // Nothing calls this. It proves that a withdrawn ruling leaves no trace, even if it replaced
@@ -400,7 +376,7 @@ pub fn correct_check(edit state: State, librarian: Staff<Text>, key: LineKey, ch
 
   rechecked = access.readings_of(state, proofreader, key.1)
   corrected = Line { ..line, check, hold: none }
-  state.lines.put(key, judged_afresh(corrected, PrintedLine { ..printed, check }, rechecked))
+  state.lines.put(key, judging.by_readings(corrected, PrintedLine { ..printed, check }, rechecked))
   state.drafts.remove(key)
   prove state.is_valid_at(key)
 }

@@ -67,10 +67,15 @@ fn put_reading(edit state: State, typist: Str, owner: Str, text: LineText = "B")
   state.readings.put(("maze", 10, typist), Private(owner, Reading { text }))
 }
 
+fn left_in_doubt(line: Line, typist: Str) -> Line {
+  stage: Stage = if line.typists.is_empty() { :needs_second } else { :in_doubt }
+  Line { ..line.submitted_by(typist), stage }
+}
+
 // Adds a reading that doesn't match, and lists its typist.
 fn submit(edit state: State, typist: Str, owner: Str) {
   put_reading(edit state, typist, owner)
-  edit_line(edit state, line => { line = line.left_in_doubt_by(typist) })
+  edit_line(edit state, line => { line = left_in_doubt(line, typist) })
 }
 
 fn typed_by(typists: [Str]) -> State {
@@ -241,7 +246,7 @@ fn judging(earlier: [Str], reading: Reading, stage: Stage, corrections: [Mistake
   broken_rule(before, "bob", state => {
     state.readings.put(("maze", 10, "bob"), Private("bob", reading))
     edit_line(edit state, line => {
-      line = Line { ..line.left_in_doubt_by("bob"), stage, corrections: copy corrections }
+      line = Line { ..left_in_doubt(line, "bob"), stage, corrections: copy corrections }
     })
   })
 }
@@ -273,14 +278,14 @@ test "a line's stage and typists don't change without a reading" {
   }) == unless(stage is :needs_second, stage_rule)
 
   expect broken_rule(typed_by(["ann"]), "bob", state => {
-    edit_line(edit state, line => { line = Line { ..line.left_in_doubt_by("bob"), stage } })
+    edit_line(edit state, line => { line = Line { ..left_in_doubt(line, "bob"), stage } })
   }) == stage_rule
 }
 
 test "a line that one typist settled doesn't stay settled once it's queried" {
   var before = with_listing()
   put_reading(edit before, "ann", "ann", "A")
-  edit_line(edit before, line => { line = line.settled_by("ann", []) })
+  edit_line(edit before, line => { line = Line { ..line.submitted_by("ann"), stage: :settled } })
   stage = each(Stage.all)
   expect broken_rule(before, "lib", state => {
     edit_line(edit state, line => { line = Line { ..line, is_queried: true, stage } })

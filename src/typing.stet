@@ -247,11 +247,7 @@ fn submit(edit state: State, typist: Typist, key: LineKey, line: Line, finished:
 
   state.drafts.remove(key)
   state.readings.insert((key.0, key.1, typist.id), Private(typist.id, finished))
-  judged = match access.settlement(state, typist, key, line.typists + [typist.id]) {
-    some(corrections) => line.settled_by(typist.id, corrections)
-    none => line.left_in_doubt_by(typist.id)
-  }
-
+  judged = access.judged_line(state, typist, key, line.submitted_by(typist.id))
   state.lines.put(key, judged)
   prove state.is_valid_at(key)
   prove every other: LineKey {
