@@ -4,6 +4,7 @@ import error
 import server/http { SignedIn, Staff }
 import server/private_rows
 import server/saved_state { Tx }
+import ./earlier_versions { Tiebreak }
 import ./judging
 import ./line_text { LineNumber }
 import ./lines { Line }
@@ -11,7 +12,7 @@ import ./reading { Draft, Reading }
 import ./recipe { PrintedLine }
 import ./ruling { Ruling }
 import ./state { fits_readings, librarian_role, LineKey, State }
-import ./verdict { Tiebreak, Verdict }
+import ./verdict { Verdict }
 
 // The volunteer that a change is made for, who may type in the listing that it's about.
 pub check Typist { pub readonly id: Text }

@@ -33,6 +33,21 @@ pub fn is_quoted_space(chars: [Char], at: Int) -> Bool {
   0 <= at < chars.size and chars[at] == ' ' and has_odd_quotes(chars[..at])
 }
 
+pub fn has_quoted_space(text: Str) -> Bool {
+  claim result == quotes_a_space(text.char_list())
+
+  chars = text.char_list()
+  for at in 0..chars.size {
+    if is_quoted_space(chars, at) { return true }
+  }
+
+  false
+}
+
+pub spec fn quotes_a_space(chars: [Char]) -> Bool {
+  any at, c in chars { c == ' ' and ends_in_string(chars[..at]) }
+}
+
 // The two lines are the same, but that one has a space more inside quotation marks.
 pub spec fn differ_by_a_quoted_space(one: [Char], other: [Char]) -> Bool {
   any at in 0..=one.size { differ_by_quoted_space_at(one, other, at) }

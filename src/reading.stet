@@ -7,35 +7,41 @@ import ./repairs {
 }
 
 // A try that doesn't match the check value. `ruled_out` has the repairs that aren't on the page.
+//
+// Here and in a reading, `follows_rivals` says that several repairs fitted one of the typist's
+// tries before this text. It passes from each try to the next, and to any reading that isn't kept.
 pub data Draft {
   text: LineText,
   is_unsure: Bool,
   ruled_out: List<(Size, Mistake)> = [],
-  follows_rivals: Bool = false,  // Whether several repairs fitted one of the tries before this.
+  follows_rivals: Bool = false,
 }
 
-// A repair that was confirmed. Earlier versions set `had_rivals`, in place of the reading's
-// `follows_rivals`.
-pub data Correction { mistake: Mistake, had_rivals: Bool = false }
+// A repair that its typist confirmed.
+pub data Correction {
+  mistake: Mistake,
+  had_rivals: Bool = false,  // Only earlier versions set this. See earlier_versions.stet.
+}
 
+// The text that a typist submitted for a line.
 pub data Reading {
   text: LineText,
   is_unsure: Bool = false,
   correction: Correction? = none,
   has_look_alike: Bool = false,       // Whether it would match with a look-alike for one character.
   has_unchecked_space: Bool = false,  // Whether it would with one quoted space more or fewer.
-  follows_rivals: Bool = false,       // Whether several repairs fitted a try, unless it was kept.
+  follows_rivals: Bool = false,
 }
 
-pub fn Reading.has_rivals(self) -> Bool { @follows_rivals or @correction?.had_rivals == true }
-
-// These two fields of a reading are about the check value that it was typed for, which the
-// librarian may correct. They only count while its text matches, so here they're for the one value
-// that it can match.
+// A recheck stands in for a reading's two flags of the same names, once the librarian has corrected
+// its line's check value. The reading's own are about the value that it was typed for, and it's
+// never altered. The flags only count while the text matches, so these are for the one value that
+// it can match, and they serve for any later value too.
 pub data Recheck { has_look_alike: Bool, has_unchecked_space: Bool }
 
-// If the text matched when it was submitted, they're kept and not worked out again. An earlier
-// version may have answered differently, and putting a check value back mustn't change a mark.
+// If the text matched when it was submitted, its flags are kept and not worked out again. That's an
+// allowance for earlier versions, which may have answered differently: putting a check value back
+// mustn't change a mark.
 pub fn Reading.recheck(self, typed_for: PrintedLine) -> Recheck {
   if typed_for.matches(@text) {
     return Recheck { has_look_alike: @has_look_alike, has_unchecked_space: @has_unchecked_space }
@@ -90,8 +96,8 @@ pub fn Draft.open_repairs(self, line: PrintedLine) -> List<Repair> {
   fitting_repairs(line, @text).filter(it => not @ruled_out.has((it.at, it.mistake)))
 }
 
-// Whether several repairs have fitted this try or an earlier one, even if they were ruled out.
-pub fn Draft.has_met_rivals(self, line: PrintedLine) -> Bool {
+// `follows_rivals` for the text that comes after this try. Repairs that were ruled out still count.
+fn Draft.next_follows_rivals(self, line: PrintedLine) -> Bool {
   @follows_rivals or fits_several_repairs(line, @text)
 }
 
@@ -147,12 +153,13 @@ pub fn advance(line: PrintedLine, draft: Draft?, act: Act) -> Progress {
 
   // Rivals are remembered from try to try, and stay with any reading but one that's kept.
   claim if succeeds {
-    had_rivals = draft is some(earlier)
+    after_rivals = draft is some(earlier)
       and (earlier.follows_rivals or fits_several_repairs(line, earlier.text))
     match result {
       :asking(later) => later.follows_rivals
-        == if act is :rule_out(_) { draft?.follows_rivals } else { had_rivals }
-      :finished(reading) => reading.has_rivals() == (had_rivals and act is not :keep)
+        == if act is :rule_out(_) { draft?.follows_rivals } else { after_rivals }
+      :finished(reading) => reading.follows_rivals == (after_rivals and act is not :keep)
+        and reading.correction?.had_rivals != true
     }
   }
 
@@ -163,7 +170,7 @@ pub fn advance(line: PrintedLine, draft: Draft?, act: Act) -> Progress {
 
   match (act, draft) {
     (:type_in(text, is_unsure), _) => {
-      follows_rivals = draft?.has_met_rivals(line) == true
+      follows_rivals = draft?.next_follows_rivals(line) == true
       if not line.matches(text) { return :asking(Draft { text, is_unsure, follows_rivals }) }
 
       // Typing a repair out is the same as confirming it.
@@ -173,7 +180,7 @@ pub fn advance(line: PrintedLine, draft: Draft?, act: Act) -> Progress {
     (_, none) => fail Refusal.nothing_typed
     (:confirm(text), some(earlier)) => {
       correction = earlier.correction_to(line, text) else fail Refusal.not_offered
-      finish(line, text, earlier.is_unsure, correction, earlier.has_met_rivals(line))
+      finish(line, text, earlier.is_unsure, correction, earlier.next_follows_rivals(line))
     }
     (:rule_out(text), some(earlier)) => :asking(earlier.ruling_out(line, text))
     (:keep, some(earlier)) =>

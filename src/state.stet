@@ -5,13 +5,14 @@ import error
 import server/private_rows { Private }
 import server/saved_state { Tx }
 import server/store
+import ./earlier_versions { Tiebreak }
 import ./line_text { LineNumber }
 import ./lines { Line }
 import ./reading { Draft, Reading, Recheck }
 import ./recipe { PrintedLine, Recipe }
 import ./repairs { Mistake, Precedent }
 import ./ruling { Ruling }
-import ./verdict { Tiebreak }
+import ./verdict
 
 // Volunteers have role 0.
 pub const librarian_role = 1
@@ -26,7 +27,8 @@ pub data Listing {
   is_released: Bool = false,
   is_queried: Bool = false,
 
-  // The default is for a listing that an earlier version released, whose text mustn't change.
+  // This version always releases with `sure_typist`. The default is the allowance for a listing
+  // that an earlier version released.
   tiebreak_at_release: Tiebreak = :first_typist,
 }
 

@@ -1,7 +1,8 @@
 // What a line's readings come to: the text to use, and the doubts that remain.
+import ./earlier_versions { Tiebreak }
 import ./line_text {
-  differ_by_a_quoted_space, ends_in_string, essence, essence_grows, leads_to, is_quoted_space,
-  LineText, without_unquoted_spaces,
+  differ_by_a_quoted_space, ends_in_string, essence, essence_grows, leads_to, LineText,
+  quotes_a_space, without_unquoted_spaces,
 }
 import ./reading { Act, advance, Draft, Reading }
 import ./recipe { CheckValue, PrintedLine, Recipe }
@@ -42,10 +43,6 @@ pub fn ruled_verdict(line: PrintedLine, ruling: Ruling) -> Verdict {
   Verdict { text: ruling.text, doubts, is_ruled: true, misprint: ruling.misprint }
 }
 
-// Whose spacing is used, of two readings that agree. `sure_typist` is the first typist too, unless
-// only the second was sure.
-pub type Tiebreak = first_typist | sure_typist
-
 // A line has two typists at most, and `second` is none if `first` is.
 pub fn verdict(
   line: PrintedLine,
@@ -72,7 +69,7 @@ pub fn verdict(
 
   // One typist can't settle a line that the check value leaves open.
   claim if result.doubts.is_empty() and first is some(only) and second is none {
-    not only.has_look_alike and not only.has_rivals()
+    not only.has_look_alike and not only.follows_rivals and not earlier_versions.noted_rivals(only)
   }
 
   // Two can't settle one if they differ in anything but spaces outside quotation marks.
@@ -152,22 +149,20 @@ spec fn applies(
   uses_second = line.matches_by_formula(other.text) and not line.matches_by_formula(one.text)
   used = if uses_second { other } else { one }
   is_lone_match = not is_backed and line.matches_by_formula(used.text)
+
+  // These two are the allowances for readings that earlier versions saved.
+  had_rivals = used.correction?.had_rivals == true
+  skips_a_space = line.recipe.spaces is :skipped and quotes_a_space(used.text.chars.remaining())
   match doubt {
     :not_typed | :misprint => false
     :mismatch => not line.matches_by_formula(used.text)
     :unsure => if is_backed { one.is_unsure and other.is_unsure } else { used.is_unsure }
-    :rival_repairs => is_lone_match and (used.follows_rivals or used.correction?.had_rivals == true)
+    :rival_repairs => is_lone_match and (used.follows_rivals or had_rivals)
     :look_alike => is_lone_match and used.has_look_alike
-    :unchecked_spaces => is_lone_match
-      and (used.has_unchecked_space
-        or (line.recipe.spaces is :skipped and quotes_a_space(used.text.chars.remaining())))
+    :unchecked_spaces => is_lone_match and (used.has_unchecked_space or skips_a_space)
     :queried => is_queried and not is_backed
     :disagreement => second is not none and not is_backed
   }
-}
-
-spec fn quotes_a_space(chars: [Char]) -> Bool {
-  any at, c in chars { c == ' ' and ends_in_string(chars[..at]) }
 }
 
 spec fn differ(recipe: Recipe, one: Str, other: Str) -> Bool {
@@ -272,7 +267,8 @@ pub proof fn corrected_check_settles_nothing_ambiguous(
       and if verdict(line, judged, none).doubts.is_empty() {
         line.matches(only.text)
           and not only.is_unsure
-          and not only.has_rivals()
+          and not only.follows_rivals
+          and not earlier_versions.noted_rivals(only)
           and not matches_with_look_alike(line, only.text)
           and not matches_with_miscounted_space(line, only.text)
       }
@@ -331,24 +327,16 @@ fn doubts_of_one(line: PrintedLine, reading: Reading) -> List<Doubt> {
   var doubts = List<Doubt>()
   if reading.is_unsure { doubts.push(:unsure) }
   if not line.matches(reading.text) { return doubts + [:mismatch] }
-  if reading.has_rivals() { doubts.push(:rival_repairs) }
-  if reading.has_look_alike { doubts.push(:look_alike) }
-
-  // A reading that was saved before there was `has_unchecked_space` keeps the doubt that it had.
-  skips_a_space = line.recipe.spaces is :skipped and has_quoted_space(reading.text)
-  if reading.has_unchecked_space or skips_a_space { doubts.push(:unchecked_spaces) }
-  doubts
-}
-
-fn has_quoted_space(text: Str) -> Bool {
-  claim result == quotes_a_space(text.char_list())
-
-  chars = text.char_list()
-  for at in 0..chars.size {
-    if is_quoted_space(chars, at) { return true }
+  if reading.follows_rivals or earlier_versions.noted_rivals(reading) {
+    doubts.push(:rival_repairs)
   }
 
-  false
+  if reading.has_look_alike { doubts.push(:look_alike) }
+  if reading.has_unchecked_space or earlier_versions.doubted_a_space(line.recipe, reading) {
+    doubts.push(:unchecked_spaces)
+  }
+
+  doubts
 }
 
 fn compare(
