@@ -19,11 +19,11 @@ None.
    were ruled out or could never be offered.
 10. A typist's correction ranks questions only if its line is settled, or is ruled to be just the text
     that it gave.
-11. A query can't be taken back. It outlasts correcting the check value or entering the line again,
+11. A query can't be taken back. It outlasts amending the check value or entering the line again,
     and goes only when its line is removed.
 12. A ruling never replaces an awaited typist. Withdrawing it leaves the line exactly as it would be
     had the librarian never ruled.
-13. Correcting a check value loses no reading and touches no other line. If the value is then put
+13. Amending a check value loses no reading and touches no other line. If the value is then put
     back, with nothing done in between, the club's text is exactly as it was.
 14. Once a listing is released, its text never changes, even if an earlier version released it. The
     one exception is the extra marks on disputed lines that README.md describes.
@@ -51,7 +51,7 @@ None.
   neither of them was sure. Until a ruling, a disagreement stays marked, even if just one of the
   readings matches.
 - Of two readings that disagree, the club gets the first, unless only the second matches.
-- After a check value is corrected, a reading that matches only now is judged by what the new value
+- After a check value is amended, a reading that matches only now is judged by what the new value
   can vouch for. One that matched when it was submitted has the doubts that it had then, whenever it
   matches.
 

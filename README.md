@@ -5,7 +5,7 @@ a listing's line numbers, its printed check values and the recipe for them. Volu
 lines that they're asked for, and a mismatch brings questions about misread, swapped or doubled
 characters, ranked by earlier corrections. Ambiguous lines go to a second typist unseen, and the
 club receives the text with every remaining doubt marked. Before releasing it, the librarian can
-proofread: ask for a second typist on any line, rule on what the page shows, or correct a check value.
+proofread: ask for a second typist on any line, rule on what the page shows, or amend a check value.
 
 ## Running it
 
@@ -52,7 +52,7 @@ with the `next` of the page before.
 | `POST /check-value` | librarian | Tries a `recipe` on a line's `number` and `text` |
 | `POST /listings` | librarian | Takes a `title`, a `recipe` and `lines`, each a `number` and a `check` |
 | `PUT /listings/:id/lines/:number` | librarian | Takes a `check`, and adds the line or **discards its readings and its ruling** to start afresh |
-| `PUT /listings/:id/lines/:number/check` | librarian | Takes a `check`, and corrects the line's check value, **keeping its readings** |
+| `PUT /listings/:id/lines/:number/check` | librarian | Takes a `check`, and amends the line's check value, **keeping its readings** |
 | `DELETE /listings/:id/lines/:number`, `DELETE /listings/:id` | librarian | Removes a line or a listing |
 | `GET /listings/:id/readings` | librarian | Lists the `lines` with their readings, or just those at one `?stage=` |
 | `POST /listings/:id/lines/:number/query` | librarian | Asks for a second typist on a line |
@@ -83,8 +83,8 @@ then submit has the doubt `rival_repairs`, typed or confirmed, right or wrong. A
 agrees clears it, and so does a ruling. Repairs that are never offered count too. Each different text
 is one repair, so a miscounted quoted space that would fit in two places is two. The rule has limits:
 - **It forgets their tries when their draft is dropped,** as when someone else takes the line over,
-  or you correct its check value or enter it again.
-- **It doesn't apply to a text that they `keep`,** even if you then correct the check value to match.
+  or you amend its check value or enter it again.
+- **It doesn't apply to a text that they `keep`,** even if you then amend the check value to match.
 - **A character that's left out altogether isn't a repair,** unless it's one of a run, or a quoted
   space. If the page has `DATA 10,21` and they type `DATA 10,2`, the only repair under a plain sum is
   `DATA 110,2`, and confirming it settles the line with no mark.
@@ -118,11 +118,11 @@ query on a ruled line takes effect only if the ruling is withdrawn.
 ## A wrong check value
 | If | Then |
 |-|-|
-| You copied the number wrongly | **Correct it,** with `PUT …/lines/:number/check`. Nobody who has typed the line is asked for it again |
+| You copied the number wrongly | **Amend it,** with `PUT …/lines/:number/check`. Nobody who has typed the line is asked for it again |
 | You want the line typed from scratch, as when volunteers read the wrong line of the page | **Enter it again,** with `PUT …/lines/:number`. Its readings and its ruling are discarded |
 | The magazine printed the number wrongly | Rule on the line, with a `misprint` |
 
-Correcting keeps the line's readings and any query, and judges the readings by the new value at once.
+Amending keeps the line's readings and any query, and judges the readings by the new value at once.
 One that now matches loses its mark for not matching. It still needs a second typist if the new value
 can't vouch for it, as when a look-alike would match too. A line that one typist had settled no longer
 matches, so it waits for a second. As with a query, its corrections may have hinted at its reading.
@@ -184,13 +184,13 @@ line's check value and recipe as they're stored. These steps around them are onl
   line awaits nobody, and the text either matches or comes with a misprint, but not both.
 - **Withdrawing a ruling leaves the line as it would be had there been none,** even if it was
   replaced or the line was queried meanwhile, and touches no other line.
-- **Correcting a check value loses no reading, alters none, and touches no other line.** The line
+- **Amending a check value loses no reading, alters none, and touches no other line.** The line
   keeps its typists and its query, and loses its hold and its draft. The value that it already has
   changes nothing. In an unreleased listing, any value below the modulus is taken for a line with no
   ruling.
-- **A corrected check value lets one typist settle nothing ambiguous.** A reading that matches it is
+- **An amended check value lets one typist settle nothing ambiguous.** A reading that matches it is
   flagged for a look-alike or a quoted space just if that would match the new value too.
-- **Correcting a check value and putting it back leaves the club's text as it was,** even for a
+- **Amending a check value and putting it back leaves the club's text as it was,** even for a
   reading that an earlier version saved.
 - **`differs_at` finds the first difference that matters,** and finds none if there's none. Putting
   it and the readings into the librarian's list, and that list's filter and pages, are only tested.
@@ -238,5 +238,5 @@ data from one such version.
 Also only tested: the wording of questions, that the lowest open line is handed out first, when a
 hold runs out, accounts, that a reset password leaves a volunteer the same typist, races, and that an
 accepted reading survives a crash or a disk fault. src/model.tests compares generated runs of
-readings, queries, rulings, corrected check values and resets on a line with a plain model, and
+readings, queries, rulings, amended check values and resets on a line with a plain model, and
 test/run.stet puts the largest listing, recipe, line and ruling through the built server.

@@ -170,7 +170,7 @@ pub fn Listing.withdraw(self, number: Int) -> Reply {
   @librarian.delete("{@path}/lines/{number}/ruling")
 }
 
-pub fn Listing.correct(self, number: Int, check: Int) -> Reply {
+pub fn Listing.amend(self, number: Int, check: Int) -> Reply {
   @librarian.put("{@path}/lines/{number}/check", json.object().put("check", check).finish())
 }
 

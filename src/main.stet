@@ -33,11 +33,11 @@ claim never uses private_rows.read_as except [
 ]
 
 // A draft or a reading is only ever made by `apply`, for a request to one of these three routes.
-// `rule` makes only a ruling, and `correct_check` only rechecks, as their own claims say.
+// `rule` makes only a ruling, and `amend_check` only rechecks, as their own claims say.
 claim never uses private_rows.Private.new except [
   typing.apply,
   proofreading.rule,
-  proofreading.correct_check,
+  proofreading.amend_check,
 ]
 
 claim never uses typing.apply except [typing.act_on_line]

@@ -87,11 +87,11 @@ test "when a ruling races with a query and a second typist, it never takes the l
 }
 
 // In the next two, the check value is one too high for END.
-test "when a correction races with a keep, the reading is judged by the new value, or is refused" {
+test "when an amendment races with a keep, the reading is judged by the new value, or is refused" {
   club.with_checks([(20, 216)], (maze, ann, _) => {
     _ = ann.type_next("END")
     statuses = simulate(only: [], () => tasks.map_index(2, i => {
-      if i == 0 { ann.keep(20).status() } else { maze.correct(20, 215).status() }
+      if i == 0 { ann.keep(20).status() } else { maze.amend(20, 215).status() }
     }))
 
     is_settled = maze.count("settled") == 1
@@ -101,11 +101,11 @@ test "when a correction races with a keep, the reading is judged by the new valu
   })
 }
 
-test "when a correction races with a ruling, only one is taken, and the text is true to it" {
+test "when an amendment races with a ruling, only one is taken, and the text is true to it" {
   club.with_checks([(20, 216)], (maze, ann, bob) => {
     for typist in [ann, bob] { typist.submit_next("END") }
     statuses = simulate(only: [], () => tasks.map_index(2, i => {
-      if i == 0 { maze.rule(20, "END", "torn").status() } else { maze.correct(20, 215).status() }
+      if i == 0 { maze.rule(20, "END", "torn").status() } else { maze.amend(20, 215).status() }
     }))
 
     is_ruled = maze.count("ruled") == 1
@@ -166,8 +166,8 @@ fn set_up(name: Str) -> Customer {
   spare = Typist { client: club.log_in("{name}3"), path: maze.path }
   _ = spare.type_next("A=O")
   _ = maze.query(20)
-  _ = maze.correct(10, 1)
-  _ = maze.correct(10, club.usual_recipe.check_value(10, "A=0"))
+  _ = maze.amend(10, 1)
+  _ = maze.amend(10, club.usual_recipe.check_value(10, "A=0"))
   _ = maze.rule(10, "A=8", misprint: "see the erratum")
   _ = maze.withdraw(10)
   _ = maze.rule(10, "A=0")

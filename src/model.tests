@@ -28,7 +28,7 @@ type Step =
   | query_all
   | rule(Attempt)
   | withdraw
-  | correct(Check)
+  | amend(Check)
   | enter
   | remove_and_enter
   | reset_passwords
@@ -119,8 +119,8 @@ fn take_step(edit model: Model, maze: Listing, edit typists: [Typist], step: Ste
       expect maze.withdraw(10).status() == if model.ruling is none { 404 } else { 204 }
       model.ruling = none
     }
-    :correct(check) => {
-      expect maze.correct(10, check.value).status() == if model.ruling is none { 204 } else { 409 }
+    :amend(check) => {
+      expect maze.amend(10, check.value).status() == if model.ruling is none { 204 } else { 409 }
       if model.ruling is none { model.check = check }
     }
     :enter | :remove_and_enter => {
@@ -175,7 +175,7 @@ fn play(steps: [Step]) {
   })
 }
 
-test "a line follows the model, whatever is typed, queried, ruled and corrected" (steps: Steps)
+test "a line follows the model, whatever is typed, queried, ruled and amended" (steps: Steps)
     with scenarios {
   set_time_limit(2m)
   play(steps)
@@ -192,21 +192,20 @@ test "a line follows the model as any two readings are ruled on, and the rulings
   )
 }
 
-test "a line follows the model as its check value is corrected, around any two readings"
+test "a line follows the model as its check value is amended, around any two readings"
     with scenarios {
   set_time_limit(2m)
   (first, second) = (each(Attempt.all), each(Attempt.all))
-  corrections =
-    Check.all.map(it => Step.correct(it)) + [:correct(each(Check.of_six, Check.of_nine))]
-  ruling: List<Step> = [:rule(:right), :correct(:of_neither), :withdraw]
+  amendments = Check.all.map(it => Step.amend(it)) + [:amend(each(Check.of_six, Check.of_nine))]
+  ruling: List<Step> = [:rule(:right), :amend(:of_neither), :withdraw]
   play(
     [Step.submit(first)]
-      + corrections
+      + amendments
       + [:submit(second)]
       + ruling
-      + corrections
+      + amendments
       + [:query]
-      + corrections
+      + amendments
   )
 }
 

@@ -58,7 +58,7 @@ test "a second typist can't tell which doubt the first reading has" {
 }
 
 // Each is kept while the check value is wrong. Then one has a look-alike, and the other no match.
-test "a second typist can't tell what a corrected check value did for the first reading" {
+test "a second typist can't tell what an amended check value did for the first reading" {
   set_time_limit(5m)
   two_worlds.run(club.with_server, worlds => {
     maze = club.enter_checks(club.log_in("librarian"), [(10, 18)], club.weak_recipe)
@@ -70,7 +70,7 @@ test "a second typist can't tell what a corrected check value did for the first 
       () => submit_first(maze, ann, FirstReading { typed: "))g", doubts: `["mismatch"]` }),
     )
 
-    expect maze.correct(10, club.weak_recipe.check_value(10, ">")).status() == 204
+    expect maze.amend(10, club.weak_recipe.check_value(10, ">")).status() == 204
     probe(bob)
   })
 }

@@ -295,18 +295,18 @@ fn put_check(
   number: LineNumber,
   new: NewCheck,
 ) -> Response {
-  claim before correct_check(_, _, key, check) {
+  claim before amend_check(_, _, key, check) {
     key.0 == id and key.1 == number and check == new.check
   }
 
   database.write(request, librarian, (state, _) => {
     state.check_unreleased(id)
-    correct_check(edit state, librarian, (id, number), new.check)
+    amend_check(edit state, librarian, (id, number), new.check)
     http.empty(204)
   })
 }
 
-pub fn correct_check(edit state: State, librarian: Staff<Text>, key: LineKey, check: CheckValue) {
+pub fn amend_check(edit state: State, librarian: Staff<Text>, key: LineKey, check: CheckValue) {
   // No reading is lost or altered, and no other line is touched.
   claim only_rechecks(old state, state, key)
 
@@ -375,8 +375,8 @@ pub fn correct_check(edit state: State, librarian: Staff<Text>, key: LineKey, ch
   }
 
   rechecked = access.readings_of(state, proofreader, key.1)
-  corrected = Line { ..line, check, hold: none }
-  state.lines.put(key, judging.by_readings(corrected, PrintedLine { ..printed, check }, rechecked))
+  amended = Line { ..line, check, hold: none }
+  state.lines.put(key, judging.by_readings(amended, PrintedLine { ..printed, check }, rechecked))
   state.drafts.remove(key)
   prove state.is_valid_at(key)
 }
@@ -408,7 +408,7 @@ spec fn is_rechecked(before: State, after: State, key: LineKey, typist: Text) ->
     }
 }
 
-// Nothing calls this. It proves that a check value that's corrected and put back leaves the same
+// Nothing calls this. It proves that a check value that's amended and put back leaves the same
 // lines, each with the verdict that it had. The club's text is made from nothing else.
 pub fn putting_back_restores_the_text(
   edit state: State,
@@ -425,8 +425,8 @@ pub fn putting_back_restores_the_text(
 
   before = access.verdict_on(state, recipient, number)
   original = error.found(state.lines.get(key))
-  correct_check(edit state, librarian, key, check)
-  correct_check(edit state, librarian, key, original.check)
+  amend_check(edit state, librarian, key, check)
+  amend_check(edit state, librarian, key, original.check)
   prove identical(state.saved_line(key), (old state).saved_line(key))
   prove state.saved_line(key) is some(printed) and every nth in 0..2 {
     verdict.is_judged_alike(

@@ -277,11 +277,11 @@ test "a query on a ruled line takes effect only when the ruling is withdrawn" {
   })
 }
 
-test "correcting a check value settles a kept reading that now matches" {
+test "amending a check value settles a kept reading that now matches" {
   with_checks([(20, 216)], (maze, ann, bob) => {
     ann.submit_next("END")
     expect maze.count("needs_second") == 1 and maze.readings().int_at("lines.0.check") == 216
-    expect maze.correct(20, 215).status() == 204
+    expect maze.amend(20, 215).status() == 204
     if each(false, true) {
       kill()
       start([])
@@ -294,16 +294,16 @@ test "correcting a check value settles a kept reading that now matches" {
   })
 }
 
-test "correcting a check value keeps both readings, and putting it back restores the text" {
+test "amending a check value keeps both readings, and putting it back restores the text" {
   with_checks([(10, 417)], (maze, ann, bob) => {
     for typist in [ann, bob] { typist.submit_next("GOTO 20") }
     expect maze.count("in_doubt") == 1
     before = maze.text()
 
-    expect maze.correct(10, 411).status() == 204
+    expect maze.amend(10, 411).status() == 204
     expect maze.count("settled") == 1 and maze.count("in_doubt") == 0
     expect maze.readings().int_at("lines.0.readings.size") == 2 and maze.text() == "10 GOTO 20\n"
-    expect maze.correct(10, 417).status() == 204 and maze.text() == before
+    expect maze.amend(10, 417).status() == 204 and maze.text() == before
   })
 }
 
@@ -311,7 +311,7 @@ test "a settled line that no longer matches waits for a second typist" {
   with_ann_and_bob([(30, "X=6")], (maze, ann, bob) => {
     _ = ann.type_next("X=5")
     _ = ann.answer(30, "X=6", true)
-    expect maze.count("settled") == 1 and maze.correct(30, 202).status() == 204
+    expect maze.count("settled") == 1 and maze.amend(30, 202).status() == 204
     expect maze.text() == "?? 30: it doesn't match its printed check value\n30 X=6\n"
     expect ann.next().status() == 204
 
@@ -324,12 +324,12 @@ test "a settled line that no longer matches waits for a second typist" {
   })
 }
 
-test "a query outlasts a corrected check value" {
+test "a query outlasts an amended check value" {
   with_checks([(40, 320)], (maze, ann, bob) => {
     _ = maze.query(40)
     expect ann.type_next("STOP").int_at("check") == 320
     _ = ann.keep(40)
-    expect maze.correct(40, 326).status() == 204 and maze.count("needs_second") == 1
+    expect maze.amend(40, 326).status() == 204 and maze.count("needs_second") == 1
     expect maze.readings().json_at("lines.0.doubts") == `["queried"]`
     _ = bob.type_next("STOP")
     expect maze.count("settled") == 1
@@ -342,9 +342,9 @@ test "a new check value ends its line's hold and draft, and the same value doesn
       expect typist.type_next("END").text_at("status") == "mismatch"
     }
 
-    expect maze.correct(20, 216).status() == 204 and ann.next().text_at("text") == "END"
+    expect maze.amend(20, 216).status() == 204 and ann.next().text_at("text") == "END"
 
-    expect maze.correct(20, 215).status() == 204 and ann.keep(20).status() == 409
+    expect maze.amend(20, 215).status() == 204 and ann.keep(20).status() == 409
     expect maze.readings().json_at("lines.0")
       == `{"number":20,"check":215,"stage":"untyped","doubts":["not_typed"],"readings":[]}`
     prompt = ann.next()
@@ -354,38 +354,38 @@ test "a new check value ends its line's hold and draft, and the same value doesn
   })
 }
 
-test "a ruled line's check value is corrected only once the ruling is withdrawn" {
+test "a ruled line's check value is amended only once the ruling is withdrawn" {
   with_checks([(20, 216)], (maze, ann, bob) => {
     for typist in [ann, bob] { typist.submit_next("END") }
     _ = maze.rule(20, "END", "torn")
     before = maze.readings().body
-    refusal = maze.correct(20, each(215, 216))
+    refusal = maze.amend(20, each(215, 216))
     expect refusal.status() == 409 and refusal.text_at("error") == "ruled"
     expect maze.readings().body == before
 
     _ = maze.withdraw(20)
-    expect maze.correct(20, 215).status() == 204 and maze.text() == "20 END\n"
+    expect maze.amend(20, 215).status() == 204 and maze.text() == "20 END\n"
     _ = maze.enter_line(20, 215)
     expect maze.count("untyped") == 1 and maze.readings().json_at("lines.0.readings") == "[]"
   })
 }
 
-test "a correction that's refused changes no check value, and adds no line" {
+test "an amendment that's refused changes no check value, and adds no line" {
   with_checks([(20, 216)], (maze, ann, _) => {
     path = "{maze.path}/lines/20/check"
-    for check in [65_536, -1] { expect maze.correct(20, check).status() == 400 }
+    for check in [65_536, -1] { expect maze.amend(20, check).status() == 400 }
     expect maze.librarian.put(path, `{}`).status() == 400
-    expect maze.correct(21, 215).status() == 404
+    expect maze.amend(21, 215).status() == 404
     expect ann.client.put(path, `{"check":215}`).status() == 403
     _ = maze.release()
-    expect maze.correct(20, 215).status() == 409
+    expect maze.amend(20, 215).status() == 409
 
     listed = maze.readings()
     expect listed.int_at("lines.size") == 1 and listed.int_at("lines.0.check") == 216
   })
 }
 
-test "a kept reading is ambiguous just if the corrected value can't vouch for it" {
+test "a kept reading is ambiguous just if the amended value can't vouch for it" {
   (modulus, text, doubts) = each(
     (31, "A=0", `["look_alike"]`),  // O and 0 are 31 apart.
     (32, `?"#"`, `["unchecked_spaces"]`),
@@ -398,9 +398,9 @@ test "a kept reading is ambiguous just if the corrected value can't vouch for it
   wrong = (right + if modulus == 256 { each(1, 32) } else { 1 }) % modulus
   club.with_server(() => {
     maze = club.enter(club.log_in("librarian"), [(10, text)], recipe)
-    _ = maze.correct(10, wrong)
+    _ = maze.amend(10, wrong)
     maze.typist("ann").submit_next(text)
-    for check in [(right + 2) % modulus, right, wrong, right] { _ = maze.correct(10, check) }
+    for check in [(right + 2) % modulus, right, wrong, right] { _ = maze.amend(10, check) }
     expect maze.readings().json_at("lines.0.doubts") == doubts
     expect maze.count(if doubts == "[]" { "settled" } else { "needs_second" }) == 1
   })
@@ -421,8 +421,8 @@ test "a reading has the doubts that it had when its check value is put back" {
     if doubt == "rival_repairs" { _ = ann.type_next("))g") }
     _ = ann.type_next(text, unsure: doubt == "unsure")
     before = maze.text()
-    expect maze.correct(10, (right + 1) % 24).status() == 204 and maze.text() != before
-    expect maze.correct(10, right).status() == 204 and maze.text() == before
+    expect maze.amend(10, (right + 1) % 24).status() == 204 and maze.text() != before
+    expect maze.amend(10, right).status() == 204 and maze.text() == before
     expect maze.readings("stage=needs_second").json_at("lines.0.doubts") == "[\"{doubt}\"]"
   })
 }
@@ -432,7 +432,7 @@ test "a reading that's typed after its line is entered again isn't judged by the
     maze = club.enter(club.log_in("librarian"), [(10, "I=0")], club.weak_recipe)
     ann = maze.typist("ann")
     ann.submit_next(">")
-    _ = maze.correct(10, 0)
+    _ = maze.amend(10, 0)
     _ = maze.enter_line(10, 14)
     ann.submit_next("I=0")
     expect maze.readings().json_at("lines.0.doubts") == `["look_alike"]`

@@ -17,7 +17,8 @@ pub data Draft {
   follows_rivals: Bool = false,
 }
 
-// A repair that its typist confirmed.
+// A repair that its typist confirmed. The word means only that: when the librarian changes a check
+// value, it's an amendment.
 pub data Correction {
   mistake: Mistake,
   had_rivals: Bool = false,  // Only earlier versions set this. See earlier_versions.stet.
@@ -33,7 +34,7 @@ pub data Reading {
   follows_rivals: Bool = false,
 }
 
-// A recheck stands in for a reading's two flags of the same names, once the librarian has corrected
+// A recheck stands in for a reading's two flags of the same names, once the librarian has amended
 // its line's check value. The reading's own are about the value that it was typed for, and it's
 // never altered. The flags only count while the text matches, so these are for the one value that
 // it can match, and they serve for any later value too.

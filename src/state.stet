@@ -94,7 +94,7 @@ pub type State {
   pub readings: store.Table<(Text, LineNumber, Text), Private<Reading>> = store.Table(),
 
   // A reading is never altered, so its recheck is kept beside it, under the same key. It's made
-  // when the line's check value is first corrected. A reading with none was typed for the present
+  // when the line's check value is first amended. A reading with none was typed for the present
   // value.
   pub rechecks: store.Table<(Text, LineNumber, Text), Private<Recheck>> = store.Table(),
 
@@ -355,7 +355,7 @@ pub State is saved_state.Stored {
     })
 
     kept_rechecks_follow = tx.keeps_rule(
-      "a recheck comes with a corrected check value, and lasts as long as its reading",
+      "a recheck comes with an amended check value, and lasts as long as its reading",
       rechecks_follow,
     )
     proved require kept_rechecks_follow

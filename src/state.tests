@@ -394,8 +394,8 @@ test "a check value changes only with every reading rechecked, and no hold, draf
   }) == rule
 }
 
-test "a recheck comes with a corrected check value, and lasts as long as its reading" {
-  rule = "a recheck comes with a corrected check value, and lasts as long as its reading"
+test "a recheck comes with an amended check value, and lasts as long as its reading" {
+  rule = "a recheck comes with an amended check value, and lasts as long as its reading"
   var before = typed_by(["ann"])
   expect broken_rule(before, "lib", state => put_recheck(edit state)) == rule
   expect broken_rule(before, "lib", state => {

@@ -247,11 +247,11 @@ test "one typist settles a line if no try of theirs had more than one repair" {
   })
 }
 
-test "a text that's kept has no rival repairs, even once the check value is corrected to match" {
+test "a text that's kept has no rival repairs, even once the check value is amended to match" {
   club.with_ann_and_bob([(10, "POKE 53280,0")], (maze, ann, _) => {
     if each(false, true) { _ = ann.type_next("POKE 53230,0") }
     ann.submit_next("POKE 53230,0")
-    expect maze.correct(10, 648).status() == 204 and maze.count("settled") == 1
+    expect maze.amend(10, 648).status() == 204 and maze.count("settled") == 1
   })
 }
 
@@ -265,8 +265,8 @@ test "a typist's tries count for just as long as their draft lasts" {
         id = club.member_id(maze.librarian, "ann")
         expect club.reset_password(maze.librarian, id, "ann password").status() == 204
       }
-      "same check" => expect maze.correct(10, 653).status() == 204
-      "new check" => for check in [654, 653] { _ = maze.correct(10, check) }
+      "same check" => expect maze.amend(10, 653).status() == 204
+      "new check" => for check in [654, 653] { _ = maze.amend(10, check) }
       "takeover" => {
         _ = bob.next()
         wait(30m)

@@ -247,9 +247,9 @@ pub fn rivals_outlast_later_tries(
   true
 }
 
-// Whatever value a reading was typed for, it's flagged just if the corrected one can't vouch for
-// it. So a correction lets one typist settle no line that has another likely reading.
-pub proof fn corrected_check_settles_nothing_ambiguous(
+// Whatever value a reading was typed for, it's flagged just if the amended one can't vouch for
+// it. So an amendment lets one typist settle no line that has another likely reading.
+pub proof fn amended_check_settles_nothing_ambiguous(
   typed_for: PrintedLine,
   check: CheckValue,
   draft: Draft?,

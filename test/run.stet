@@ -94,8 +94,8 @@ fn proofread(librarian: web.Client, path: Url) {
   _ = librarian.request(ruling_path, web.Request { method: "DELETE" })
 }
 
-// Corrects the first line's check value, which its readings then don't match, and puts it back.
-fn correct_and_put_back(librarian: web.Client, path: Url) {
+// Amends the first line's check value, which its readings then don't match, and puts it back.
+fn amend_and_put_back(librarian: web.Client, path: Url) {
   for value in [0, 1] {
     _ = librarian.request("{path}/lines/{first_number}/check", web.Request {
       method: "PUT",
@@ -125,7 +125,7 @@ fn main() {
     "the typists were asked differently",
   )
 
-  correct_and_put_back(librarian, "/listings/{id}")
+  amend_and_put_back(librarian, "/listings/{id}")
   proofread(librarian, "/listings/{id}")
   received = librarian.get("/listings/{id}/text").body.utf8_lossy()
   check(received.starts_with("{first_number} {text}\n"), "the line isn't settled")
