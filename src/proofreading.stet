@@ -5,6 +5,7 @@ import server/http { Request, Response, Staff }
 import server/private_rows { Private }
 import server/verbs { Verbs }
 import ./access { Recipient }
+import ./agreement { differs_at }
 import ./judging
 import ./line_text { LineNumber, LineText }
 import ./lines { Line, Stage }
@@ -14,7 +15,7 @@ import ./reading { is_recheck_of, Reading }
 import ./recipe { CheckValue, PrintedLine }
 import ./ruling { Reason, Ruling }
 import ./state { database, fits_readings, LineKey, State, upheld }
-import ./verdict { differs_at, Doubt }
+import ./verdict { Doubt }
 
 pub fn add_routes(edit router: http.Router<Text>) {
   router.read("GET /listings/:id/readings", list_readings)

@@ -1,9 +1,7 @@
 // What a line's readings come to: the text to use, and the doubts that remain.
+import ./agreement { agree }
 import ./earlier_versions { Tiebreak }
-import ./line_text {
-  differ_by_a_quoted_space, ends_in_string, essence, essence_grows, leads_to, LineText,
-  quotes_a_space, without_unquoted_spaces,
-}
+import ./line_text { differ_by_a_quoted_space, essence, LineText, quotes_a_space }
 import ./reading { Act, advance, Draft, Reading }
 import ./recipe { CheckValue, PrintedLine, Recipe }
 import ./repairs {
@@ -111,9 +109,66 @@ pub fn verdict(
 
   match (first, second) {
     (none, _) => Verdict { text: none, doubts: [:not_typed] }
-    (some(only), none) => Verdict { text: only.text, doubts: doubts_alone(line, only, is_queried) }
-    (some(one), some(other)) => compare(line, one, other, is_queried, tiebreak)
+    (some(only), none) => Verdict {
+      text: only.text,
+      doubts: doubts_without_agreement(line, only, is_queried),
+    }
+    (some(one), some(other)) => verdict_on_two(line, one, other, is_queried, tiebreak)
   }
+}
+
+fn verdict_on_two(
+  line: PrintedLine,
+  first: Reading,
+  second: Reading,
+  is_queried: Bool,
+  tiebreak: Tiebreak,
+) -> Verdict {
+  proof recipe.agreeing_texts_match_alike(line, first.text, second.text)
+
+  is_agreed = agree(line.recipe, first.text, second.text)
+  uses_second = if is_agreed {
+    tiebreak is :sure_typist and first.is_unsure and not second.is_unsure
+  } else {
+    line.matches(second.text) and not line.matches(first.text)
+  }
+
+  (used, unused) = if uses_second { (second, first) } else { (first, second) }
+  if is_agreed {
+    return Verdict { text: used.text, doubts: doubts_despite_agreement(line, used, unused) }
+  }
+
+  doubts = doubts_without_agreement(line, used, is_queried) + [:disagreement]
+  Verdict { text: used.text, other_text: unused.text, doubts }
+}
+
+// The doubts of a reading that the other typist agrees with.
+fn doubts_despite_agreement(line: PrintedLine, reading: Reading, other: Reading) -> List<Doubt> {
+  var doubts = List<Doubt>()
+  if reading.is_unsure and other.is_unsure { doubts.push(:unsure) }
+  if not line.matches(reading.text) { doubts.push(:mismatch) }
+  doubts
+}
+
+// The doubts of a reading that's the only one, or that the other typist disagrees with.
+fn doubts_without_agreement(line: PrintedLine, reading: Reading, is_queried: Bool) -> List<Doubt> {
+  var doubts = List<Doubt>()
+  if reading.is_unsure { doubts.push(:unsure) }
+  if line.matches(reading.text) {
+    if reading.follows_rivals or earlier_versions.noted_rivals(reading) {
+      doubts.push(:rival_repairs)
+    }
+
+    if reading.has_look_alike { doubts.push(:look_alike) }
+    if reading.has_unchecked_space or earlier_versions.doubted_a_space(line.recipe, reading) {
+      doubts.push(:unchecked_spaces)
+    }
+  } else {
+    doubts.push(:mismatch)
+  }
+
+  if is_queried { doubts.push(:queried) }
+  doubts
 }
 
 pub spec fn has_no_doubt(
@@ -314,99 +369,4 @@ pub proof fn disagreeing_clears_no_doubt(
     used = if both.text == first.text { first } else { second }
     every doubt in verdict(line, used, none, is_queried).doubts { both.doubts.has(doubt) }
   }
-}
-
-// The doubts of a reading that no other typist agrees with.
-fn doubts_alone(line: PrintedLine, reading: Reading, is_queried: Bool) -> List<Doubt> {
-  var doubts = doubts_of_one(line, reading)
-  if is_queried { doubts.push(:queried) }
-  doubts
-}
-
-fn doubts_of_one(line: PrintedLine, reading: Reading) -> List<Doubt> {
-  var doubts = List<Doubt>()
-  if reading.is_unsure { doubts.push(:unsure) }
-  if not line.matches(reading.text) { return doubts + [:mismatch] }
-  if reading.follows_rivals or earlier_versions.noted_rivals(reading) {
-    doubts.push(:rival_repairs)
-  }
-
-  if reading.has_look_alike { doubts.push(:look_alike) }
-  if reading.has_unchecked_space or earlier_versions.doubted_a_space(line.recipe, reading) {
-    doubts.push(:unchecked_spaces)
-  }
-
-  doubts
-}
-
-fn compare(
-  line: PrintedLine,
-  first: Reading,
-  second: Reading,
-  is_queried: Bool,
-  tiebreak: Tiebreak,
-) -> Verdict {
-  prefers_second = line.matches(second.text) and not line.matches(first.text)
-  (used, unused) = if prefers_second { (second, first) } else { (first, second) }
-  if not agree(line.recipe, used.text, unused.text) {
-    doubts = doubts_alone(line, used, is_queried) + [:disagreement]
-    return Verdict { text: used.text, other_text: unused.text, doubts }
-  }
-
-  var doubts = List<Doubt>()
-  if first.is_unsure and second.is_unsure { doubts.push(:unsure) }
-  if not line.matches(used.text) { doubts.push(:mismatch) }
-
-  proof recipe.agreeing_texts_match_alike(line, first.text, second.text)
-  second_wins = tiebreak is :sure_typist and first.is_unsure and not second.is_unsure
-  Verdict { text: if second_wins { second.text } else { first.text }, doubts }
-}
-
-// Spaces outside quotation marks matter only if the recipe counts them.
-fn agree(recipe: Recipe, one: Str, other: Str) -> Bool {
-  if recipe.spaces is :all { return one == other }
-  without_unquoted_spaces(one.char_list()) == without_unquoted_spaces(other.char_list())
-}
-
-// The column in `first`, counting from 1, of the first difference that matters, or one past its end
-// if it stops short. It's none if the two agree.
-pub fn differs_at(recipe: Recipe, first: Str, second: Str) -> Int? {
-  spec one = first.char_list()
-  spec other = second.char_list()
-
-  claim (result is none) == (compared(recipe, one) == compared(recipe, other))
-
-  // All that's before the column agrees, and the character there doesn't.
-  claim if result is some(column) {
-    1 <= column <= one.size + 1
-      and leads_to(compared(recipe, one[..column - 1]), compared(recipe, other))
-      and (column > one.size
-        or not leads_to(compared(recipe, one[..column]), compared(recipe, other)))
-  }
-
-  counts_all = recipe.spaces is :all
-  chars = first.char_list()
-  wanted = if counts_all { second.char_list() } else { without_unquoted_spaces(second.char_list()) }
-
-  var matched = 0, is_quoted = false
-  for at, c in chars {
-    invariant is_quoted == ends_in_string(chars[..at])
-    invariant 0 <= matched <= wanted.size and compared(recipe, chars[..at]) == wanted[..matched]
-
-    proof essence_grows(chars, at + 1)
-
-    if counts_all or c != ' ' or is_quoted {
-      if wanted.get(matched) != c { return at + 1 }
-      matched += 1
-    }
-
-    if c == '"' { is_quoted = not is_quoted }
-  }
-
-  if matched < wanted.size { chars.size + 1 } else { none }
-}
-
-// The characters in which two readings have to agree.
-spec fn compared(recipe: Recipe, chars: [Char]) -> [Char] {
-  if recipe.spaces is :all { chars } else { essence(chars) }
 }

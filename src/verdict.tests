@@ -87,22 +87,3 @@ test "a query is a doubt from the first reading until a second typist agrees" {
   expect verdict(page(), sure("?"), sure("?"), is_queried: true).doubts == [:mismatch]
   expect verdict(page(), sure(printed), sure(printed), is_queried: true) == clear
 }
-
-fn column(spaces: Spaces, first: Str, second: Str) -> Int? {
-  differs_at(page(spaces).recipe, first, second)
-}
-
-test column {
-  :quoted, "GOTO2O", "GOTO 20"           => 6
-  :quoted, "GOTO 20", "GOTO2O"           => 7
-  :all, "GOTO 20", "GOTO2O"              => 5
-  :skipped, `PRINT "A B"`, `PRINT "A  B` => 10
-  :quoted, `"A" B`, `"A"C`               => 5
-  :quoted, "£↑A", "£↑B"                  => 3
-  :quoted, "A  ", "AB"                   => 4
-  :all, "A", "A "                        => 2
-  :quoted, "A  B", "A"                   => 4
-  :quoted, `?"A `, `?"A`                 => 4
-  :quoted, " A B ", "AB"                 => none
-  :all, "A B", "A B"                     => none
-}
