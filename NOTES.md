@@ -34,7 +34,7 @@ None.
   After 30 minutes of silence it may go to someone else, and their draft is then dropped.
 - A submitted reading can't be taken back. Each try says afresh whether the typist is unsure.
 - A repair undoes one mistake: a look-alike, two neighbors swapped, or a character typed once too
-  often or too seldom. The look-alikes are a fixed list, in src/repairs.stet. A line with two
+  often or too seldom. The look-alikes are a fixed list, in src/mistakes.stet. A line with two
   mistakes, or a miscounted space in quotation marks, has to be typed again.
 - Five questions come at once. They're ranked by how many lines had the same correction, then by how
   many had one of its kind, then by kind, and then from left to right. The lines of every listing

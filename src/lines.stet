@@ -1,6 +1,6 @@
 // How far a line has got, and whose turn it is to type it.
+import ./mistakes { Mistake }
 import ./recipe { CheckValue }
-import ./repairs { Mistake }
 
 // How long a volunteer can be silent before their line may be given to someone else.
 pub const hold_time = 30m

@@ -1,9 +1,10 @@
 // What a volunteer is told and asked about the line that they're typing.
 import json { Json }
 import ./line_text { LineText }
+import ./mistakes { Kind, Mistake }
 import ./reading { Draft }
 import ./recipe { PrintedLine }
-import ./repairs { Kind, Mistake, Precedent, ranked, Repair }
+import ./repairs { Precedent, ranked, Repair }
 
 // The rest come up as these are ruled out.
 const questions_at_once = 5

@@ -1,10 +1,9 @@
 // How one typist gets from their first try at a line to the reading that they submit.
+import ./ambiguity { fits_several_repairs, matches_with_look_alike, matches_with_miscounted_space }
 import ./line_text { LineText }
+import ./mistakes { Mistake }
 import ./recipe { PrintedLine }
-import ./repairs {
-  fits_several_repairs, fitting_repairs, matches_with_look_alike, matches_with_miscounted_space,
-  Mistake, Repair, spares_quoted_spaces,
-}
+import ./repairs { fitting_repairs, Repair, spares_quoted_spaces }
 
 // A try that doesn't match the check value. `ruled_out` has the repairs that aren't on the page.
 //

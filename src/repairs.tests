@@ -1,7 +1,7 @@
+import ./mistakes { Kind }
 import ./pages { printed_line }
-import ./reading { advance, Draft }
-import ./recipe { Recipe, Spaces }
-import ./verdict { verdict }
+import ./recipe { Recipe }
+import ./short_lines { neighbors, Short, spell }
 
 // The line as it's printed, under a recipe that's strong enough to leave few coincidences.
 fn page(text: Str) -> PrintedLine {
@@ -37,39 +37,6 @@ test "no repair adds, drops or moves a space in quotation marks, even if the pag
 test "no repair makes a line too long" {
   expect found("A".repeat(500), "A".repeat(499)) == [(:undoubled, 0)]
   expect found("A".repeat(501), "A".repeat(500)).is_empty()
-}
-
-test "two characters look alike just when a group has both" {
-  groups = look_alike_groups.words().list()
-  for c in ' '..='~' {
-    for other in ' '..='~' {
-      share_group = groups.any(group => group.contains("{c}") and group.contains("{other}"))
-      expect look_alikes_of(c).count(it => it == other) == Int(share_group and c != other)
-    }
-  }
-}
-
-type Symbol = u8 where it < 7
-type Short = List<Symbol> where 1 <= it.size <= 12
-
-// A few characters, so that runs, strings and look-alikes meet often.
-fn spell(symbols: Short) -> List<Char> { symbols.map(it => `0OD :;"`.char_list()[it]) }
-
-// Every line that's one slip from this one, found by trying each slip everywhere.
-fn neighbors(chars: [Char]) -> Set<Text> {
-  var lines = Set<Text>()
-  for at, c in chars {
-    (head, tail) = (Text.from_chars(chars[..at]), Text.from_chars(chars[at + 1..]))
-    lines.add("{head}{c}{c}{tail}")
-    if tail.starts_with("{c}") { lines.add(head + tail) }
-    if chars.get(at + 1) is some(next) { lines.add("{head}{next}{c}{tail[1..]}") }
-    for group in look_alike_groups.words().filter(it => it.contains("{c}")) {
-      for other in group.chars { lines.add("{head}{other}{tail}") }
-    }
-  }
-
-  lines.retain(it => it != Text.from_chars(chars))
-  lines
 }
 
 // How many spaces are in each run of them between quotation marks.
@@ -116,45 +83,4 @@ test "repairs are ranked by precedent, then by kind, and then from left to right
   })
 
   expect order.map(it => Int(it.at)) == [4, 3, 1, 2, 0]
-}
-
-// Every line that has one space more or fewer inside quotation marks.
-fn miscounts(text: Str) -> Set<Text> {
-  var lines = Set<Text>()
-  for at in 0..=text.size {
-    (head, tail) = (text[..at], text[at..])
-    if head.count(`"`) % 2 == 0 { continue }
-    lines.add("{head} {tail}")
-    if tail.starts_with(" ") { lines.add(head + tail[1..]) }
-  }
-
-  lines
-}
-
-type Tries = List<Short> where it.size <= 3
-type WeakModulus = Int where 2 <= it <= 40
-
-test "a line has rival repairs just if several texts fitted one of the tries before it" (
-  tries: Tries,
-  printed: Short,
-  modulus: WeakModulus,
-  step: u8,
-  spaces: Spaces,
-) {
-  on_page = Text.from_chars(spell(printed))
-  line = printed_line(on_page, Recipe { weights: [1], step, modulus, spaces })
-
-  var draft: Draft? = none, had_several = false
-  for typed in tries.map(it => Text.from_chars(spell(it))) + [on_page] {
-    match advance(line, draft, :type_in(typed, false)) {
-      :asking(later) => draft = later
-      :finished(only) => {
-        expect verdict(line, only, none).doubts.has(:rival_repairs) == had_several
-        return
-      }
-    }
-
-    fitting = neighbors(typed.char_list()).union(miscounts(typed)).count(it => line.matches(it))
-    if fitting > 1 { had_several = true }
-  }
 }

@@ -8,9 +8,10 @@ import server/store
 import ./earlier_versions { Tiebreak }
 import ./line_text { LineNumber }
 import ./lines { Line }
+import ./mistakes { Mistake }
 import ./reading { Draft, Reading, Recheck }
 import ./recipe { PrintedLine, Recipe }
-import ./repairs { Mistake, Precedent }
+import ./repairs { Precedent }
 import ./ruling { Ruling }
 import ./verdict
 

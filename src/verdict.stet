@@ -2,11 +2,11 @@
 part proofs/verdict
 
 import ./agreement { agree }
+import ./ambiguity { is_one_slip_from, matches_with_look_alike, matches_with_miscounted_space }
 import ./earlier_versions { Tiebreak }
 import ./line_text { differ_by_a_quoted_space, essence, LineText, quotes_a_space }
 import ./reading { Act, advance, Draft, Reading }
 import ./recipe { CheckValue, PrintedLine, Recipe }
-import ./repairs { is_one_slip_from, matches_with_look_alike, matches_with_miscounted_space }
 import ./ruling { Reason, Ruling }
 
 pub table Doubt    | explanation: Str {

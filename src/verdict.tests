@@ -1,7 +1,7 @@
+import ./mistakes { Mistake }
 import ./pages { printed_line }
 import ./reading { Correction }
 import ./recipe { Spaces }
-import ./repairs { Mistake }
 
 const printed = `? "A B"`
 
