@@ -1,5 +1,9 @@
 // Searches for other texts that the check value would accept, which make a line ambiguous.
-import ./line_text { differ_by_a_quoted_space, differ_by_quoted_space_at, has_odd_quotes }
+//
+// A *candidate* is a text that the page may have in place of a try. It undoes one mistake, or has
+// one space more or fewer inside quotation marks. Every repair gives a candidate that matches, but
+// a candidate needn't be a repair, since it may disturb those spaces.
+import ./line_text { differ_by_a_quoted_space, differ_by_quoted_space_at, has_odd_quotes, spelled }
 import ./mistakes { is_mistake_at, look_alikes_of, Mistake, mistakes_at }
 import ./recipe { PrintedLine }
 
@@ -31,18 +35,18 @@ pub fn matches_with_miscounted_space(line: PrintedLine, text: Str) -> Bool {
   }
 
   chars = text.char_list()
-  any at in 0..=chars.size { matches_with_miscount_at(line, chars, at) }
+  any at in 0..=chars.size { matches_with_miscounted_space_at(line, chars, at) }
 }
 
-fn matches_with_miscount_at(line: PrintedLine, chars: [Char], at: Size) -> Bool {
+fn matches_with_miscounted_space_at(line: PrintedLine, chars: [Char], at: Size) -> Bool {
   claim result == any other: Text {
     differ_by_quoted_space_at(chars, other.char_list(), at) and line.matches(other)
   }
 
-  miscounts_at(chars, at).any(other => spells_a_match(line, other))
+  space_candidates_at(chars, at).any(other => line.matches(spelled(other)))
 }
 
-fn miscounts_at(chars: [Char], at: Size) -> List<List<Char>> {
+fn space_candidates_at(chars: [Char], at: Size) -> List<List<Char>> {
   claim every other: List<Char> {
     result.has(other) == differ_by_quoted_space_at(chars, other, at)
   }
@@ -53,96 +57,75 @@ fn miscounts_at(chars: [Char], at: Size) -> List<List<Char>> {
   if tail.first() == ' ' { [longer, head + tail[1..]] } else { [longer] }
 }
 
-fn spells_a_match(line: PrintedLine, chars: [Char]) -> Bool {
-  claim result == any text: Text { text.char_list() == chars and line.matches(text) }
-
-  whole = Text.from_chars(chars)
-  prove every text: Text {
-    if text.char_list() == chars { text == whole }
-  } by {
-    utf8_back(text, whole)
-  }
-
-  line.matches(whole)
-}
-
-// Whether more than one text explains why `typed` doesn't match. That covers repairs that nobody is
-// asked about, since they would disturb a space in quotation marks.
-pub fn fits_several_repairs(line: PrintedLine, typed: Str) -> Bool {
+// Whether more than one candidate matches. Users know those as rival repairs, even the ones that
+// nobody is asked about.
+pub fn has_rival_candidates(line: PrintedLine, typed: Str) -> Bool {
   claim result == any one: Text {
-    is_one_slip_from(typed.char_list(), one.char_list()) and line.matches(one) and any other: Text {
-      is_one_slip_from(typed.char_list(), other.char_list())
-        and line.matches(other)
-        and other != one
+    is_candidate(typed.char_list(), one.char_list()) and line.matches(one) and any other: Text {
+      is_candidate(typed.char_list(), other.char_list()) and line.matches(other) and other != one
     }
   }
 
   chars = typed.char_list()
-  first = repair_besides(line, chars, none) else return false
-  repair_besides(line, chars, first) is not none
+  first = matching_candidate(line, chars, none) else return false
+  matching_candidate(line, chars, first) is not none
 }
 
-fn repair_besides(line: PrintedLine, chars: [Char], known: Text?) -> Text? {
+// A candidate that matches, other than `known`.
+fn matching_candidate(line: PrintedLine, chars: [Char], known: Text?) -> Text? {
   claim if result is some(text) {
-    is_one_slip_from(chars, text.char_list()) and line.matches(text) and text != known
+    is_candidate(chars, text.char_list()) and line.matches(text) and text != known
   }
 
   claim if result is none {
     every text: Text {
-      if is_one_slip_from(chars, text.char_list()) and line.matches(text) { text == known }
+      if is_candidate(chars, text.char_list()) and line.matches(text) { text == known }
     }
   }
 
   for at in 0..=chars.size {
-    if repair_at(line, chars, at, known) is some(text) { return text }
+    if matching_candidate_at(line, chars, at, known) is some(text) { return text }
   }
 
   none
 }
 
-fn repair_at(line: PrintedLine, chars: [Char], at: Size, known: Text?) -> Text? {
+fn matching_candidate_at(line: PrintedLine, chars: [Char], at: Size, known: Text?) -> Text? {
   claim if result is some(text) {
-    is_one_slip_from(chars, text.char_list()) and line.matches(text) and text != known
+    is_candidate(chars, text.char_list()) and line.matches(text) and text != known
   }
 
   claim if result is none {
     every text: Text {
-      if is_slip_at(chars, text.char_list(), at) and line.matches(text) { text == known }
+      if is_candidate_at(chars, text.char_list(), at) and line.matches(text) { text == known }
     }
   }
 
-  for other in slips_at(chars, at) {
-    text = Text.from_chars(other)
-    prove every same: Text {
-      if same.char_list() == other { same == text }
-    } by {
-      utf8_back(same, text)
-    }
-
+  for other in candidates_at(chars, at) {
+    text = spelled(other)
     if text != known and line.matches(text) { return text }
   }
 
   none
 }
 
-// The lines that undo a mistake or a miscounted quoted space here.
-fn slips_at(chars: [Char], at: Size) -> List<List<Char>> {
-  claim every other: List<Char> { result.has(other) == is_slip_at(chars, other, at) }
+fn candidates_at(chars: [Char], at: Size) -> List<List<Char>> {
+  claim every other: List<Char> { result.has(other) == is_candidate_at(chars, other, at) }
 
-  if at == chars.size { return miscounts_at(chars, at) }
-  miscounts_at(chars, at)
+  if at == chars.size { return space_candidates_at(chars, at) }
+  space_candidates_at(chars, at)
     + mistakes_at(chars, at).map(it => chars[..at] + it.printed + chars[at + it.typed.size..])
 }
 
-spec fn is_slip_at(typed: [Char], other: [Char], at: Int) -> Bool {
+spec fn is_candidate_at(typed: [Char], other: [Char], at: Int) -> Bool {
   differ_by_quoted_space_at(typed, other, at) or any mistake: Mistake {
     is_mistake_at(typed, at, mistake)
       and other == typed[..at] + mistake.printed + typed[at + mistake.typed.size..]
   }
 }
 
-// Undoing one mistake or one miscounted quoted space in `typed` gives `other`.
-pub spec fn is_one_slip_from(typed: [Char], other: [Char]) -> Bool {
+// Whether `other` is a candidate for the try `typed`.
+pub spec fn is_candidate(typed: [Char], other: [Char]) -> Bool {
   is_one_mistake_from(typed, other) or differ_by_a_quoted_space(typed, other)
 }
 

@@ -5,7 +5,7 @@ import ./short_lines { neighbors, Short, spell }
 import ./verdict { verdict }
 
 // Every line that has one space more or fewer inside quotation marks.
-fn miscounts(text: Str) -> Set<Text> {
+fn space_candidates(text: Str) -> Set<Text> {
   var lines = Set<Text>()
   for at in 0..=text.size {
     (head, tail) = (text[..at], text[at..])
@@ -40,7 +40,8 @@ test "a line has rival repairs just if several texts fitted one of the tries bef
       }
     }
 
-    fitting = neighbors(typed.char_list()).union(miscounts(typed)).count(it => line.matches(it))
+    fitting =
+      neighbors(typed.char_list()).union(space_candidates(typed)).count(it => line.matches(it))
     if fitting > 1 { had_several = true }
   }
 }

@@ -13,6 +13,26 @@ fn is_line_text(text: Str) -> Bool {
   1 <= text.char_count() <= max_line_length and not text.chars.any(c => c.is_unsafe_to_print())
 }
 
+// It's `Text.from_chars`, with the fact that a search needs: a search tries lists of characters,
+// and its claims are about texts, so it has to know that no other text has these characters.
+pub fn spelled(chars: [Char]) -> Text {
+  claim result.char_list() == chars
+  claim every text: Text {
+    if text.char_list() == chars { text == result }
+  }
+
+  whole = Text.from_chars(chars)
+
+  // Two texts that decode to the same characters are the same bytes.
+  prove every text: Text {
+    if text.char_list() == chars { text == whole }
+  } by {
+    utf8_back(text, whole)
+  }
+
+  whole
+}
+
 // As in BASIC, each quotation mark opens or closes a string, and the line's end closes the last.
 pub spec fn ends_in_string(chars: [Char]) -> Bool {
   claim result == (chars.count(c => c == '"') % 2 == 1)

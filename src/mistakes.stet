@@ -1,4 +1,5 @@
-// The single mistakes that a typist is likely to make.
+// The single mistakes that a typist is likely to make. A miscounted space inside quotation marks
+// may be one too, but no repair touches it, so ambiguity.stet searches for that separately.
 
 // In the order that they're asked about, until corrections show which are likelier.
 // `doubled` was typed twice and printed once, and `undoubled` is the reverse.

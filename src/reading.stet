@@ -1,5 +1,5 @@
 // How one typist gets from their first try at a line to the reading that they submit.
-import ./ambiguity { fits_several_repairs, matches_with_look_alike, matches_with_miscounted_space }
+import ./ambiguity { has_rival_candidates, matches_with_look_alike, matches_with_miscounted_space }
 import ./line_text { LineText }
 import ./mistakes { Mistake }
 import ./recipe { PrintedLine }
@@ -98,7 +98,7 @@ pub fn Draft.open_repairs(self, line: PrintedLine) -> List<Repair> {
 
 // `follows_rivals` for the text that comes after this try. Repairs that were ruled out still count.
 fn Draft.next_follows_rivals(self, line: PrintedLine) -> Bool {
-  @follows_rivals or fits_several_repairs(line, @text)
+  @follows_rivals or has_rival_candidates(line, @text)
 }
 
 pub fn advance(line: PrintedLine, draft: Draft?, act: Act) -> Progress {
@@ -129,7 +129,8 @@ pub fn advance(line: PrintedLine, draft: Draft?, act: Act) -> Progress {
   claim if succeeds and result is :finished(reading) { line.matches(reading.text) or act is :keep }
   claim if act is :type_in(text, _) { succeeds and (result is :finished(_)) == line.matches(text) }
 
-  // A reading says truly whether a look-alike would match too, and whether a miscount would.
+  // A reading says truly whether a look-alike would match too, and whether a miscounted
+  // quoted space would.
   claim if succeeds and result is :finished(reading) {
     reading.has_look_alike == matches_with_look_alike(line, reading.text)
       and reading.has_unchecked_space == matches_with_miscounted_space(line, reading.text)
@@ -154,7 +155,7 @@ pub fn advance(line: PrintedLine, draft: Draft?, act: Act) -> Progress {
   // Rivals are remembered from try to try, and stay with any reading but one that's kept.
   claim if succeeds {
     after_rivals = draft is some(earlier)
-      and (earlier.follows_rivals or fits_several_repairs(line, earlier.text))
+      and (earlier.follows_rivals or has_rival_candidates(line, earlier.text))
     match result {
       :asking(later) => later.follows_rivals
         == if act is :rule_out(_) { draft?.follows_rivals } else { after_rivals }

@@ -96,14 +96,14 @@ fn repaired(chars: [Char], at: Size, mistake: Mistake) -> Repair? {
 }
 
 fn disturbs_spaces(head: [Char], typed: [Char], printed: [Char], tail: [Char]) -> Bool {
-  if has_quoted_space(head, typed) or has_quoted_space(head, printed) { return true }
+  if puts_space_in_string(head, typed) or puts_space_in_string(head, printed) { return true }
 
   // With one quotation mark more or fewer, each later space would go into a string or out of one.
   has_odd_quotes(typed) != has_odd_quotes(printed) and tail.has(' ')
 }
 
-// Whether there's one in `stretch`, when it follows `head`.
-fn has_quoted_space(head: [Char], stretch: [Char]) -> Bool {
+// Whether `stretch` has a space inside quotation marks, when it follows `head`.
+fn puts_space_in_string(head: [Char], stretch: [Char]) -> Bool {
   any at, c in stretch {
     c == ' ' and has_odd_quotes(head) != has_odd_quotes(stretch[..at])
   }

@@ -51,7 +51,7 @@ fn quoted_runs(text: Str) -> List<Int> {
   runs.filter(it => it > 0)
 }
 
-test "the repairs are the lines one slip away that match, once each" (
+test "the repairs are the lines one mistake away that match, once each" (
   symbols: Short,
   is_odd: Bool,
 ) {

@@ -7,7 +7,7 @@ pub type Short = List<Symbol> where 1 <= it.size <= 12
 // A few characters, so that runs, strings and look-alikes meet often.
 pub fn spell(symbols: Short) -> List<Char> { symbols.map(it => `0OD :;"`.char_list()[it]) }
 
-// Every line that's one slip from this one, found by trying each slip everywhere.
+// Every line that's one mistake from this one, found by trying each mistake everywhere.
 pub fn neighbors(chars: [Char]) -> Set<Text> {
   var lines = Set<Text>()
   for at, c in chars {

@@ -2,7 +2,7 @@
 part proofs/verdict
 
 import ./agreement { agree }
-import ./ambiguity { is_one_slip_from, matches_with_look_alike, matches_with_miscounted_space }
+import ./ambiguity { is_candidate, matches_with_look_alike, matches_with_miscounted_space }
 import ./earlier_versions { Tiebreak }
 import ./line_text { differ_by_a_quoted_space, essence, LineText, quotes_a_space }
 import ./reading { Act, advance, Draft, Reading }

@@ -38,7 +38,7 @@ proof fn quoted_spaces_by_part(head: [Char], middle: [Char], tail: [Char]) {
       == (c == ' ' and has_odd_quotes(head) != has_odd_quotes(middle[..at]))
   }
 
-  claim has_quoted_space(head, middle) == any at in head.size..end { is_quoted_space(line, at) }
+  claim puts_space_in_string(head, middle) == any at in head.size..end { is_quoted_space(line, at) }
   claim every at in end..line.size {
     is_quoted_space(line, at)
       == (tail[at - end] == ' '

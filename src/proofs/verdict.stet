@@ -26,11 +26,11 @@ pub proof fn wrong_repair_settles_nothing(
   spec typed = draft.text.char_list()
 
   require line.matches(on_page)
-  require is_one_slip_from(typed, on_page.char_list())
+  require is_candidate(typed, on_page.char_list())
 
   claim if advance(line, draft, act) returns :finished(only) {
     is_repair = only.correction is not none
-      or (act is not :keep and is_one_slip_from(typed, only.text.char_list()))
+      or (act is not :keep and is_candidate(typed, only.text.char_list()))
     if is_repair and only.text != on_page { not verdict(line, only, none).doubts.is_empty() }
   }
 }
@@ -47,8 +47,7 @@ pub fn rivals_outlast_later_tries(
   spec typed = tried.text.char_list()
 
   proved require one != other and line.matches(one) and line.matches(other)
-  proved require is_one_slip_from(typed, one.char_list())
-    and is_one_slip_from(typed, other.char_list())
+  proved require is_candidate(typed, one.char_list()) and is_candidate(typed, other.char_list())
   claim if succeeds { result }
 
   var draft = copy tried
