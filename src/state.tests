@@ -322,8 +322,13 @@ fn rule_on_line(edit state: State, ruling: Ruling = Ruling { text: "A" }) {
 }
 
 test "only the librarian changes a ruling, and only before the release" {
-  rule = "only the librarian changes a ruling, and only before the release"
   (who, is_released) = (each("lib", "ann"), each(false, true))
+  rule = if is_released {
+    "the rulings of a released listing never change"
+  } else {
+    "only the librarian changes a ruling"
+  }
+
   var before = typed_by(["ann", "bob"])
   rule_on_line(edit before)
   set_released(edit before, is_released)
