@@ -11,7 +11,7 @@ import ./lines { Line }
 import ./reading { Draft, Reading }
 import ./recipe { PrintedLine }
 import ./ruling { Ruling }
-import ./state { fits_readings, librarian_role, LineKey, State }
+import ./state { fits_readings, librarian_role, LineKey, reading_key, State }
 import ./verdict { Verdict }
 
 // The volunteer that a change is made for, who may type in the listing that it's about.
@@ -41,7 +41,7 @@ pub fn own_draft(state: State, typist: Typist, key: LineKey) -> Draft? {
 // Returns the line with the stage and corrections that its typists' readings give it. That's all
 // that a typist's request learns of another's reading, and only once their own is in.
 pub fn judged_line(state: State, typist: Typist, key: LineKey, line: Line) -> Line {
-  proved require state.readings.row((key.0, key.1, typist.id)) is not none
+  proved require state.readings.row(reading_key(key, typist.id)) is not none
   claim if succeeds {
     result == Line { ..line, stage: result.stage, corrections: result.corrections }
   }
@@ -163,8 +163,8 @@ fn verdict_on_readings(state: State, key: LineKey, readings: [Reading]) -> Verdi
 fn any_reading(state: State, key: LineKey, typist: Str) -> Reading {
   claim state.judged_reading(key, typist) == result
 
-  stored = state.readings.get((key.0, key.1, typist)) else panic("a line's typist has no reading")
+  stored = state.readings.get(reading_key(key, typist)) else panic("a line's typist has no reading")
   reader = private_rows.read_as(typist)
   reading = stored.read(reader) else panic("a reading isn't its typist's")
-  reading.with_recheck(state.rechecks.get((key.0, key.1, typist))?.read(reader))
+  reading.with_recheck(state.rechecks.get(reading_key(key, typist))?.read(reader))
 }

@@ -8,7 +8,7 @@ import ./listings
 import ./prompts { Prompt }
 import ./reading { Act, Draft, Reading, Recheck }
 import ./ruling { Ruling }
-import ./state { LineKey, Listing, State }
+import ./state { LineKey, Listing, reading_key, State }
 import ./typing
 
 pub type Work =
@@ -21,10 +21,10 @@ pub type Work =
 fn put_others_work(edit state: State, typist: Typist, key: LineKey, work: Work) {
   match work {
     :reading(reading) => if reading.owner != typist.id {
-      state.readings.put((key.0, key.1, reading.owner), reading)
+      state.readings.put(reading_key(key, reading.owner), reading)
     }
     :recheck(recheck) => if recheck.owner != typist.id {
-      state.rechecks.put((key.0, key.1, recheck.owner), recheck)
+      state.rechecks.put(reading_key(key, recheck.owner), recheck)
     }
     :draft(draft) => if draft.owner != typist.id and state.drafts.get(key)?.owner != typist.id {
       state.drafts.put(key, draft)
@@ -84,7 +84,7 @@ pub fn work_is_hidden_from_typing(
   put_others_work(edit other, typist, secret_key, secret)
   in_one = take_act(edit state, typist, key, act, now)
   in_other = take_act(edit other, typist, key, act, now)
-  has_submitted = state.readings.has((key.0, key.1, typist.id))
+  has_submitted = state.readings.has(reading_key(key, typist.id))
   proof_only(identical(in_one, in_other) and (has_submitted or identical(state.lines, other.lines)))
 }
 

@@ -17,7 +17,9 @@ import ./paging { Wanted }
 import ./reading { is_recheck_of, Reading }
 import ./recipe { CheckValue, PrintedLine }
 import ./ruling { Reason, Ruling }
-import ./state { database, fits_readings, LineKey, State, upheld }
+import ./state {
+  database, fits_readings, line_of, LineKey, reading_key, ReadingKey, State, typist_of, upheld,
+}
 import ./verdict { Doubt }
 
 pub fn add_routes(edit router: http.Router<Text>) {

@@ -135,9 +135,9 @@ inline fn rules_on_amendments(before: State, after: State, edit tx: Tx) {
 
   rechecks_follow = rechecks.all_changes(before.rechecks, (key, was, now) => match now {
     some(recheck) => was is none
-      and recheck.owner == key.2
+      and recheck.owner == typist_of(key)
       and readings.has(key)
-      and before.lines.get((key.0, key.1))?.check != lines.get((key.0, key.1))?.check
+      and before.lines.get(line_of(key))?.check != lines.get(line_of(key))?.check
     none => not readings.has(key)
   })
 
@@ -160,14 +160,14 @@ fn State.suits_new_check(self, key: LineKey, line: Line) -> Bool {
   line.hold is none
     and not @drafts.has(key)
     and not @rulings.has(key)
-    and line.typists.all(typist => @rechecks.has((key.0, key.1, typist)))
+    and line.typists.all(typist => @rechecks.has(reading_key(key, typist)))
 }
 
 fn State.has_discarded(self, key: LineKey, was: Line) -> Bool {
   not @drafts.has(key)
     and not @rulings.has(key)
-    and was.typists.all(typist => not @readings.has((key.0, key.1, typist)))
-    and was.typists.all(typist => not @rechecks.has((key.0, key.1, typist)))
+    and was.typists.all(typist => not @readings.has(reading_key(key, typist)))
+    and was.typists.all(typist => not @rechecks.has(reading_key(key, typist)))
 }
 
 inline fn rules_on_queries(before: State, after: State, edit tx: Tx) {

@@ -9,9 +9,7 @@ pub spec fn State.is_valid(self) -> Bool {
 
 // One that was left behind would be taken for that of the typist's next reading.
 spec fn State.has_no_stray_recheck(self) -> Bool {
-  every key: (Text, LineNumber, Text) {
-    @rechecks.row(key) is none or @readings.row(key) is not none
-  }
+  every key: ReadingKey { @rechecks.row(key) is none or @readings.row(key) is not none }
 }
 
 spec fn State.is_ruled_just_with_ruling(self, key: LineKey) -> Bool {
@@ -92,8 +90,8 @@ pub fn upheld(reading: Reading?, ruling: Ruling) -> List<Mistake> {
 fn State.reading_by(self, key: LineKey, typist: Text?) -> Reading? {
   id = try typist
   reader = private_rows.read_as(id)
-  reading = try (try @readings.get((key.0, key.1, id))).read(reader)
-  reading.with_recheck(@rechecks.get((key.0, key.1, id))?.read(reader))
+  reading = try (try @readings.get(reading_key(key, id))).read(reader)
+  reading.with_recheck(@rechecks.get(reading_key(key, id))?.read(reader))
 }
 
 // A line is settled just when its verdict has no doubts, and its corrections are then its typists'.

@@ -44,6 +44,15 @@ pub fn Listing.released(self) -> Listing {
 // A listing's id and a line's number.
 pub type LineKey = (Text, LineNumber)
 
+// A line's key and then its typist's id. A reading's recheck has the same key.
+pub type ReadingKey = (Text, LineNumber, Text)
+
+pub fn reading_key(line: LineKey, typist: Str) -> ReadingKey { (line.0, line.1, typist) }
+
+pub fn line_of(key: ReadingKey) -> LineKey { (key.0, key.1) }
+
+pub fn typist_of(key: ReadingKey) -> Str { key.2 }
+
 pub data LineIndexes {
   waiting: store.Index<Text>,          // by listing
   holder: store.Index<(Text, Text)>,   // by listing and typist
@@ -89,15 +98,14 @@ pub type State {
   pub lines: store.Table<LineKey, Line, store.InMemory, LineIndexes> = store.Table(),
 
   // These belong to their typists, and only access.stet and the rules can look inside them. A
-  // draft is that of whoever holds the line. A reading's key is its listing, its line's number and
-  // its typist.
+  // draft is that of whoever holds the line.
   pub drafts: store.Table<LineKey, Private<Draft>> = store.Table(),
-  pub readings: store.Table<(Text, LineNumber, Text), Private<Reading>> = store.Table(),
+  pub readings: store.Table<ReadingKey, Private<Reading>> = store.Table(),
 
   // A reading is never altered, so its recheck is kept beside it, under the same key. It's made
   // when the line's check value is first amended. A reading with none was typed for the present
   // value.
-  pub rechecks: store.Table<(Text, LineNumber, Text), Private<Recheck>> = store.Table(),
+  pub rechecks: store.Table<ReadingKey, Private<Recheck>> = store.Table(),
 
   // A ruling is hidden in the same way, since it would tell a typist as much as a reading does.
   pub rulings: store.Table<LineKey, Private<Ruling>> = store.Table(),
@@ -124,12 +132,12 @@ pub spec fn State.saved_draft(self, key: LineKey, typist: Text) -> Draft? {
 
 pub spec fn State.saved_reading(self, key: LineKey, typist: Text) -> Reading? {
   if max(key.0.size, typist.size) > Size.max_items() { return none }
-  (try @readings.row((key.0, key.1, typist))).read(private_rows.read_as(typist))
+  (try @readings.row(reading_key(key, typist))).read(private_rows.read_as(typist))
 }
 
 pub spec fn State.saved_recheck(self, key: LineKey, typist: Text) -> Recheck? {
   if max(key.0.size, typist.size) > Size.max_items() { return none }
-  (try @rechecks.row((key.0, key.1, typist))).read(private_rows.read_as(typist))
+  (try @rechecks.row(reading_key(key, typist))).read(private_rows.read_as(typist))
 }
 
 pub spec fn State.judged_reading(self, key: LineKey, typist: Text) -> Reading? {
@@ -172,12 +180,12 @@ pub fn State.remove_line(edit self, key: LineKey) {
   line = @lines.get(key) else return
   for done, typist in line.typists {
     invariant every earlier in line.typists[..done] {
-      @readings.row((key.0, key.1, earlier)) is none
-        and @rechecks.row((key.0, key.1, earlier)) is none
+      @readings.row(reading_key(key, earlier)) is none
+        and @rechecks.row(reading_key(key, earlier)) is none
     }
 
-    @readings.remove((key.0, key.1, typist))
-    @rechecks.remove((key.0, key.1, typist))
+    @readings.remove(reading_key(key, typist))
+    @rechecks.remove(reading_key(key, typist))
   }
 
   @drafts.remove(key)
@@ -216,26 +224,25 @@ pub fn State.remove_listing(edit self, id: Str) {
 }
 
 spec fn State.only_removes_readings_under(self, before: State, id: Str) -> Bool {
-  every key: (Text, LineNumber, Text) {
+  every key: ReadingKey {
     @has_same_reading(before, key)
       or (key.0 == id and @readings.row(key) is none and @rechecks.row(key) is none)
   }
 }
 
 spec fn State.has_same_readings_but_for(self, before: State, line_key: LineKey) -> Bool {
-  every key: (Text, LineNumber, Text) {
-    (key.0, key.1) == line_key or @has_same_reading(before, key)
-  }
+  every key: ReadingKey { line_of(key) == line_key or @has_same_reading(before, key) }
 }
 
-spec fn State.has_same_reading(self, before: State, key: (Text, LineNumber, Text)) -> Bool {
+spec fn State.has_same_reading(self, before: State, key: ReadingKey) -> Bool {
   identical(@readings.row(key), before.readings.row(key))
     and identical(@rechecks.row(key), before.rechecks.row(key))
 }
 
 spec fn State.has_nothing_of(self, key: LineKey, line: Line) -> Bool {
   @drafts.row(key) is none and @rulings.row(key) is none and every typist in line.typists {
-    @readings.row((key.0, key.1, typist)) is none and @rechecks.row((key.0, key.1, typist)) is none
+    @readings.row(reading_key(key, typist)) is none
+      and @rechecks.row(reading_key(key, typist)) is none
   }
 }
 

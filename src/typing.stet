@@ -10,7 +10,7 @@ import ./lines { Line }
 import ./prompts { Prompt }
 import ./reading { Act, Draft, Reading }
 import ./recipe { PrintedLine }
-import ./state { database, fits_readings, LineKey, Lines, precedent, State }
+import ./state { database, fits_readings, LineKey, Lines, precedent, reading_key, State }
 
 pub fn add_routes(edit router: http.Router<Text>) {
   router.write("POST /listings/:id/next", next_line)
@@ -151,7 +151,7 @@ pub fn apply(edit state: State, typist: Typist, key: LineKey, act: Act, now: Mom
 
   // Nobody else's work is touched, and nor is the typist's on another line.
   claim state.drafts.differs_only_at((old state).drafts, key)
-  claim state.readings.differs_only_at((old state).readings, (key.0, key.1, typist.id))
+  claim state.readings.differs_only_at((old state).readings, reading_key(key, typist.id))
 
   // A new reading is judged just as it was submitted, whatever the line's check values have been.
   claim identical(state.rechecks, (old state).rechecks)
@@ -246,7 +246,7 @@ fn submit(edit state: State, typist: Typist, key: LineKey, line: Line, finished:
   claim if succeeds and (old state).is_valid() { state.is_valid() }
 
   state.drafts.remove(key)
-  state.readings.insert((key.0, key.1, typist.id), Private(typist.id, finished))
+  state.readings.insert(reading_key(key, typist.id), Private(typist.id, finished))
   judged = access.judged_line(state, typist, key, line.submitted_by(typist.id))
   state.lines.put(key, judged)
   prove state.is_valid_at(key)

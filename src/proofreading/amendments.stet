@@ -73,17 +73,17 @@ pub fn amend_check(edit state: State, librarian: Staff<Text>, key: LineKey, chec
     invariant every typist: Text {
       line.typists[..nth].has(typist)
         or identical(
-          state.rechecks.row((key.0, key.1, typist)),
-          (old state).rechecks.row((key.0, key.1, typist)),
+          state.rechecks.row(reading_key(key, typist)),
+          (old state).rechecks.row(reading_key(key, typist)),
         )
     }
 
     typist = line.typists[nth]
-    if not state.rechecks.has((key.0, key.1, typist)) {
+    if not state.rechecks.has(reading_key(key, typist)) {
       prove (old state).saved_reading(key, typist) == reading
       recheck = reading.recheck(printed)
       prove is_recheck_of(recheck, reading, printed)
-      state.rechecks.insert((key.0, key.1, typist), Private(typist, recheck))
+      state.rechecks.insert(reading_key(key, typist), Private(typist, recheck))
     }
   }
 
@@ -101,19 +101,19 @@ spec fn only_rechecks(before: State, after: State, key: LineKey) -> Bool {
     and identical(after.listings, before.listings)
     and identical(after.readings, before.readings)
     and identical(after.rulings, before.rulings)
-    and every other: (Text, LineNumber, Text) {
+    and every other: ReadingKey {
       identical(after.rechecks.row(other), before.rechecks.row(other))
-        or ((other.0, other.1) == key
+        or (line_of(other) == key
           and before.rechecks.row(other) is none
           and before.readings.row(other) is not none
-          and after.rechecks.row(other)?.owner == other.2)
+          and after.rechecks.row(other)?.owner == typist_of(other))
     }
 }
 
 // The typist's reading has a recheck. If that's new, it's from the check value that the line had.
 spec fn is_rechecked(before: State, after: State, key: LineKey, typist: Text) -> Bool {
-  after.rechecks.row((key.0, key.1, typist)) is not none
-    and if before.rechecks.row((key.0, key.1, typist)) is none {
+  after.rechecks.row(reading_key(key, typist)) is not none
+    and if before.rechecks.row(reading_key(key, typist)) is none {
       before.saved_reading(key, typist) is some(reading)
         and before.saved_line(key) is some(typed_for)
         and after.saved_recheck(key, typist) is some(recheck)
