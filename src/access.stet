@@ -11,7 +11,7 @@ import ./lines { Line }
 import ./reading { Draft, Reading }
 import ./recipe { PrintedLine }
 import ./ruling { Ruling }
-import ./state { fits_readings, librarian_role, LineKey, reading_key, State }
+import ./state { librarian_role, LineKey, reading_key, State }
 import ./verdict { Verdict }
 
 // The volunteer that a change is made for, who may type in the listing that it's about.
@@ -47,14 +47,12 @@ pub fn judged_line(state: State, typist: Typist, key: LineKey, line: Line) -> Li
   }
 
   claim if succeeds and not line.typists.is_empty() {
+    (first, second) =
+      (state.nth_reading(key, line.typists, 0), state.nth_reading(key, line.typists, 1))
     (every id in line.typists { state.saved_reading(key, id) is not none })
+      and line.typists.size <= 2
       and state.saved_line(key) is some(printed)
-      and fits_readings(
-        result,
-        printed,
-        state.nth_reading(key, line.typists, 0),
-        state.nth_reading(key, line.typists, 1),
-      )
+      and judging.is_judged(result, printed, first, second)
   }
 
   readings = line.typists.map(it => any_reading(state, key, it))

@@ -47,7 +47,11 @@ pub type LineKey = (Text, LineNumber)
 // A line's key and then its typist's id. A reading's recheck has the same key.
 pub type ReadingKey = (Text, LineNumber, Text)
 
-pub fn reading_key(line: LineKey, typist: Str) -> ReadingKey { (line.0, line.1, typist) }
+pub fn reading_key(line: LineKey, typist: Str) -> ReadingKey {
+  claim line_of(result) == line and typist_of(result) == typist
+
+  (line.0, line.1, typist)
+}
 
 pub fn line_of(key: ReadingKey) -> LineKey { (key.0, key.1) }
 
@@ -174,6 +178,12 @@ pub fn State.check_unreleased(self, id: Str) {
 pub fn State.remove_line(edit self, key: LineKey) {
   claim @lines.row(key) is none
   claim if (old self).lines.row(key) is some(line) { @has_nothing_of(key, line) }
+
+  // `remove_listing` needs a long search without these three.
+  claim @lines.differs_only_at((old self).lines, key)
+  claim @drafts.differs_only_at((old self).drafts, key)
+  claim @rulings.differs_only_at((old self).rulings, key)
+
   claim @has_same_readings_but_for(old self, key) and @only_removes_readings_under(old self, key.0)
   claim if (old self).is_valid() { @is_valid() }
 

@@ -67,7 +67,7 @@ pub fn verdict(
 
   // One typist can't settle a line that the check value leaves open.
   claim if result.doubts.is_empty() and first is some(only) and second is none {
-    not only.has_look_alike and not only.follows_rivals and not earlier_versions.noted_rivals(only)
+    not only.has_look_alike and not only.follows_rivals and only.correction?.had_rivals != true
   }
 
   // Two can't settle one if they differ in anything but spaces outside quotation marks.
@@ -94,7 +94,7 @@ pub fn verdict(
   claim match (first, second) {
     (some(one), some(other)) => {
       wins_tie = tiebreak is :sure_typist and one.is_unsure and not other.is_unsure
-      uses_second = (line.matches(other.text) and not line.matches(one.text))
+      uses_second = (line.matches_by_formula(other.text) and not line.matches_by_formula(one.text))
         or (wins_tie and not differ(line.recipe, one.text, other.text))
       (used, unused) = if uses_second { (other, one) } else { (one, other) }
       result.text == used.text
@@ -113,7 +113,10 @@ pub fn verdict(
       text: only.text,
       doubts: doubts_without_agreement(line, only, is_queried),
     }
-    (some(one), some(other)) => verdict_on_two(line, one, other, is_queried, tiebreak)
+    (some(one), some(other)) => {
+      proof recipe.agreeing_texts_match_alike(line, one.text, other.text)
+      verdict_on_two(line, one, other, is_queried, tiebreak)
+    }
   }
 }
 
@@ -124,8 +127,6 @@ fn verdict_on_two(
   is_queried: Bool,
   tiebreak: Tiebreak,
 ) -> Verdict {
-  proof recipe.agreeing_texts_match_alike(line, first.text, second.text)
-
   is_agreed = agree(line.recipe, first.text, second.text)
   uses_second = if is_agreed {
     tiebreak is :sure_typist and first.is_unsure and not second.is_unsure

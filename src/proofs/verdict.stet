@@ -84,7 +84,7 @@ pub proof fn amended_check_settles_nothing_ambiguous(
         line.matches(only.text)
           and not only.is_unsure
           and not only.follows_rivals
-          and not earlier_versions.noted_rivals(only)
+          and only.correction?.had_rivals != true
           and not matches_with_look_alike(line, only.text)
           and not matches_with_miscounted_space(line, only.text)
       }
