@@ -14,9 +14,10 @@ None.
 7. Every doubt that remains is marked in the text that the club receives. So every line there
    matches its check value or is marked.
 8. Every ambiguous line waits for a second typist, and only a line with no doubts is settled.
-9. One typist can't settle a line with a matching text after several repairs have fitted one of their
-   tries, while their draft lasts. Each try's repairs are counted by themselves, including any that
-   were ruled out or could never be offered.
+9. One typist can't settle a line by submitting a matching text after several repairs have fitted one
+   of their tries, while their draft lasts. Each try's repairs are counted by themselves, including
+   any that were ruled out or could never be offered. Each different text is one repair, so a
+   miscounted quoted space that would fit in two places is two.
 10. A typist's correction ranks questions only if its line is settled, or is ruled to be just the text
     that it gave.
 11. A query can't be taken back. It outlasts amending the check value or entering the line again,
@@ -26,16 +27,16 @@ None.
 13. Amending a check value loses no reading and touches no other line. If the value is then put
     back, with nothing done in between, the club's text is exactly as it was.
 14. Once a listing is released, its text never changes, even if an earlier version released it. The
-    one exception is the extra marks on disputed lines that README.md describes.
+    one exception is the extra marks on disputed lines under README.md's known limits.
 
 ## Other rules
 **Typing**
-- A volunteer holds one line of a listing at a time, and is given the lowest that's open to them.
-  After 30 minutes of silence it may go to someone else, and their draft is then dropped.
+- Asking for the line again, a try and an answer each start a hold's 30 minutes again.
 - A submitted reading can't be taken back. Each try says afresh whether the typist is unsure.
-- A repair undoes one mistake: a look-alike, two neighbors swapped, or a character typed once too
-  often or too seldom. The look-alikes are a fixed list, in src/mistakes.stet. A line with two
-  mistakes, or a miscounted space in quotation marks, has to be typed again.
+- A mistake is a look-alike, two neighbors swapped, or a character typed once too often or too
+  seldom. The look-alikes are a fixed list, in src/mistakes.stet. A line with two mistakes, or a
+  miscounted space in quotation marks, has to be typed again.
+- A typist may confirm a repair that they had ruled out, and a new try brings such questions back.
 - Five questions come at once. They're ranked by how many lines had the same correction, then by how
   many had one of its kind, then by kind, and then from left to right. The lines of every listing
   count, and typing out a repair of the latest try counts as confirming it.
