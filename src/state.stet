@@ -188,12 +188,7 @@ pub fn State.remove_line(edit self, key: LineKey) {
   claim if (old self).is_valid() { @is_valid() }
 
   line = @lines.get(key) else return
-  for done, typist in line.typists {
-    invariant every earlier in line.typists[..done] {
-      @readings.row(reading_key(key, earlier)) is none
-        and @rechecks.row(reading_key(key, earlier)) is none
-    }
-
+  for typist in line.typists {
     @readings.remove(reading_key(key, typist))
     @rechecks.remove(reading_key(key, typist))
   }

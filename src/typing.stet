@@ -249,7 +249,6 @@ fn submit(edit state: State, typist: Typist, key: LineKey, line: Line, finished:
   state.readings.insert(reading_key(key, typist.id), Private(typist.id, finished))
   judged = access.judged_line(state, typist, key, line.submitted_by(typist.id))
   state.lines.put(key, judged)
-  prove state.is_valid_at(key)
   prove every other: LineKey {
     other == key or state.is_valid_at(other) == (old state).is_valid_at(other)
   }

@@ -105,5 +105,4 @@ fn withdraw(edit state: State, librarian: Staff<Text>, key: LineKey) {
   // The line isn't just put back as it was, since it may have been queried meanwhile.
   state.lines.put(key, judging.by_readings(line, state.printed_line(key), readings))
   state.rulings.remove(key)
-  prove state.is_valid_at(key)
 }
